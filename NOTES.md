@@ -1,0 +1,18 @@
+# Notes
+
+## Open questions
+- **A centered ornament can compete with the corners.** If the fixed parts on its two sides differ
+  in length, there are sizes at which they'd all fit, but only with the ornament off center. SPEC.md
+  says that it "must stay centered", so here the fixed parts "fit" only when each side fits into its
+  own half. Below that size they shrink. Frames with equal sides never meet this.
+- **Do corners "shrink together" across both axes?** Here they do, as in CSS: a frame that's too
+  narrow also gets shorter corners, so that a round corner stays round.
+
+## Rules that must always hold
+1. The pieces cover my target exactly, with no seam, no overlap and nothing outside it.
+2. My corners keep their size until the fixed parts alone no longer fit, and then they all shrink by
+   the same factor.
+3. A band that I marked for whole repeats never shows part of a motif.
+4. An ornament that I marked as centered is in the middle of the frame.
+5. Only optional ornaments are dropped, and no corner shrinks to make room for one.
+6. The content area is inside the frame, and a frame that's put around my content has room for it.
