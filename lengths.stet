@@ -1,0 +1,51 @@
+// Divides and scales lengths in whole units, without ever losing or gaining a unit to rounding.
+
+pub type Length = Int where it >= 0
+pub type Positive = Int where it >= 1
+
+// A factor from 0 to 1, kept as an exact fraction.
+pub data Scale { numerator: Length, denominator: Positive } where numerator <= denominator
+
+pub const full_size = Scale { numerator: 1, denominator: 1 }
+
+// The largest scale, up to full size, at which something that needs `needed` fits into `room`.
+pub fn Scale.to_fit(needed: Length, room: Length) -> Scale {
+  if needed <= room { full_size } else { Scale { numerator: room, denominator: needed } }
+}
+
+pub fn Scale.smaller(self, other: Scale) -> Scale {
+  is_smaller = i128(@numerator) * other.denominator <= i128(other.numerator) * @denominator
+  if is_smaller { self } else { other }
+}
+
+// Each length is rounded down by itself, so that equal corners are still equal after they shrink.
+pub fn Scale.apply(self, length: Length) -> Length { portion(length, @numerator, @denominator) }
+
+// `length * part / whole`, rounded down. The product may be too large for an Int.
+pub fn portion(length: Length, part: Length, whole: Positive) -> Length {
+  require part <= whole
+  claim result * whole <= length * part < (result + 1) * whole
+
+  length.mul_div(part, whole, :floor) else never
+}
+
+// Divides `total` in proportion to the weights. It rounds the boundaries between the shares, and
+// not the shares themselves, so they add up to `total` and each is within a unit of its exact size.
+pub fn share_out(total: Length, weights: [Length]) -> List<Length> {
+  require weights.sum() >= 1
+  claim result.size == weights.size and result.sum() == total
+  claim every at, weight in weights {
+    if weight == 0 { result[at] == 0 }
+  }
+
+  whole = weights.sum()
+  var shares = List<Length>(), weight_so_far = 0, given = 0
+  for weight in weights {
+    weight_so_far += weight
+    boundary = portion(total, weight_so_far, whole)
+    shares.push(boundary - given)
+    given = boundary
+  }
+
+  shares
+}
