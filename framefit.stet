@@ -1,3 +1,92 @@
 // Fits a decorated frame, such as a button, a speech bubble or a certificate's border, to any size.
+//
+// Mark the artwork's columns and rows in a Frame, fit that to a target, and draw each piece of the
+// Layout that comes back. The package never sees the picture itself.
 
 pub module
+
+import ./axis { Axis }
+import ./band
+import ./errors
+import ./geometry
+import ./lengths { Scale }
+import ./span { Span, Strip, strips_of }
+
+pub type Band = band.Band
+pub type Direction = errors.Direction
+pub type FitError = errors.FitError
+pub type FrameError = errors.FrameError
+pub type Point = geometry.Point
+pub type Rect = geometry.Rect
+
+// Artwork that has been marked up. Make one for each picture, and fit it as often as you like.
+pub type Frame { columns: Axis, rows: Axis, origin: Point }
+
+// The columns run from left to right and the rows from top to bottom, with no gaps. If the artwork
+// is part of a sprite sheet, `origin` is its top left corner there.
+pub fn Frame.new(columns: [Band], rows: [Band], origin: Point = Point {}) -> Frame
+    fails FrameError {
+  Frame {
+    columns: Axis.new(:columns, columns, origin.x),
+    rows: Axis.new(:rows, rows, origin.y),
+    origin,
+  }
+}
+
+// The part of the picture that the bands cover. Every piece's source is inside it.
+pub fn Frame.artwork(self) -> Rect {
+  Rect { x: @origin.x, y: @origin.y, width: @columns.artwork_length, height: @rows.artwork_length }
+}
+
+// The narrowest target in which the corners keep their size.
+pub fn Frame.min_width(self) -> Int { @columns.min_length }
+
+// The shortest target in which the corners keep their size.
+pub fn Frame.min_height(self) -> Int { @rows.min_length }
+
+// Lays the frame out so that it covers `target` exactly.
+pub fn Frame.fit(self, target: Rect) -> Layout fails FitError {
+  if target.width < 0 or target.height < 0 { fail FitError.negative_size }
+  if not target.is_in_range() { fail FitError.out_of_range }
+
+  // Both axes use the one scale, so that the corners keep their shape as they shrink.
+  across = Scale.to_fit(@columns.min_length, target.width)
+  scale = across.smaller(Scale.to_fit(@rows.min_length, target.height))
+  Layout {
+    bounds: target,
+    columns: @columns.place(target.x, target.width, scale),
+    rows: @rows.place(target.y, target.height, scale),
+  }
+}
+
+// A frame at one size and position.
+pub type Layout { pub readonly bounds: Rect, columns: List<Span>, rows: List<Span> }
+
+// Draw the picture's `source` rectangle into `destination`, scaling it if their sizes differ.
+// Neither is ever empty. `column` and `row` are the indexes of the bands that it comes from.
+pub data Piece { source: Rect, destination: Rect, column: Int, row: Int }
+
+// The pieces to draw, from left to right and then from top to bottom.
+pub fn Layout.pieces(self) -> List<Piece> {
+  columns = strips_of(@columns)
+  var pieces = List<Piece>()
+  for row in strips_of(@rows) {
+    for column in columns { pieces.push(piece_at(column, row)) }
+  }
+
+  pieces
+}
+
+fn piece_at(column: Strip, row: Strip) -> Piece {
+  Piece {
+    source: Rect {
+      x: column.source_start,
+      y: row.source_start,
+      width: column.source_length,
+      height: row.source_length,
+    },
+    destination: Rect { x: column.start, y: row.start, width: column.length, height: row.length },
+    column: column.band,
+    row: row.band,
+  }
+}

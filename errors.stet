@@ -1,0 +1,32 @@
+// Why a frame can't be made, or can't be fitted.
+
+pub type Direction = columns | rows
+
+pub type FrameError =
+  // The band at this index has no length. Only a fixed band may be empty.
+  | bad_length(Direction, Int)
+  // Nothing could take up the slack in a larger target.
+  | nothing_flexible(Direction)
+  | artwork_out_of_range
+
+FrameError is Shown {
+  fn text(self) -> Text {
+    match self {
+      :bad_length(direction, index) =>
+        "{direction.name}[{index}] needs a length of at least 1, or at least 0 if it's fixed"
+      :nothing_flexible(direction) => "the {direction.name} need a band that stretches or repeats"
+      :artwork_out_of_range => "the artwork's measurements don't fit in an Int"
+    }
+  }
+}
+
+pub type FitError = negative_size | out_of_range
+
+FitError is Shown {
+  fn text(self) -> Text {
+    match self {
+      :negative_size => "a width or a height is negative"
+      :out_of_range => "the frame's edges wouldn't fit in an Int"
+    }
+  }
+}
