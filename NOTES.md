@@ -16,3 +16,9 @@
 4. An ornament that I marked as centered is in the middle of the frame.
 5. Only optional ornaments are dropped, and no corner shrinks to make room for one.
 6. The content area is inside the frame, and a frame that's put around my content has room for it.
+
+## Other rules
+- The nearest count of whole repeats rounds a half upward.
+- Motifs shrink along with the corners, but never below one unit.
+- Lengths are rounded down as they shrink, so equal corners stay equal. The few units that this
+  leaves over go to the flexible bands.

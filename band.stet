@@ -8,22 +8,31 @@ pub type Band =
   | fixed(Int)
   // Is drawn once, at whatever length it's given.
   | stretch(Int)
+  // Is one motif, which repeats at its own length. The last copy is cut off where the band ends.
+  | repeat(Int)
+  // Is one motif, which repeats a whole number of times. If it has to, it's scaled to fill the
+  // band.
+  | whole_repeats(Int)
 
 pub fn Band.length(self) -> Int {
   match self {
-    :fixed(length) | :stretch(length) => length
+    :fixed(length) | :stretch(length) | :repeat(length) | :whole_repeats(length) => length
   }
 }
 
-pub table Kind | is_flexible: Bool {
-  fixed        | false
-  stretch      | true
+pub table Kind  | is_flexible: Bool {
+  fixed         | false
+  stretch       | true
+  repeat        | true
+  whole_repeats | true
 }
 
 pub fn kind_of(band: Band) -> Kind {
   match band {
     :fixed(_) => :fixed
     :stretch(_) => :stretch
+    :repeat(_) => :repeat
+    :whole_repeats(_) => :whole_repeats
   }
 }
 

@@ -10,7 +10,7 @@ import ./band
 import ./errors
 import ./geometry
 import ./lengths { Scale }
-import ./span { Span, Strip, strips_of }
+import ./span { Span, Strip, each_strip, strips_of }
 
 pub type Band = band.Band
 pub type Direction = errors.Direction
@@ -68,6 +68,9 @@ pub data Piece { source: Rect, destination: Rect, column: Int, row: Int }
 
 // The pieces to draw, from left to right and then from top to bottom.
 pub fn Layout.pieces(self) -> List<Piece> {
+  // A target that's empty one way may still be vast the other way.
+  if @bounds.width == 0 or @bounds.height == 0 { return [] }
+
   columns = strips_of(@columns)
   var pieces = List<Piece>()
   for row in strips_of(@rows) {
@@ -75,6 +78,19 @@ pub fn Layout.pieces(self) -> List<Piece> {
   }
 
   pieces
+}
+
+// Visits the same pieces in the same order, without keeping them in memory. It stops at the first
+// call that fails.
+pub fn Layout.each_piece<E>(self, visit: fn(Piece) fails E) fails E {
+  if @bounds.width == 0 { return }  // Otherwise every row would be searched for nothing.
+  each_strip(@rows, row => each_strip(@columns, column => visit(piece_at(column, row))))
+}
+
+// How many pieces there are, without making them. Small motifs in a vast target can make more than
+// memory holds, so check this first if the size comes from someone you don't trust.
+pub fn Layout.piece_count(self) -> i128 {
+  i128(@columns.sum(span => span.strip_count())) * @rows.sum(span => span.strip_count())
 }
 
 fn piece_at(column: Strip, row: Strip) -> Piece {

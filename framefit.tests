@@ -70,3 +70,64 @@ test "a target that isn't a rectangle is refused" {
 }
 
 expect widths(nine_slice, huge) == [8, huge - 16, 8]
+
+test "a repeating band keeps its motif's length, and cuts off the last copy" {
+  frame = Frame.new([:fixed(3), :repeat(10), :fixed(3)], plain)
+  pieces = frame.fit(Rect { width: 30, height: 1 }).pieces()
+  expect pieces.map(piece => piece.destination.width) == [3, 10, 10, 4, 3]
+  expect pieces[3].source == Rect { x: 3, width: 4, height: 1 }
+}
+
+test "motifs shrink with the corners, and a cut one shows the same part of the artwork" {
+  frame = Frame.new([:repeat(10)], nine_slice)
+  pieces = frame.fit(Rect { width: 12, height: 8 }).pieces().first_items(3)
+  expect pieces.map(piece => (piece.source.width, piece.destination.width))
+    == [(10, 5), (10, 5), (4, 2)]
+}
+
+test "whole repeats take the nearest count, and are scaled to fill their band" {
+  expect widths([:whole_repeats(10)], 30) == [10, 10, 10]
+  expect widths([:whole_repeats(10)], 34) == [11, 11, 12]
+  expect widths([:whole_repeats(10)], 35) == [8, 9, 9, 9]
+  expect widths([:fixed(2), :whole_repeats(10), :fixed(2)], 7) == [2, 3, 2]
+  expect widths([:fixed(2), :whole_repeats(10), :fixed(2)], 4) == [2, 2]
+}
+
+test "whole repeats keep their length if another band can take up the rest" {
+  beads: List<Band> = [:stretch(1), :whole_repeats(10), :stretch(1)]
+  expect widths(beads, 38) == [4, 10, 10, 10, 4]
+  expect widths(beads, 30) == [10, 10, 10]
+  expect widths(beads, 19) == [4, 10, 5]
+  expect widths(beads, 9) == [4, 5]
+}
+
+test "matching bands of whole repeats get the same count" {
+  expect widths([:whole_repeats(10), :fixed(1), :whole_repeats(10)], 50) == [12, 12, 1, 12, 13]
+}
+
+test "a copy is never thinner than one unit" {
+  expect widths([:whole_repeats(1), :whole_repeats(1)], 5) == [1, 1, 1, 1, 1]
+}
+
+data Enough { piece: Piece }
+
+test "a vast layout can be counted and visited without being kept" {
+  frame = Frame.new([:repeat(1)], [:whole_repeats(1)])
+  layout = frame.fit(Rect { width: huge, height: huge })
+  expect layout.piece_count() == i128(huge) * huge
+
+  var visits = 0
+  expect layout.each_piece(piece => {
+    visits += 1
+    if piece.destination.x == 2 { fail Enough { piece } }
+  }) fails Enough { .. }
+
+  expect visits == 3
+}
+
+test "an empty target has no pieces, however long it is" {
+  frame = Frame.new([:repeat(1)], [:repeat(1)])
+  layout = frame.fit(each(Rect { width: 0, height: huge }, Rect { width: huge, height: 0 }))
+  expect layout.piece_count() == 0 and layout.pieces() == []
+  layout.each_piece(piece => { fail Enough { piece } })
+}

@@ -1,26 +1,80 @@
-// Shares out a length among a run of neighboring slices.
+// Shares out a length among a run of neighboring slices, and chooses how often motifs repeat.
 
 import ./band { Slice }
-import ./lengths { Length, Scale, share_out }
-import ./span { Span }
+import ./lengths { Length, Positive, Scale, share_out }
+import ./span { Span, Tiling }
 
 pub fn fixed_length(slices: [Slice]) -> Length {
   slices.sum(slice => if slice.kind.is_flexible { 0 } else { slice.length })
 }
 
+// What the fixed slices take up at this scale.
+fn shrunk_length(slices: [Slice], scale: Scale) -> Length {
+  slices.sum(slice => if slice.kind.is_flexible { 0 } else { scale.apply(slice.length) })
+}
+
 // Fills `room` from `start`. The flexible slices share the slack in proportion to their lengths in
 // the artwork, so a frame that's fitted to its artwork's size comes out just as it was drawn.
 pub fn place_run(slices: [Slice], start: Int, room: Length, scale: Scale) -> List<Span> {
-  reserved = slices.map(slice => if slice.kind.is_flexible { 0 } else { scale.apply(slice.length) })
-  weights: List<Length> = slices.map(slice => if slice.kind.is_flexible { slice.length } else { 0 })
+  repeats = choose_repeats(slices, room - shrunk_length(slices, scale), scale)
+  reserved: List<Length> = slices.map(slice => reserved_length(slice, repeats, scale))
+  weights: List<Length> = slices.map(slice => weight(slice, repeats))
   shares = share_out(room - reserved.sum(), weights)
 
   var spans = List<Span>(), next = start
   for at, slice in slices {
     length = reserved[at] + shares[at]
-    spans.push(Span { slice, start: next, length })
+    spans.push(Span { slice, start: next, length, tiling: tiling(slice, repeats, scale) })
     next += length
   }
 
   spans
+}
+
+// How a run's bands of whole repeats are drawn. They all get the same count, so matching bands
+// always match.
+type Repeats =
+  // The motifs keep their length, and the other flexible bands take up the rest.
+  | exact(Length)
+  // There are no other flexible bands, so the motifs are scaled to fill the slack.
+  | scaled(Length)
+
+fn choose_repeats(slices: [Slice], slack: Length, scale: Scale) -> Repeats {
+  motifs = slices.sum(slice => if slice.kind is :whole_repeats { motif(slice, scale) } else { 0 })
+  if motifs == 0 { return :exact(0) }
+
+  flexible = slices.sum(slice => if slice.kind.is_flexible { motif(slice, scale) } else { 0 })
+  nearest = slack.mul_div(1, flexible, :half_up) else panic("dividing by at least 1")
+  if motifs == flexible { :scaled(max(nearest, 1)) } else { :exact(min(nearest, slack / motifs)) }
+}
+
+// Motifs shrink along with the corners, to keep their shape, but never to nothing.
+fn motif(slice: Slice, scale: Scale) -> Positive { max(scale.apply(slice.length), 1) }
+
+// What a slice gets before the rest of the room is shared out.
+fn reserved_length(slice: Slice, repeats: Repeats, scale: Scale) -> Length {
+  match slice.kind {
+    :fixed => scale.apply(slice.length)
+    :stretch | :repeat => 0
+    :whole_repeats => if repeats is :exact(count) { count * motif(slice, scale) } else { 0 }
+  }
+}
+
+// A slice's part in what's shared out.
+fn weight(slice: Slice, repeats: Repeats) -> Length {
+  match slice.kind {
+    :fixed => 0
+    :stretch | :repeat => slice.length
+    :whole_repeats => if repeats is :scaled(_) { slice.length } else { 0 }
+  }
+}
+
+fn tiling(slice: Slice, repeats: Repeats, scale: Scale) -> Tiling {
+  match slice.kind {
+    :fixed | :stretch => :copies(1)
+    :repeat => :pitch(motif(slice, scale))
+    :whole_repeats => match repeats {
+      :exact(count) | :scaled(count) => :copies(count)
+    }
+  }
 }

@@ -1,26 +1,66 @@
 // What one band becomes in the target, and the strips that it's drawn with.
 
 import ./band { Slice }
-import ./lengths { Length }
+import ./lengths { Length, Positive, portion }
+
+pub type Tiling =
+  // This many copies of the slice, scaled so that they fill the span.
+  | copies(Length)
+  // Copies of this length, of which the last is cut off where the span ends.
+  | pitch(Positive)
 
 // The part of the target, along one axis, that a slice has to fill.
-pub data Span { slice: Slice, start: Int, length: Length }
+pub data Span { slice: Slice, start: Int, length: Length, tiling: Tiling }
+  where length == 0 or tiling is not :copies(0)
 
 // One copy of a slice, along one axis. A piece is where a column's strip crosses a row's.
 pub data Strip { band: Size, source_start: Int, source_length: Length, start: Int, length: Length }
 
+pub fn Span.strip_count(self) -> Length {
+  match @tiling {
+    :copies(count) => min(count, @length)  // A copy can't be thinner than one unit.
+    :pitch(pitch) => @length.ceil_div(pitch)
+  }
+}
+
+// How far into the span a strip begins. Neighbors share this number, so they can't leave a seam.
+fn Span.offset(self, index: Length) -> Length {
+  if index == @strip_count() { return @length }
+  match @tiling {
+    :copies(_) => portion(@length, index, @strip_count())
+    :pitch(pitch) => index * pitch
+  }
+}
+
+fn Span.strip(self, index: Length) -> Strip {
+  offset = @offset(index)
+  length = @offset(index + 1) - offset
+  source_length = match @tiling {
+    :copies(_) => @slice.length
+    // This rounds up, so that a sliver of a motif still has something to show.
+    :pitch(pitch) => @slice.length.mul_div(length, pitch, :ceiling) else panic("within one motif")
+  }
+
+  Strip {
+    band: @slice.band,
+    source_start: @slice.start,
+    source_length,
+    start: @start + offset,
+    length,
+  }
+}
+
 pub fn strips_of(spans: [Span]) -> List<Strip> {
   var strips = List<Strip>()
   for span in spans {
-    if span.length == 0 { continue }
-    strips.push(Strip {
-      band: span.slice.band,
-      source_start: span.slice.start,
-      source_length: span.slice.length,
-      start: span.start,
-      length: span.length,
-    })
+    for index in 0..span.strip_count() { strips.push(span.strip(index)) }
   }
 
   strips
+}
+
+pub fn each_strip<E>(spans: [Span], visit: fn(Strip) fails E) fails E {
+  for span in spans {
+    for index in 0..span.strip_count() { visit(span.strip(index)) }
+  }
 }
