@@ -22,3 +22,5 @@
 - Motifs shrink along with the corners, but never below one unit.
 - Lengths are rounded down as they shrink, so equal corners stay equal. The few units that this
   leaves over go to the flexible bands.
+- If a centered ornament leaves an odd number of units, the extra one goes to the right or below.
+  It never changes a count of whole repeats.

@@ -7,6 +7,7 @@ import ./run { fixed_length, place_run }
 import ./span { Span }
 
 pub type Axis {
+  pub readonly bands: List<Band>,
   slices: List<Slice>,
   pub readonly artwork_length: Length,
   // The shortest target in which the fixed parts keep their size.
@@ -14,24 +15,80 @@ pub type Axis {
 }
 
 pub fn Axis.new(direction: Direction, bands: [Band], origin: Int) -> Axis {
-  var slices = List<Slice>(), artwork_length = 0
+  slices = locate(direction, bands, origin)
+  if not can_grow(slices) { fail FrameError.nothing_flexible(direction) }
+  check_center(bands, slices)
+  Axis {
+    bands,
+    slices,
+    artwork_length: slices.sum(slice => slice.length),
+    min_length: Length.of(needed_length(slices)) else fail FrameError.artwork_out_of_range,
+  }
+}
+
+fn locate(direction: Direction, bands: [Band], origin: Int) -> List<Slice> {
+  var slices = List<Slice>(), offset = 0
   for index, band in bands {
-    kind = kind_of(band)
     length = band.length()
-    if length < 0 or (length == 0 and kind is not :fixed) {
+    if length < 0 or (length == 0 and band is not :fixed(_)) {
       fail FrameError.bad_length(direction, index)
     }
 
-    end = artwork_length.checked_add(length) else fail FrameError.artwork_out_of_range
+    end = offset.checked_add(length) else fail FrameError.artwork_out_of_range
     if origin.checked_add(end) is none { fail FrameError.artwork_out_of_range }
-    slices.push(Slice { band: index, kind, start: origin + artwork_length, length })
-    artwork_length = end
+    slices.push(Slice { band: index, kind: kind_of(band), start: origin + offset, length })
+    offset = end
   }
 
-  if not slices.any(slice => slice.kind.is_flexible) { fail FrameError.nothing_flexible(direction) }
-  Axis { slices, artwork_length, min_length: fixed_length(slices) }
+  slices
+}
+
+fn check_center(bands: [Band], slices: [Slice]) {
+  for at, band in bands {
+    if band is :ornament(ornament) and ornament.is_centered {
+      if find_center(slices) != at { fail FrameError.center_taken(ornament.name) }
+      if not (can_grow(slices[..at]) and can_grow(slices[at + 1..])) {
+        fail FrameError.cannot_center(ornament.name)
+      }
+    }
+  }
+}
+
+fn can_grow(slices: [Slice]) -> Bool { slices.any(slice => slice.kind.is_flexible) }
+
+fn find_center(slices: [Slice]) -> Int? { slices.find_where(slice => slice.kind is :centered) }
+
+// The shortest target that holds the fixed slices at full size. Around a centered ornament, each
+// side needs as much room as the longer one.
+fn needed_length(slices: [Slice]) -> i128 {
+  center = find_center(slices) else return fixed_length(slices)
+  longer_side = max(fixed_length(slices[..center]), fixed_length(slices[center + 1..]))
+  2 * i128(longer_side) + slices[center].length
 }
 
 pub fn Axis.place(self, start: Int, length: Length, scale: Scale) -> List<Span> {
-  place_run(@slices, start, length, scale)
+  slices = @slices
+  center = find_center(slices) else return place_run(slices, start, length, length, scale)
+
+  middle = scale.apply(slices[center].length)
+  before = (length - middle) / 2
+  after = length - middle - before
+
+  // Both sides count their repeats from `before`, so that an odd unit never gives one side of a
+  // symmetric frame a motif more than the other.
+  var spans = place_run(slices[..center], start, before, before, scale)
+  spans.push(Span {
+    slice: slices[center],
+    start: start + before,
+    length: middle,
+    tiling: :copies(1),
+  })
+
+  spans.append(place_run(slices[center + 1..], start + before + middle, after, before, scale))
+  spans
+}
+
+// The name of the ornament that a span shows, if it shows one.
+pub fn Axis.ornament_name(self, span: Span) -> Str? {
+  if @bands[span.slice.band] is :ornament(ornament) { ornament.name } else { none }
 }

@@ -13,15 +13,27 @@ pub type Band =
   // Is one motif, which repeats a whole number of times. If it has to, it's scaled to fill the
   // band.
   | whole_repeats(Int)
+  // Is fixed, and has a name.
+  | ornament(Ornament)
+
+pub data Ornament {
+  // No two of a frame's ornaments may have the same name.
+  name: Text,
+  length: Int,
+  // One column and one row may be centered. Any other ornament goes where its neighbors put it.
+  is_centered: Bool = true,
+}
 
 pub fn Band.length(self) -> Int {
   match self {
     :fixed(length) | :stretch(length) | :repeat(length) | :whole_repeats(length) => length
+    :ornament(ornament) => ornament.length
   }
 }
 
 pub table Kind  | is_flexible: Bool {
   fixed         | false
+  centered      | false
   stretch       | true
   repeat        | true
   whole_repeats | true
@@ -33,9 +45,10 @@ pub fn kind_of(band: Band) -> Kind {
     :stretch(_) => :stretch
     :repeat(_) => :repeat
     :whole_repeats(_) => :whole_repeats
+    :ornament(ornament) => if ornament.is_centered { :centered } else { :fixed }
   }
 }
 
 // A band that has been checked, and located in the artwork. `band` is its index in the user's list.
 pub data Slice { band: Size, kind: Kind, start: Int, length: Length }
-  where length >= 1 or kind is :fixed
+  where length >= 1 or not kind.is_flexible

@@ -3,10 +3,15 @@
 pub type Direction = columns | rows
 
 pub type FrameError =
-  // The band at this index has no length. Only a fixed band may be empty.
+  // The band at this index has no length. Only a `:fixed` band may be empty.
   | bad_length(Direction, Int)
   // Nothing could take up the slack in a larger target.
   | nothing_flexible(Direction)
+  // One side of this centered ornament couldn't grow, so the ornament would drift off center.
+  | cannot_center(Text)
+  // This is the second centered ornament among the columns, or among the rows.
+  | center_taken(Text)
+  | duplicate_name(Text)
   | artwork_out_of_range
 
 FrameError is Shown {
@@ -15,6 +20,9 @@ FrameError is Shown {
       :bad_length(direction, index) =>
         "{direction.name}[{index}] needs a length of at least 1, or at least 0 if it's fixed"
       :nothing_flexible(direction) => "the {direction.name} need a band that stretches or repeats"
+      :cannot_center(name) => "{name} needs a band that stretches or repeats on each side of it"
+      :center_taken(name) => "{name} can't be centered, since another ornament is"
+      :duplicate_name(name) => "two ornaments are named {name}"
       :artwork_out_of_range => "the artwork's measurements don't fit in an Int"
     }
   }

@@ -16,6 +16,7 @@ pub type Band = band.Band
 pub type Direction = errors.Direction
 pub type FitError = errors.FitError
 pub type FrameError = errors.FrameError
+pub type Ornament = band.Ornament
 pub type Point = geometry.Point
 pub type Rect = geometry.Rect
 
@@ -26,10 +27,20 @@ pub type Frame { columns: Axis, rows: Axis, origin: Point }
 // is part of a sprite sheet, `origin` is its top left corner there.
 pub fn Frame.new(columns: [Band], rows: [Band], origin: Point = Point {}) -> Frame
     fails FrameError {
+  check_names(columns, rows)
   Frame {
     columns: Axis.new(:columns, columns, origin.x),
     rows: Axis.new(:rows, rows, origin.y),
     origin,
+  }
+}
+
+fn check_names(columns: [Band], rows: [Band]) {
+  var names = Set<Text>()
+  for band in columns + rows {
+    :ornament(ornament) = band else continue
+    if names.has(ornament.name) { fail FrameError.duplicate_name(ornament.name) }
+    names.add(ornament.name)
   }
 }
 
@@ -52,15 +63,34 @@ pub fn Frame.fit(self, target: Rect) -> Layout fails FitError {
   // Both axes use the one scale, so that the corners keep their shape as they shrink.
   across = Scale.to_fit(@columns.min_length, target.width)
   scale = across.smaller(Scale.to_fit(@rows.min_length, target.height))
-  Layout {
-    bounds: target,
-    columns: @columns.place(target.x, target.width, scale),
-    rows: @rows.place(target.y, target.height, scale),
+  columns = @columns.place(target.x, target.width, scale)
+  rows = @rows.place(target.y, target.height, scale)
+  Layout { bounds: target, ornaments: @ornament_areas(target, columns, rows), columns, rows }
+}
+
+fn Frame.ornament_areas(self, target: Rect, columns: [Span], rows: [Span]) -> Map<Text, Rect> {
+  var areas = Map<Text, Rect>()
+  for span in columns {
+    name = @columns.ornament_name(span) else continue
+    areas[name] = Rect { ..target, x: span.start, width: span.length }
   }
+
+  for span in rows {
+    name = @rows.ornament_name(span) else continue
+    areas[name] = Rect { ..target, y: span.start, height: span.length }
+  }
+
+  areas
 }
 
 // A frame at one size and position.
-pub type Layout { pub readonly bounds: Rect, columns: List<Span>, rows: List<Span> }
+pub type Layout {
+  pub readonly bounds: Rect,
+  // Where each ornament's band went. A column is as tall as the frame, and a row is as wide.
+  pub readonly ornaments: Map<Text, Rect>,
+  columns: List<Span>,
+  rows: List<Span>,
+}
 
 // Draw the picture's `source` rectangle into `destination`, scaling it if their sizes differ.
 // Neither is ever empty. `column` and `row` are the indexes of the bands that it comes from.

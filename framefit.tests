@@ -131,3 +131,44 @@ test "an empty target has no pieces, however long it is" {
   expect layout.piece_count() == 0 and layout.pieces() == []
   layout.each_piece(piece => { fail Enough { piece } })
 }
+
+const crest: Band = :ornament(Ornament { name: "crest", length: 20 })
+
+test "a centered ornament is in the middle, however the artwork was drawn around it" {
+  frame = Frame.new([:fixed(5), :stretch(1), crest, :stretch(50), :fixed(9)], plain)
+  layout = frame.fit(Rect { x: 10, y: 7, width: 101, height: 3 })
+  expect layout.ornaments.get("crest") == Rect { x: 50, y: 7, width: 20, height: 3 }
+  expect layout.pieces().map(piece => piece.destination.width) == [5, 35, 20, 32, 9]
+}
+
+test "a row can be an ornament too" {
+  layout = Frame.new(plain, [:stretch(1), crest, :stretch(3)]).fit(Rect { width: 4, height: 60 })
+  expect layout.ornaments.get("crest") == Rect { y: 20, width: 4, height: 20 }
+}
+
+test "an odd unit doesn't give one side more motifs than the other" {
+  expect widths([:whole_repeats(10), crest, :whole_repeats(10)], 69) == [12, 12, 20, 12, 13]
+}
+
+test "the fixed parts shrink once the longer side no longer fits beside a centered ornament" {
+  lopsided: List<Band> = [:fixed(30), :stretch(1), crest, :stretch(1), :fixed(10)]
+  expect Frame.new(lopsided, plain).min_width() == 80
+  expect widths(lopsided, 80) == [30, 20, 20, 10]
+  expect widths(lopsided, 40) == [15, 10, 10, 5]
+}
+
+test "an ornament that isn't centered moves with the bands around it" {
+  tail: Band = :ornament(Ornament { name: "tail", length: 6, is_centered: false })
+  layout = Frame.new([:stretch(1), tail, :stretch(3)], plain).fit(Rect { width: 46, height: 1 })
+  expect layout.ornaments.get("tail") == Rect { x: 10, width: 6, height: 1 }
+}
+
+test "ornaments that couldn't be centered or told apart are refused" {
+  seal: Band = :ornament(Ornament { name: "seal", length: 4 })
+  gap: Band = :stretch(1)
+  expect Frame.new([:fixed(1), crest, gap], plain) fails FrameError.cannot_center("crest")
+  expect Frame.new(plain, [gap, crest]) fails FrameError.cannot_center("crest")
+  expect Frame.new([gap, crest, gap, seal, gap], plain) fails FrameError.center_taken("seal")
+  expect Frame.new([gap, seal, gap], [gap, seal, gap]) fails FrameError.duplicate_name("seal")
+  expect Frame.new([:fixed(huge / 2), gap, seal, gap], plain) fails FrameError.artwork_out_of_range
+}

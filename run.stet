@@ -15,8 +15,15 @@ fn shrunk_length(slices: [Slice], scale: Scale) -> Length {
 
 // Fills `room` from `start`. The flexible slices share the slack in proportion to their lengths in
 // the artwork, so a frame that's fitted to its artwork's size comes out just as it was drawn.
-pub fn place_run(slices: [Slice], start: Int, room: Length, scale: Scale) -> List<Span> {
-  repeats = choose_repeats(slices, room - shrunk_length(slices, scale), scale)
+// The repeats are counted as if the room were just `counted_room`.
+pub fn place_run(
+  slices: [Slice],
+  start: Int,
+  room: Length,
+  counted_room: Length,
+  scale: Scale,
+) -> List<Span> {
+  repeats = choose_repeats(slices, counted_room - shrunk_length(slices, scale), scale)
   reserved: List<Length> = slices.map(slice => reserved_length(slice, repeats, scale))
   weights: List<Length> = slices.map(slice => weight(slice, repeats))
   shares = share_out(room - reserved.sum(), weights)
@@ -54,7 +61,7 @@ fn motif(slice: Slice, scale: Scale) -> Positive { max(scale.apply(slice.length)
 // What a slice gets before the rest of the room is shared out.
 fn reserved_length(slice: Slice, repeats: Repeats, scale: Scale) -> Length {
   match slice.kind {
-    :fixed => scale.apply(slice.length)
+    :fixed | :centered => scale.apply(slice.length)
     :stretch | :repeat => 0
     :whole_repeats => if repeats is :exact(count) { count * motif(slice, scale) } else { 0 }
   }
@@ -63,7 +70,7 @@ fn reserved_length(slice: Slice, repeats: Repeats, scale: Scale) -> Length {
 // A slice's part in what's shared out.
 fn weight(slice: Slice, repeats: Repeats) -> Length {
   match slice.kind {
-    :fixed => 0
+    :fixed | :centered => 0
     :stretch | :repeat => slice.length
     :whole_repeats => if repeats is :scaled(_) { slice.length } else { 0 }
   }
@@ -71,7 +78,7 @@ fn weight(slice: Slice, repeats: Repeats) -> Length {
 
 fn tiling(slice: Slice, repeats: Repeats, scale: Scale) -> Tiling {
   match slice.kind {
-    :fixed | :stretch => :copies(1)
+    :fixed | :centered | :stretch => :copies(1)
     :repeat => :pitch(motif(slice, scale))
     :whole_repeats => match repeats {
       :exact(count) | :scaled(count) => :copies(count)
