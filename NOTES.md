@@ -24,3 +24,6 @@
   leaves over go to the flexible bands.
 - If a centered ornament leaves an odd number of units, the extra one goes to the right or below.
   It never changes a count of whole repeats.
+- Only the target's width decides which columns are dropped, and only its height which rows. They're
+  measured at full size, even when the other axis is making everything shrink.
+- When an ornament is dropped, the bands on its two sides meet, but each still repeats by itself.

@@ -1,16 +1,18 @@
 // A frame's columns, or its rows. The two are laid out separately, and share only a scale.
 
-import ./band { Band, Slice, kind_of }
+import ./band { Band, Slice, kind_of, threshold_of }
 import ./errors { Direction, FrameError }
 import ./lengths { Length, Scale }
 import ./run { fixed_length, place_run }
 import ./span { Span }
 
 pub type Axis {
-  pub readonly bands: List<Band>,
+  bands: List<Band>,
   slices: List<Slice>,
+  // The thresholds of the optional slices, in rising order.
+  thresholds: List<Int>,
   pub readonly artwork_length: Length,
-  // The shortest target in which the fixed parts keep their size.
+  // The shortest target in which the required parts keep their size.
   pub readonly min_length: Length,
 }
 
@@ -18,11 +20,15 @@ pub fn Axis.new(direction: Direction, bands: [Band], origin: Int) -> Axis {
   slices = locate(direction, bands, origin)
   if not can_grow(slices) { fail FrameError.nothing_flexible(direction) }
   check_center(bands, slices)
+
+  // Dropping ornaments never makes this longer, so it's the only one that needs checking.
+  if needed_length(slices) > Int.max_value() { fail FrameError.artwork_out_of_range }
   Axis {
+    thresholds: slices.filter_map(slice => slice.threshold).sorted(),
     bands,
     slices,
     artwork_length: slices.sum(slice => slice.length),
-    min_length: Length.of(needed_length(slices)) else fail FrameError.artwork_out_of_range,
+    min_length: Length(needed_length(keeping(slices, none))),
   }
 }
 
@@ -36,7 +42,14 @@ fn locate(direction: Direction, bands: [Band], origin: Int) -> List<Slice> {
 
     end = offset.checked_add(length) else fail FrameError.artwork_out_of_range
     if origin.checked_add(end) is none { fail FrameError.artwork_out_of_range }
-    slices.push(Slice { band: index, kind: kind_of(band), start: origin + offset, length })
+    slices.push(Slice {
+      band: index,
+      kind: kind_of(band),
+      start: origin + offset,
+      length,
+      threshold: threshold_of(band),
+    })
+
     offset = end
   }
 
@@ -66,8 +79,25 @@ fn needed_length(slices: [Slice]) -> i128 {
   2 * i128(longer_side) + slices[center].length
 }
 
+// The required slices, and the optional ones whose thresholds are at most `cutoff`.
+fn keeping(slices: [Slice], cutoff: Int?) -> List<Slice> {
+  slices.filter(slice => {
+    threshold = slice.threshold else return true
+    cutoff is some(highest) and threshold <= highest
+  })
+}
+
+// The slices that a target of this length shows.
+fn Axis.shown(self, length: Length) -> List<Slice> {
+  passed = @thresholds.partition_point(
+    cutoff => cutoff <= length and needed_length(keeping(@slices, cutoff)) <= length
+  )
+
+  keeping(@slices, @thresholds[..passed].last())
+}
+
 pub fn Axis.place(self, start: Int, length: Length, scale: Scale) -> List<Span> {
-  slices = @slices
+  slices = @shown(length)
   center = find_center(slices) else return place_run(slices, start, length, length, scale)
 
   middle = scale.apply(slices[center].length)

@@ -22,7 +22,19 @@ pub data Ornament {
   length: Int,
   // One column and one row may be centered. Any other ornament goes where its neighbors put it.
   is_centered: Bool = true,
+  presence: Presence = :required,
 }
+
+// When an ornament is dropped. If an axis hasn't room for all of its optional ornaments, those with
+// the highest `dropped_below` go first, and those with the same one go together, so that a matching
+// pair is never split.
+pub type Presence =
+  // Never. It shrinks along with the corners.
+  | required
+  // When the corners would have to shrink to make room for it. This is `dropped_below(0)`.
+  | optional
+  // Then too, and whenever the frame is narrower than this, or for a row, shorter.
+  | dropped_below(Int)
 
 pub fn Band.length(self) -> Int {
   match self {
@@ -49,6 +61,16 @@ pub fn kind_of(band: Band) -> Kind {
   }
 }
 
+// Returns none for a band that's never dropped.
+pub fn threshold_of(band: Band) -> Int? {
+  :ornament(ornament) = band else return none
+  match ornament.presence {
+    :required => none
+    :optional => 0
+    :dropped_below(length) => length
+  }
+}
+
 // A band that has been checked, and located in the artwork. `band` is its index in the user's list.
-pub data Slice { band: Size, kind: Kind, start: Int, length: Length }
+pub data Slice { band: Size, kind: Kind, start: Int, length: Length, threshold: Int? }
   where length >= 1 or not kind.is_flexible

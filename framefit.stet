@@ -18,30 +18,33 @@ pub type FitError = errors.FitError
 pub type FrameError = errors.FrameError
 pub type Ornament = band.Ornament
 pub type Point = geometry.Point
+pub type Presence = band.Presence
 pub type Rect = geometry.Rect
 
 // Artwork that has been marked up. Make one for each picture, and fit it as often as you like.
-pub type Frame { columns: Axis, rows: Axis, origin: Point }
+pub type Frame { columns: Axis, rows: Axis, origin: Point, ornament_names: List<Text> }
 
 // The columns run from left to right and the rows from top to bottom, with no gaps. If the artwork
 // is part of a sprite sheet, `origin` is its top left corner there.
 pub fn Frame.new(columns: [Band], rows: [Band], origin: Point = Point {}) -> Frame
     fails FrameError {
-  check_names(columns, rows)
   Frame {
     columns: Axis.new(:columns, columns, origin.x),
     rows: Axis.new(:rows, rows, origin.y),
     origin,
+    ornament_names: distinct_names(columns + rows),
   }
 }
 
-fn check_names(columns: [Band], rows: [Band]) {
+fn distinct_names(bands: [Band]) -> List<Text> {
   var names = Set<Text>()
-  for band in columns + rows {
+  for band in bands {
     :ornament(ornament) = band else continue
     if names.has(ornament.name) { fail FrameError.duplicate_name(ornament.name) }
     names.add(ornament.name)
   }
+
+  names.keys()
 }
 
 // The part of the picture that the bands cover. Every piece's source is inside it.
@@ -65,7 +68,9 @@ pub fn Frame.fit(self, target: Rect) -> Layout fails FitError {
   scale = across.smaller(Scale.to_fit(@rows.min_length, target.height))
   columns = @columns.place(target.x, target.width, scale)
   rows = @rows.place(target.y, target.height, scale)
-  Layout { bounds: target, ornaments: @ornament_areas(target, columns, rows), columns, rows }
+  ornaments = @ornament_areas(target, columns, rows)
+  dropped = @ornament_names.filter(name => not ornaments.has(name))
+  Layout { bounds: target, ornaments, dropped, columns, rows }
 }
 
 fn Frame.ornament_areas(self, target: Rect, columns: [Span], rows: [Span]) -> Map<Text, Rect> {
@@ -88,6 +93,8 @@ pub type Layout {
   pub readonly bounds: Rect,
   // Where each ornament's band went. A column is as tall as the frame, and a row is as wide.
   pub readonly ornaments: Map<Text, Rect>,
+  // The names of the optional ornaments that were left out.
+  pub readonly dropped: List<Text>,
   columns: List<Span>,
   rows: List<Span>,
 }

@@ -172,3 +172,47 @@ test "ornaments that couldn't be centered or told apart are refused" {
   expect Frame.new([gap, seal, gap], [gap, seal, gap]) fails FrameError.duplicate_name("seal")
   expect Frame.new([:fixed(huge / 2), gap, seal, gap], plain) fails FrameError.artwork_out_of_range
 }
+
+fn side_ornament(name: Str, length: Int, presence: Presence) -> Band {
+  :ornament(Ornament { name, length, is_centered: false, presence })
+}
+
+fn dropped(columns: [Band], width: Int) -> List<Text> {
+  Frame.new(columns, plain).fit(Rect { width, height: 1 }).dropped
+}
+
+test "an optional ornament is dropped before any corner shrinks" {
+  seal: Band = :ornament(Ornament { name: "seal", length: 20, presence: :optional })
+  columns: List<Band> = [:fixed(8), :stretch(1), seal, :stretch(1), :fixed(4)]
+  expect Frame.new(columns, plain).min_width() == 12
+  expect widths(columns, 36) == [8, 20, 4, 4] and dropped(columns, 36) == []
+  expect widths(columns, 35) == [8, 11, 12, 4] and dropped(columns, 35) == ["seal"]
+  expect widths(columns, 6) == [4, 2]
+}
+
+test "an ornament can be dropped while there's still room for it" {
+  columns: List<Band> = [:stretch(1), side_ornament("leaf", 5, :dropped_below(100))]
+  expect dropped(columns, 100) == []
+  expect dropped(columns, 99) == ["leaf"]
+}
+
+test "ornaments are dropped from the highest threshold down, and a pair goes together" {
+  columns: List<Band> = [
+    side_ornament("left", 10, :dropped_below(1)),
+    :stretch(1),
+    side_ornament("tail", 10, :optional),
+    side_ornament("pin", 2, :required),
+    side_ornament("right", 10, :dropped_below(1)),
+  ]
+
+  expect dropped(columns, 32) == []
+  expect dropped(columns, 31) == ["left", "right"]
+  expect dropped(columns, 12) == ["left", "right"]
+  expect dropped(columns, each(11, 0)) == ["left", "tail", "right"]
+}
+
+test "a frame that's squeezed from above keeps its optional columns, and shrinks them" {
+  frame = Frame.new([:stretch(1), side_ornament("leaf", 10, :optional)], nine_slice)
+  expect frame.fit(Rect { width: 30, height: 8 }).ornaments.get("leaf")
+    == Rect { x: 25, width: 5, height: 8 }
+}
