@@ -27,3 +27,5 @@
 - Only the target's width decides which columns are dropped, and only its height which rows. They're
   measured at full size, even when the other axis is making everything shrink.
 - When an ornament is dropped, the bands on its two sides meet, but each still repeats by itself.
+- Padding doesn't change when an ornament is dropped, and never makes the corners shrink. If it
+  doesn't fit, the content area is empty, and lies inside the frame.

@@ -3,6 +3,7 @@
 import ./band { Band, Slice, kind_of, threshold_of }
 import ./errors { Direction, FrameError }
 import ./lengths { Length, Scale }
+import ./padding { Padding }
 import ./run { fixed_length, place_run }
 import ./span { Span }
 
@@ -14,9 +15,10 @@ pub type Axis {
   pub readonly artwork_length: Length,
   // The shortest target in which the required parts keep their size.
   pub readonly min_length: Length,
+  pub readonly padding: Padding,
 }
 
-pub fn Axis.new(direction: Direction, bands: [Band], origin: Int) -> Axis {
+pub fn Axis.new(direction: Direction, bands: [Band], padding: (Int, Int)?, origin: Int) -> Axis {
   slices = locate(direction, bands, origin)
   if not can_grow(slices) { fail FrameError.nothing_flexible(direction) }
   check_center(bands, slices)
@@ -29,6 +31,11 @@ pub fn Axis.new(direction: Direction, bands: [Band], origin: Int) -> Axis {
     slices,
     artwork_length: slices.sum(slice => slice.length),
     min_length: Length(needed_length(keeping(slices, none))),
+    padding: if padding is some((before, after)) {
+      checked_padding(before, after)
+    } else {
+      border(slices)
+    },
   }
 }
 
@@ -65,6 +72,19 @@ fn check_center(bands: [Band], slices: [Slice]) {
       }
     }
   }
+}
+
+fn checked_padding(before: Int, after: Int) -> Padding {
+  if before < 0 or after < 0 { fail FrameError.negative_padding }
+  if before.checked_add(after) is none { fail FrameError.artwork_out_of_range }
+  Padding { before, after }
+}
+
+// All that lies outside the first and last flexible slices.
+fn border(slices: [Slice]) -> Padding {
+  first = slices.find_where(slice => slice.kind.is_flexible) else panic("the axis can grow")
+  last = slices.find_last_where(slice => slice.kind.is_flexible) else panic("the axis can grow")
+  Padding { before: fixed_length(slices[..first]), after: fixed_length(slices[last + 1..]) }
 }
 
 fn can_grow(slices: [Slice]) -> Bool { slices.any(slice => slice.kind.is_flexible) }

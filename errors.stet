@@ -12,6 +12,7 @@ pub type FrameError =
   // This is the second centered ornament among the columns, or among the rows.
   | center_taken(Text)
   | duplicate_name(Text)
+  | negative_padding
   | artwork_out_of_range
 
 FrameError is Shown {
@@ -23,6 +24,7 @@ FrameError is Shown {
       :cannot_center(name) => "{name} needs a band that stretches or repeats on each side of it"
       :center_taken(name) => "{name} can't be centered, since another ornament is"
       :duplicate_name(name) => "two ornaments are named {name}"
+      :negative_padding => "the padding is negative"
       :artwork_out_of_range => "the artwork's measurements don't fit in an Int"
     }
   }

@@ -10,12 +10,14 @@ import ./band
 import ./errors
 import ./geometry
 import ./lengths { Scale }
+import ./padding { Extent }
 import ./span { Span, Strip, each_strip, strips_of }
 
 pub type Band = band.Band
 pub type Direction = errors.Direction
 pub type FitError = errors.FitError
 pub type FrameError = errors.FrameError
+pub type Insets = geometry.Insets
 pub type Ornament = band.Ornament
 pub type Point = geometry.Point
 pub type Presence = band.Presence
@@ -24,13 +26,25 @@ pub type Rect = geometry.Rect
 // Artwork that has been marked up. Make one for each picture, and fit it as often as you like.
 pub type Frame { columns: Axis, rows: Axis, origin: Point, ornament_names: List<Text> }
 
-// The columns run from left to right and the rows from top to bottom, with no gaps. If the artwork
-// is part of a sprite sheet, `origin` is its top left corner there.
-pub fn Frame.new(columns: [Band], rows: [Band], origin: Point = Point {}) -> Frame
-    fails FrameError {
+// The columns run from left to right and the rows from top to bottom, with no gaps.
+//
+// `padding` is the distance from the frame's outer edges to its content. Without it, the content
+// runs from the first flexible band to the last. If the artwork is part of a sprite sheet, `origin`
+// is its top left corner there.
+pub fn Frame.new(
+  columns: [Band],
+  rows: [Band],
+  padding: Insets? = none,
+  origin: Point = Point {},
+) -> Frame fails FrameError {
   Frame {
-    columns: Axis.new(:columns, columns, origin.x),
-    rows: Axis.new(:rows, rows, origin.y),
+    columns: Axis.new(
+      :columns,
+      columns,
+      padding.map(insets => (insets.left, insets.right)),
+      origin.x,
+    ),
+    rows: Axis.new(:rows, rows, padding.map(insets => (insets.top, insets.bottom)), origin.y),
     origin,
     ornament_names: distinct_names(columns + rows),
   }
@@ -70,7 +84,31 @@ pub fn Frame.fit(self, target: Rect) -> Layout fails FitError {
   rows = @rows.place(target.y, target.height, scale)
   ornaments = @ornament_areas(target, columns, rows)
   dropped = @ornament_names.filter(name => not ornaments.has(name))
-  Layout { bounds: target, ornaments, dropped, columns, rows }
+  content = rect_of(
+    @columns.padding.inside(horizontal(target), scale),
+    @rows.padding.inside(vertical(target), scale),
+  )
+
+  Layout { bounds: target, content, ornaments, dropped, columns, rows }
+}
+
+// Lays out the smallest frame that has room for `content` and keeps its corners at full size. The
+// content stays where it is, and the layout's `bounds` say where the frame went.
+pub fn Frame.surround(self, content: Rect) -> Layout fails FitError {
+  if content.width < 0 or content.height < 0 { fail FitError.negative_size }
+
+  across =
+    @columns.padding.around(horizontal(content), @min_width()) else fail FitError.out_of_range
+  down = @rows.padding.around(vertical(content), @min_height()) else fail FitError.out_of_range
+  @fit(rect_of(across, down))
+}
+
+fn horizontal(rect: Rect) -> Extent { Extent { start: rect.x, length: rect.width } }
+
+fn vertical(rect: Rect) -> Extent { Extent { start: rect.y, length: rect.height } }
+
+fn rect_of(across: Extent, down: Extent) -> Rect {
+  Rect { x: across.start, y: down.start, width: across.length, height: down.length }
 }
 
 fn Frame.ornament_areas(self, target: Rect, columns: [Span], rows: [Span]) -> Map<Text, Rect> {
@@ -91,6 +129,8 @@ fn Frame.ornament_areas(self, target: Rect, columns: [Span], rows: [Span]) -> Ma
 // A frame at one size and position.
 pub type Layout {
   pub readonly bounds: Rect,
+  // What the padding leaves for content. It's empty if the padding takes up the whole frame.
+  pub readonly content: Rect,
   // Where each ornament's band went. A column is as tall as the frame, and a row is as wide.
   pub readonly ornaments: Map<Text, Rect>,
   // The names of the optional ornaments that were left out.

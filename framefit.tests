@@ -216,3 +216,53 @@ test "a frame that's squeezed from above keeps its optional columns, and shrinks
   expect frame.fit(Rect { width: 30, height: 8 }).ornaments.get("leaf")
     == Rect { x: 25, width: 5, height: 8 }
 }
+
+const uneven = Insets { left: 10, top: 2, right: 30, bottom: 4 }
+
+test "by default, the content runs from the first flexible band to the last" {
+  frame = Frame.new([:fixed(3), :fixed(2), :stretch(1), crest, :repeat(4), :fixed(7)], nine_slice)
+  expect frame.fit(Rect { width: 100, height: 50 }).content
+    == Rect { x: 5, y: 8, width: 88, height: 34 }
+}
+
+test "padding is measured from the outer edges, and shrinks with the corners" {
+  frame = Frame.new(nine_slice, nine_slice, uneven)
+  expect frame.fit(Rect { x: 1, y: 1, width: 100, height: 50 }).content
+    == Rect { x: 11, y: 3, width: 60, height: 44 }
+
+  expect frame.fit(Rect { width: 100, height: 8 }).content
+    == Rect { x: 5, y: 1, width: 80, height: 5 }
+}
+
+test "padding that doesn't fit leaves an empty content area inside the frame" {
+  expect Frame.new(nine_slice, nine_slice, uneven).fit(Rect { width: 20, height: 20 }).content
+    == Rect { x: 5, y: 2, width: 0, height: 14 }
+}
+
+test "a frame goes around content without moving it" {
+  text = Rect { x: 50, y: 60, width: 70, height: 12 }
+  layout = Frame.new(nine_slice, nine_slice, uneven).surround(text)
+  expect layout.bounds == Rect { x: 40, y: 58, width: 110, height: 18 }
+  expect layout.content == text
+}
+
+test "a frame around very small content keeps its corners, and has the content in the middle" {
+  layout = Frame.new(nine_slice, nine_slice, Insets.all(2)).surround(Rect { width: 4, height: 0 })
+  expect layout.bounds == Rect { x: -6, y: -8, width: 16, height: 16 }
+  expect layout.content == Rect { x: -4, y: -6, width: 12, height: 12 }
+}
+
+test "padding and content that are out of range are refused" {
+  expect Frame.new(plain, plain, Insets { bottom: -1 }) fails FrameError.negative_padding
+  expect Frame.new(plain, plain, Insets.all(huge)) fails FrameError.artwork_out_of_range
+
+  frame = Frame.new(nine_slice, nine_slice)
+  expect frame.surround(Rect { width: 1, height: -1 }) fails FitError.negative_size
+  expect frame.surround(
+    each(
+      Rect { width: huge, height: 1 },
+      Rect { x: Int.min_value(), width: 1, height: 1 },
+      Rect { y: huge - 5, width: 1, height: 1 },
+    )
+  ) fails FitError.out_of_range
+}

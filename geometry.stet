@@ -5,6 +5,13 @@ pub data Point { x: Int = 0, y: Int = 0 }
 // Includes its left and top edges, but not its right and bottom ones.
 pub data Rect { x: Int = 0, y: Int = 0, width: Int, height: Int }
 
+// A distance inward from each edge of a rectangle.
+pub data Insets { left: Int = 0, top: Int = 0, right: Int = 0, bottom: Int = 0 }
+
+pub fn Insets.all(distance: Int) -> Insets {
+  Insets { left: distance, top: distance, right: distance, bottom: distance }
+}
+
 // Whether the right and bottom edges fit in an Int.
 pub fn Rect.is_in_range(self) -> Bool {
   @x.checked_add(@width) is not none and @y.checked_add(@height) is not none

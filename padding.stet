@@ -1,0 +1,30 @@
+// The distance from a frame's edges to its content, along one axis.
+
+import ./lengths { Length, Scale, portion }
+
+pub data Padding { before: Length, after: Length } where before <= Int.max_value() - after
+
+// A stretch of one axis.
+pub data Extent { start: Int, length: Length }
+
+// What's left of `frame` for content. The padding shrinks along with the corners. If it still
+// doesn't fit, the content is empty, and lies where it divides the frame as the two paddings would.
+pub fn Padding.inside(self, frame: Extent, scale: Scale) -> Extent {
+  before = scale.apply(@before)
+  both = before + scale.apply(@after)
+  if both <= frame.length {
+    return Extent { start: frame.start + before, length: frame.length - both }
+  }
+
+  Extent { start: frame.start + portion(frame.length, before, both), length: 0 }
+}
+
+// The shortest frame of at least `min_length` that has room for `content`, with any spare room
+// split evenly around it. Returns none if its ends wouldn't fit in an Int.
+pub fn Padding.around(self, content: Extent, min_length: Length) -> Extent? {
+  padded = try content.length.checked_add(@before + @after)
+  length = max(padded, min_length)
+  start = try content.start.checked_sub(@before + (length - padded) / 2)
+  if start.checked_add(length) is none { return none }
+  Extent { start, length }
+}
