@@ -1,0 +1,267 @@
+// Tries the rules in NOTES.md on generated frames. It sees only what a user would, and works out
+// what to expect from the markup alone.
+
+import framefit { Band, Frame, Insets, Layout, Ornament, Piece, Point, Presence, Rect }
+
+type Short = Int where 1 <= it <= 12
+type Side = Int where 0 <= it <= 90
+type Flexible = stretch(Short) | repeat(Short) | whole(Short)
+type Need = required | optional | below(Side)
+type Mark = fixed(Short) | flexible(Flexible) | ornament(Short, Need)
+type Marks = List<Mark> where it.size <= 2
+
+// Every value of these types is valid markup, since each half has a flexible band.
+data Half { outer: Marks, flexible: Flexible, inner: Marks }
+data Markup { first: Half, second: (Short, Need, Half)? }
+
+fn Markup.bands(self, prefix: Str, unit: Int = 1) -> List<Band> {
+  var bands = List<Band>()
+  for mark in @first.marks() { bands.push(mark.band("{prefix}{bands.size}", unit)) }
+  if @second is some((length, need, half)) {
+    bands.push(:ornament(Ornament {
+      name: prefix,
+      length: length * unit,
+      presence: need.presence(),
+    }))
+
+    for mark in half.marks().reversed() { bands.push(mark.band("{prefix}{bands.size}", unit)) }
+  }
+
+  bands
+}
+
+fn Half.marks(self) -> List<Mark> {
+  var marks: List<Mark> = copy @outer[..]
+  marks.push(:flexible(@flexible))
+  marks.extend(@inner)
+  marks
+}
+
+fn Mark.band(self, name: Str, unit: Int) -> Band {
+  match self {
+    :fixed(length) => :fixed(length * unit)
+    :flexible(:stretch(length)) => :stretch(length * unit)
+    :flexible(:repeat(length)) => :repeat(length * unit)
+    :flexible(:whole(length)) => :whole_repeats(length * unit)
+    :ornament(length, need) => :ornament(Ornament {
+      name,
+      length: length * unit,
+      is_centered: false,
+      presence: need.presence(),
+    })
+  }
+}
+
+fn Need.presence(self) -> Presence {
+  match self {
+    :required => :required
+    :optional => :optional
+    :below(length) => :dropped_below(length)
+  }
+}
+
+fn is_fixed(band: Band) -> Bool { band is :fixed(_) | :ornament(_) }
+
+fn is_optional(band: Band) -> Bool {
+  band is :ornament(ornament) and ornament.presence is not :required
+}
+
+fn is_centered(band: Band) -> Bool { band is :ornament(ornament) and ornament.is_centered }
+
+fn is_dropped(band: Band, layout: Layout) -> Bool {
+  band is :ornament(ornament) and layout.dropped.has(ornament.name)
+}
+
+// The room that the fixed parts need, with a centered ornament in the middle.
+fn room_needed(bands: [Band]) -> Int {
+  center =
+    bands.find_where(is_centered) else return bands.filter(is_fixed).sum(band => band.length())
+  2 * max(room_needed(bands[..center]), room_needed(bands[center + 1..])) + bands[center].length()
+}
+
+// What a fixed band should measure, if it isn't dropped.
+fn shrunk(length: Int, columns: [Band], rows: [Band], target: Rect) -> Int {
+  var result = length
+  for (bands, room) in [(columns, target.width), (rows, target.height)] {
+    needed = room_needed(bands.filter(band => not is_optional(band)))
+    if needed > room { result = min(result, Int(i128(length) * room / needed)) }
+  }
+
+  result
+}
+
+// A piece, as seen along one axis.
+data Part { band: Int, source: Int, source_length: Int, start: Int, length: Int }
+
+// Checks one axis, given the pieces along its first row or column.
+fn check_axis(bands: [Band], parts: [Part], room: Int, layout: Layout, expected: fn(Int) -> Int) {
+  var end = 0
+  for part in parts {
+    expect part.start == end and part.length > 0
+    end += part.length
+  }
+
+  expect end == room and parts.map(part => part.band).is_sorted()
+
+  var source = 0
+  for index, band in bands {
+    own = parts.filter(part => part.band == index)
+    for at, part in own {
+      expect part.source == source and 0 < part.source_length <= band.length()
+      if band is not :repeat(_) or at < own.size - 1 { expect part.source_length == band.length() }
+
+      if band is :whole_repeats(_) { expect (part.length - own[0].length).abs() <= 1 }
+      if is_centered(band) { expect (room - part.length - 2 * part.start) is 0 | 1 }
+    }
+
+    if is_dropped(band, layout) {
+      expect is_optional(band) and own.is_empty()
+    } else if is_fixed(band) {
+      expect own.size <= 1 and own.sum(part => part.length) == expected(band.length())
+    }
+
+    source += band.length()
+  }
+}
+
+fn check_layout(columns: [Band], rows: [Band], target: Rect) {
+  layout = Frame.new(columns, rows).fit(target)
+  pieces = layout.pieces()
+  expect layout.piece_count() == pieces.size
+  expect contains(target, layout.content)
+  if target.width == 0 or target.height == 0 {
+    expect pieces.is_empty()
+    return
+  }
+
+  across = pieces.filter(piece => piece.destination.y == target.y).map(piece => Part {
+    band: piece.column,
+    source: piece.source.x,
+    source_length: piece.source.width,
+    start: piece.destination.x - target.x,
+    length: piece.destination.width,
+  })
+
+  down = pieces.filter(piece => piece.destination.x == target.x).map(piece => Part {
+    band: piece.row,
+    source: piece.source.y,
+    source_length: piece.source.height,
+    start: piece.destination.y - target.y,
+    length: piece.destination.height,
+  })
+
+  check_axis(columns, across, target.width, layout, length => shrunk(length, columns, rows, target))
+  check_axis(rows, down, target.height, layout, length => shrunk(length, columns, rows, target))
+}
+
+fn contains(outer: Rect, inner: Rect) -> Bool {
+  inner.width >= 0
+    and inner.height >= 0
+    and outer.x <= inner.x
+    and inner.x + inner.width <= outer.x + outer.width
+    and outer.y <= inner.y
+    and inner.y + inner.height <= outer.y + outer.height
+}
+
+test "every band is drawn as it was marked" (
+  across: Markup,
+  down: Markup,
+  width: Side,
+  height: Side,
+  x: i8,
+  y: i8,
+) {
+  check_layout(across.bands("column"), down.bands("row"), Rect { x, y, width, height })
+}
+
+test "the rules hold at the far end of an Int" (
+  across: Markup,
+  down: Markup,
+  less: Side,
+  divisor: Short,
+) {
+  unit = Int.max_value() / 160  // No markup is longer than 132 units.
+  target = Rect {
+    x: less,
+    y: Int.min_value(),
+    width: Int.max_value() - less,
+    height: Int.max_value() / divisor,
+  }
+
+  check_layout(across.bands("column", unit), down.bands("row", unit), target)
+}
+
+test "painting the pieces paints each pixel once" (
+  across: Markup,
+  down: Markup,
+  width: Side,
+  height: Side,
+) {
+  layout = Frame.new(across.bands("column"), down.bands("row")).fit(Rect { width, height })
+  var coats = List.filled(width * height, 0), visited = List<Piece>()
+  layout.each_piece(piece => {
+    visited.push(piece)
+    area = piece.destination
+    expect contains(layout.bounds, area)
+    for y in area.y..area.y + area.height {
+      for x in area.x..area.x + area.width { coats[y * width + x] += 1 }
+    }
+  })
+
+  expect coats.all(count => count == 1)
+  expect visited == layout.pieces()
+}
+
+test "a frame at its artwork's size is just the artwork" (half: Half, center: Short, origin: Side) {
+  bands = Markup { first: half, second: (center, :required, half) }.bands("column")
+  frame = Frame.new(bands, [:stretch(5)], origin: Point { x: origin, y: -origin })
+  layout = frame.fit(frame.artwork())
+  if layout.dropped.is_empty() {
+    expect layout.pieces().all(piece => piece.source == piece.destination)
+  }
+}
+
+// Returns the band's threshold, if it's optional.
+fn threshold(band: Band) -> Int? {
+  :ornament(ornament) = band else return none
+  if ornament.presence is :dropped_below(length) {
+    length
+  } else if is_optional(band) {
+    0
+  } else {
+    none
+  }
+}
+
+test "an ornament is shown exactly when it fits beside all that outrank it" (
+  across: Markup,
+  width: Side,
+) {
+  bands = across.bands("column")
+  layout = Frame.new(bands, [:stretch(1)]).fit(Rect { width, height: 1 })
+  for band in bands {
+    own = threshold(band) else continue
+    rivals = bands.filter(other => (threshold(other) else own) <= own)
+    expect is_dropped(band, layout) == (width < own or width < room_needed(rivals))
+  }
+}
+
+test "a frame around content is the smallest that has room and keeps its corners" (
+  across: Markup,
+  down: Markup,
+  sides: [Short; 4],
+  width: Side,
+  height: Side,
+) {
+  columns = across.bands("column")
+  rows = down.bands("row")
+  padding = Insets { left: sides[0], top: sides[1], right: sides[2], bottom: sides[3] }
+  content = Rect { x: 3, y: -4, width, height }
+  layout = Frame.new(columns, rows, padding).surround(content)
+  expect contains(layout.content, content)
+
+  min_width = room_needed(columns.filter(band => not is_optional(band)))
+  min_height = room_needed(rows.filter(band => not is_optional(band)))
+  expect layout.bounds.width == max(width + padding.left + padding.right, min_width)
+  expect layout.bounds.height == max(height + padding.top + padding.bottom, min_height)
+}
