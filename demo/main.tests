@@ -1,0 +1,42 @@
+import system { FakeLog, FakeStdout }
+
+const expected = """
+  ╭─────╮
+  │ Hi! │
+  ╰╮ ╭──╯
+   │/
+  ╭───────────────────────────╮
+  │ Drawn once,               │
+  │ and needed at every size. │
+  ╰────╮ ╭────────────────────╯
+       │/
+  ╔═╗                     ╭─◆─╮                     ╔═╗
+  ╚═╬═══<>══<>══<>══<>════╯   ╰═══<>══<>══<>══<>════╬═╝
+    ║                                               ║
+    ◇                                               ◇
+    ║                                               ║
+    ◇                                               ◇
+    ║                                               ║
+    ║                                               ║
+  ╔═╬═══<>══<>══<>══<>═════╡§╞════<>══<>══<>══<>════╬═╗
+  ╚═╝                                               ╚═╝
+  ╔═╗          ╭─◆─╮          ╔═╗
+  ╚═╬══<>══<>══╯   ╰══<>══<>══╬═╝
+    ║                         ║
+    ◇                         ◇
+    ║                         ║
+  ╔═╬══<>══<>═══╡§╞═══<>══<>══╬═╗
+  ╚═╝                         ╚═╝
+  ╔═╗              ╔═╗
+  ╚═╬══<>═════<>═══╬═╝
+    ║              ║
+  ╔═╬══<>═════<>═══╬═╗
+  ╚═╝              ╚═╝
+  """
+
+test "the demo draws two bubbles and three certificates" {
+  var stdout = FakeStdout.new()
+  code = with Console = edit stdout, Log = FakeLog.new() { main() }
+  expect code == 0
+  expect stdout.out.utf8_lossy() == "{expected}\n"
+}
