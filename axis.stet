@@ -5,7 +5,7 @@ import ./errors { Direction, FrameError }
 import ./lengths { Length, Scale }
 import ./padding { Padding }
 import ./run { fixed_length, place_run }
-import ./span { Span }
+import ./span { Span, covers_exactly }
 
 pub type Axis {
   bands: List<Band>,
@@ -117,6 +117,8 @@ fn Axis.shown(self, length: Length) -> List<Slice> {
 }
 
 pub fn Axis.place(self, start: Int, length: Length, scale: Scale) -> List<Span> {
+  claim covers_exactly(result, start, length)
+
   slices = @shown(length)
   center = find_center(slices) else return place_run(slices, start, length, length, scale)
 

@@ -9,9 +9,9 @@ import ./axis { Axis }
 import ./band
 import ./errors
 import ./geometry
-import ./lengths { Scale }
+import ./lengths { Scale, once_within }
 import ./padding { Extent }
-import ./span { Span, Strip, each_strip, strips_of }
+import ./span { Span, Strip, covers_exactly, each_strip, strips_of, strips_over }
 
 pub type Band = band.Band
 pub type Direction = errors.Direction
@@ -74,6 +74,9 @@ pub fn Frame.min_height(self) -> Int { @rows.min_length }
 
 // Lays the frame out so that it covers `target` exactly.
 pub fn Frame.fit(self, target: Rect) -> Layout fails FitError {
+  claim fails == (target.width < 0 or target.height < 0 or not target.is_in_range())
+  claim if succeeds { result.bounds == target }
+
   if target.width < 0 or target.height < 0 { fail FitError.negative_size }
   if not target.is_in_range() { fail FitError.out_of_range }
 
@@ -138,6 +141,8 @@ pub type Layout {
   columns: List<Span>,
   rows: List<Span>,
 }
+  claim covers_exactly(@columns, @bounds.x, @bounds.width)
+  claim covers_exactly(@rows, @bounds.y, @bounds.height)
 
 // Draw the picture's `source` rectangle into `destination`, scaling it if their sizes differ.
 // Neither is ever empty. `column` and `row` are the indexes of the bands that it comes from.
@@ -145,16 +150,41 @@ pub data Piece { source: Rect, destination: Rect, column: Int, row: Int }
 
 // The pieces to draw, from left to right and then from top to bottom.
 pub fn Layout.pieces(self) -> List<Piece> {
+  // No seam, no overlap, and nothing outside the target.
+  claim every x: Int, y: Int {
+    pieces_over(result, x, y) == if @bounds.holds(x, y) { 1 } else { 0 }
+  }
+
   // A target that's empty one way may still be vast the other way.
   if @bounds.width == 0 or @bounds.height == 0 { return [] }
 
   columns = strips_of(@columns)
+  rows = strips_of(@rows)
   var pieces = List<Piece>()
-  for row in strips_of(@rows) {
-    for column in columns { pieces.push(piece_at(column, row)) }
+  for at, row in rows {
+    invariant every x: Int, y: Int {
+      pieces_over(pieces, x, y)
+        == if strips_over(columns, x) == 1 { strips_over(rows[..at], y) } else { 0 }
+    }
+
+    pieces.append(row_of_pieces(columns, row))
   }
 
   pieces
+}
+
+fn row_of_pieces(columns: [Strip], row: Strip) -> List<Piece> {
+  claim every x: Int, y: Int {
+    pieces_over(result, x, y)
+      == if once_within(y, row.start, row.length) == 1 { strips_over(columns, x) } else { 0 }
+  }
+
+  columns.map(column => piece_at(column, row))
+}
+
+// How many of the pieces are drawn on a point.
+spec fn pieces_over(pieces: [Piece], x: Int, y: Int) -> Int {
+  pieces.count(piece => piece.destination.holds(x, y))
 }
 
 // Visits the same pieces in the same order, without keeping them in memory. It stops at the first

@@ -16,3 +16,7 @@ pub fn Insets.all(distance: Int) -> Insets {
 pub fn Rect.is_in_range(self) -> Bool {
   @x.checked_add(@width) is not none and @y.checked_add(@height) is not none
 }
+
+pub spec fn Rect.holds(self, x: Int, y: Int) -> Bool {
+  @x <= x < @x + @width and @y <= y < @y + @height
+}

@@ -49,3 +49,9 @@ pub fn share_out(total: Length, weights: [Length]) -> List<Length> {
 
   shares
 }
+
+// 1 if the position is in the stretch that begins at `start`, and otherwise 0. To cover that
+// stretch exactly is to cover each position this many times.
+pub spec fn once_within(position: Int, start: Int, length: Int) -> Int {
+  if start <= position < start + length { 1 } else { 0 }
+}

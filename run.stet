@@ -2,7 +2,7 @@
 
 import ./band { Slice }
 import ./lengths { Length, Positive, Scale, share_out }
-import ./span { Span, Tiling }
+import ./span { Span, Tiling, covers_exactly }
 
 pub fn fixed_length(slices: [Slice]) -> Length {
   slices.sum(slice => if slice.kind.is_flexible { 0 } else { slice.length })
@@ -23,6 +23,8 @@ pub fn place_run(
   counted_room: Length,
   scale: Scale,
 ) -> List<Span> {
+  claim covers_exactly(result, start, room)
+
   repeats = choose_repeats(slices, counted_room - shrunk_length(slices, scale), scale)
   reserved: List<Length> = slices.map(slice => reserved_length(slice, repeats, scale))
   weights: List<Length> = slices.map(slice => weight(slice, repeats))
@@ -30,6 +32,9 @@ pub fn place_run(
 
   var spans = List<Span>(), next = start
   for at, slice in slices {
+    invariant next == start + reserved[..at].sum() + shares[..at].sum() and next >= start
+    invariant covers_exactly(spans, start, next - start)
+
     length = reserved[at] + shares[at]
     spans.push(Span { slice, start: next, length, tiling: tiling(slice, repeats, scale) })
     next += length

@@ -1,7 +1,7 @@
 // What one band becomes in the target, and the strips that it's drawn with.
 
 import ./band { Slice }
-import ./lengths { Length, Positive, portion }
+import ./lengths { Length, Positive, once_within, portion }
 
 pub type Tiling =
   // This many copies of the slice, scaled so that they fill the span.
@@ -50,10 +50,33 @@ fn Span.strip(self, index: Length) -> Strip {
   }
 }
 
-pub fn strips_of(spans: [Span]) -> List<Strip> {
+fn Span.strips(self) -> List<Strip> {
+  claim every position: Int {
+    strips_over(result, position) == once_within(position, @start, @length)
+  }
+
   var strips = List<Strip>()
-  for span in spans {
-    for index in 0..span.strip_count() { strips.push(span.strip(index)) }
+  for index in 0..@strip_count() {
+    invariant every position: Int {
+      strips_over(strips, position) == once_within(position, @start, @offset(index))
+    }
+
+    strips.push(@strip(index))
+  }
+
+  strips
+}
+
+pub fn strips_of(spans: [Span]) -> List<Strip> {
+  claim every position: Int { strips_over(result, position) == spans_over(spans, position) }
+
+  var strips = List<Strip>()
+  for at, span in spans {
+    invariant every position: Int {
+      strips_over(strips, position) == spans_over(spans[..at], position)
+    }
+
+    strips.append(span.strips())
   }
 
   strips
@@ -62,5 +85,20 @@ pub fn strips_of(spans: [Span]) -> List<Strip> {
 pub fn each_strip<E>(spans: [Span], visit: fn(Strip) fails E) fails E {
   for span in spans {
     for index in 0..span.strip_count() { visit(span.strip(index)) }
+  }
+}
+
+// How many of the spans cover a position.
+pub spec fn spans_over(spans: [Span], position: Int) -> Int {
+  spans.count(span => span.start <= position < span.start + span.length)
+}
+
+pub spec fn strips_over(strips: [Strip], position: Int) -> Int {
+  strips.count(strip => strip.start <= position < strip.start + strip.length)
+}
+
+pub spec fn covers_exactly(spans: [Span], start: Int, length: Int) -> Bool {
+  every position: Int {
+    spans_over(spans, position) == once_within(position, start, length)
   }
 }
