@@ -2,13 +2,15 @@
 
 import ./band { Band, Slice, kind_of, threshold_of }
 import ./errors { Direction, FrameError }
-import ./lengths { Length, Scale }
+import ./lengths { Length, Scale, is_centered }
 import ./padding { Padding }
 import ./run { fixed_length, place_run }
 import ./span { Span, covers_exactly }
 
 pub type Axis {
-  bands: List<Band>,
+  pub readonly bands: List<Band>,
+  // Where the first band begins in the picture.
+  pub readonly origin: Int,
   slices: List<Slice>,
   // The thresholds of the optional slices, in rising order.
   thresholds: List<Int>,
@@ -17,8 +19,12 @@ pub type Axis {
   pub readonly min_length: Length,
   pub readonly padding: Padding,
 }
+  claim every slice in @slices { slice.describes(@bands, @origin) }
+  claim has_one_center_at_most(@slices)
 
 pub fn Axis.new(direction: Direction, bands: [Band], padding: (Int, Int)?, origin: Int) -> Axis {
+  claim if succeeds { result.bands == bands and result.origin == origin }
+
   slices = locate(direction, bands, origin)
   if not can_grow(slices) { fail FrameError.nothing_flexible(direction) }
   check_center(bands, slices)
@@ -28,6 +34,7 @@ pub fn Axis.new(direction: Direction, bands: [Band], padding: (Int, Int)?, origi
   Axis {
     thresholds: slices.filter_map(slice => slice.threshold).sorted(),
     bands,
+    origin,
     slices,
     artwork_length: slices.sum(slice => slice.length),
     min_length: Length(needed_length(keeping(slices, none))),
@@ -40,8 +47,16 @@ pub fn Axis.new(direction: Direction, bands: [Band], padding: (Int, Int)?, origi
 }
 
 fn locate(direction: Direction, bands: [Band], origin: Int) -> List<Slice> {
+  claim if succeeds {
+    result.size == bands.size
+      and every at, slice in result { slice.band == at and slice.describes(bands, origin) }
+  }
+
   var slices = List<Slice>(), offset = 0
   for index, band in bands {
+    invariant offset == bands[..index].sum(each => each.length()) and slices.size == index
+    invariant every at, slice in slices { slice.band == at and slice.describes(bands, origin) }
+
     length = band.length()
     if length < 0 or (length == 0 and band is not :fixed(_)) {
       fail FrameError.bad_length(direction, index)
@@ -118,6 +133,13 @@ fn Axis.shown(self, length: Length) -> List<Slice> {
 
 pub fn Axis.place(self, start: Int, length: Length, scale: Scale) -> List<Span> {
   claim covers_exactly(result, start, length)
+  claim every span in result {
+    span.slice.describes(@bands, @origin) and span.keeps_scale(scale)
+  }
+
+  claim every span in result {
+    if span.slice.kind is :centered { is_centered(span.start, span.length, start, length) }
+  }
 
   slices = @shown(length)
   center = find_center(slices) else return place_run(slices, start, length, length, scale)
@@ -143,4 +165,8 @@ pub fn Axis.place(self, start: Int, length: Length, scale: Scale) -> List<Span> 
 // The name of the ornament that a span shows, if it shows one.
 pub fn Axis.ornament_name(self, span: Span) -> Str? {
   if @bands[span.slice.band] is :ornament(ornament) { ornament.name } else { none }
+}
+
+spec fn has_one_center_at_most(slices: [Slice]) -> Bool {
+  slices.count(slice => slice.kind is :centered) <= 1
 }

@@ -74,3 +74,14 @@ pub fn threshold_of(band: Band) -> Int? {
 // A band that has been checked, and located in the artwork. `band` is its index in the user's list.
 pub data Slice { band: Size, kind: Kind, start: Int, length: Length, threshold: Int? }
   where length >= 1 or not kind.is_flexible
+
+// Whether this is a true account of one of the user's bands, in artwork that begins at `origin`.
+pub spec fn Slice.describes(self, bands: [Band], origin: Int) -> Bool {
+  if @band >= bands.size { return false }
+  marked = bands[@band]
+  @start == origin + bands[..@band].sum(band => band.length())
+    and @length == marked.length()
+    and (@kind is :repeat) == (marked is :repeat(_))
+    and (@kind is :centered) == (marked is :ornament(ornament) and ornament.is_centered)
+    and @kind.is_flexible == (marked is not :fixed(_) | :ornament(_))
+}

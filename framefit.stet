@@ -5,11 +5,13 @@
 
 pub module
 
+part proved
+
 import ./axis { Axis }
 import ./band
 import ./errors
 import ./geometry
-import ./lengths { Scale, once_within }
+import ./lengths { Scale, is_centered, once_within }
 import ./padding { Extent }
 import ./span { Span, Strip, covers_exactly, each_strip, strips_of, strips_over }
 
@@ -24,7 +26,7 @@ pub type Presence = band.Presence
 pub type Rect = geometry.Rect
 
 // Artwork that has been marked up. Make one for each picture, and fit it as often as you like.
-pub type Frame { columns: Axis, rows: Axis, origin: Point, ornament_names: List<Text> }
+pub type Frame { columns: Axis, rows: Axis, ornament_names: List<Text> }
 
 // The columns run from left to right and the rows from top to bottom, with no gaps.
 //
@@ -37,6 +39,12 @@ pub fn Frame.new(
   padding: Insets? = none,
   origin: Point = Point {},
 ) -> Frame fails FrameError {
+  claim if succeeds {
+    result.columns.bands == columns and result.columns.origin == origin.x
+  }
+
+  claim if succeeds { result.rows.bands == rows and result.rows.origin == origin.y }
+
   Frame {
     columns: Axis.new(
       :columns,
@@ -45,7 +53,6 @@ pub fn Frame.new(
       origin.x,
     ),
     rows: Axis.new(:rows, rows, padding.map(insets => (insets.top, insets.bottom)), origin.y),
-    origin,
     ornament_names: distinct_names(columns + rows),
   }
 }
@@ -63,7 +70,12 @@ fn distinct_names(bands: [Band]) -> List<Text> {
 
 // The part of the picture that the bands cover. Every piece's source is inside it.
 pub fn Frame.artwork(self) -> Rect {
-  Rect { x: @origin.x, y: @origin.y, width: @columns.artwork_length, height: @rows.artwork_length }
+  Rect {
+    x: @columns.origin,
+    y: @rows.origin,
+    width: @columns.artwork_length,
+    height: @rows.artwork_length,
+  }
 }
 
 // The narrowest target in which the corners keep their size.
@@ -80,9 +92,7 @@ pub fn Frame.fit(self, target: Rect) -> Layout fails FitError {
   if target.width < 0 or target.height < 0 { fail FitError.negative_size }
   if not target.is_in_range() { fail FitError.out_of_range }
 
-  // Both axes use the one scale, so that the corners keep their shape as they shrink.
-  across = Scale.to_fit(@columns.min_length, target.width)
-  scale = across.smaller(Scale.to_fit(@rows.min_length, target.height))
+  scale = @scale_for(target)
   columns = @columns.place(target.x, target.width, scale)
   rows = @rows.place(target.y, target.height, scale)
   ornaments = @ornament_areas(target, columns, rows)
@@ -93,6 +103,24 @@ pub fn Frame.fit(self, target: Rect) -> Layout fails FitError {
   )
 
   Layout { bounds: target, content, ornaments, dropped, columns, rows }
+}
+
+// Both axes use the one scale, so that the corners keep their shape as they shrink.
+fn Frame.scale_for(self, target: Rect) -> Scale {
+  require target.width >= 0 and target.height >= 0
+  spec spare_width = target.width * result.denominator - @min_width() * result.numerator
+  spec spare_height = target.height * result.denominator - @min_height() * result.numerator
+
+  // Nothing shrinks if the fixed parts fit. Otherwise they shrink until they just do.
+  claim if target.width >= @min_width() and target.height >= @min_height() {
+    result.numerator == result.denominator
+  } else {
+    min(spare_width, spare_height) >= 0
+      and ((@min_width() > 0 and spare_width == 0) or (@min_height() > 0 and spare_height == 0))
+  }
+
+  across = Scale.to_fit(@columns.min_length, target.width)
+  across.smaller(Scale.to_fit(@rows.min_length, target.height))
 }
 
 // Lays out the smallest frame that has room for `content` and keeps its corners at full size. The
@@ -146,13 +174,21 @@ pub type Layout {
 
 // Draw the picture's `source` rectangle into `destination`, scaling it if their sizes differ.
 // Neither is ever empty. `column` and `row` are the indexes of the bands that it comes from.
-pub data Piece { source: Rect, destination: Rect, column: Int, row: Int }
+pub data Piece { source: Rect, destination: Rect, column: Size, row: Size }
 
 // The pieces to draw, from left to right and then from top to bottom.
 pub fn Layout.pieces(self) -> List<Piece> {
   // No seam, no overlap, and nothing outside the target.
   claim every x: Int, y: Int {
     pieces_over(result, x, y) == if @bounds.holds(x, y) { 1 } else { 0 }
+  }
+
+  claim every piece in result {
+    any span in @columns { column_of(piece).is_from(span) }
+  }
+
+  claim every piece in result {
+    any span in @rows { row_of(piece).is_from(span) }
   }
 
   // A target that's empty one way may still be vast the other way.
@@ -174,12 +210,34 @@ pub fn Layout.pieces(self) -> List<Piece> {
 }
 
 fn row_of_pieces(columns: [Strip], row: Strip) -> List<Piece> {
+  claim result.size == columns.size
+  claim every at, piece in result { piece == piece_at(columns[at], row) }
   claim every x: Int, y: Int {
     pieces_over(result, x, y)
       == if once_within(y, row.start, row.length) == 1 { strips_over(columns, x) } else { 0 }
   }
 
   columns.map(column => piece_at(column, row))
+}
+
+spec fn column_of(piece: Piece) -> Strip {
+  Strip {
+    band: piece.column,
+    source_start: piece.source.x,
+    source_length: piece.source.width,
+    start: piece.destination.x,
+    length: piece.destination.width,
+  }
+}
+
+spec fn row_of(piece: Piece) -> Strip {
+  Strip {
+    band: piece.row,
+    source_start: piece.source.y,
+    source_length: piece.source.height,
+    start: piece.destination.y,
+    length: piece.destination.height,
+  }
 }
 
 // How many of the pieces are drawn on a point.

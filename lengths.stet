@@ -55,3 +55,10 @@ pub fn share_out(total: Length, weights: [Length]) -> List<Length> {
 pub spec fn once_within(position: Int, start: Int, length: Int) -> Int {
   if start <= position < start + length { 1 } else { 0 }
 }
+
+// Whether the room before a stretch and the room after it differ by at most one unit.
+pub spec fn is_centered(start: Int, length: Int, outer_start: Int, outer_length: Int) -> Bool {
+  room_before = start - outer_start
+  room_after = outer_start + outer_length - (start + length)
+  room_before <= room_after <= room_before + 1
+}

@@ -24,6 +24,8 @@ pub fn place_run(
   scale: Scale,
 ) -> List<Span> {
   claim covers_exactly(result, start, room)
+  claim result.size == slices.size
+  claim every at, span in result { span.slice == slices[at] and span.keeps_scale(scale) }
 
   repeats = choose_repeats(slices, counted_room - shrunk_length(slices, scale), scale)
   reserved: List<Length> = slices.map(slice => reserved_length(slice, repeats, scale))

@@ -1,7 +1,7 @@
 // What one band becomes in the target, and the strips that it's drawn with.
 
 import ./band { Slice }
-import ./lengths { Length, Positive, once_within, portion }
+import ./lengths { Length, Positive, Scale, once_within, portion }
 
 pub type Tiling =
   // This many copies of the slice, scaled so that they fill the span.
@@ -11,10 +11,12 @@ pub type Tiling =
 
 // The part of the target, along one axis, that a slice has to fill.
 pub data Span { slice: Slice, start: Int, length: Length, tiling: Tiling }
-  where length == 0 or tiling is not :copies(0)
+  where length == 0 or tiling is not :copies(0),
+    slice.kind is :repeat or tiling is :copies(_),
+    slice.kind.is_flexible or tiling is :copies(1)
 
 // One copy of a slice, along one axis. A piece is where a column's strip crosses a row's.
-pub data Strip { band: Size, source_start: Int, source_length: Length, start: Int, length: Length }
+pub data Strip { band: Size, source_start: Int, source_length: Int, start: Int, length: Int }
 
 pub fn Span.strip_count(self) -> Length {
   match @tiling {
@@ -33,6 +35,9 @@ fn Span.offset(self, index: Length) -> Length {
 }
 
 fn Span.strip(self, index: Length) -> Strip {
+  require index < @strip_count()
+  claim result.is_from(self)
+
   offset = @offset(index)
   length = @offset(index + 1) - offset
   source_length = match @tiling {
@@ -51,6 +56,7 @@ fn Span.strip(self, index: Length) -> Strip {
 }
 
 fn Span.strips(self) -> List<Strip> {
+  claim every strip in result { strip.is_from(self) }
   claim every position: Int {
     strips_over(result, position) == once_within(position, @start, @length)
   }
@@ -68,6 +74,10 @@ fn Span.strips(self) -> List<Strip> {
 }
 
 pub fn strips_of(spans: [Span]) -> List<Strip> {
+  claim every strip in result {
+    any span in spans { strip.is_from(span) }
+  }
+
   claim every position: Int { strips_over(result, position) == spans_over(spans, position) }
 
   var strips = List<Strip>()
@@ -86,6 +96,22 @@ pub fn each_strip<E>(spans: [Span], visit: fn(Strip) fails E) fails E {
   for span in spans {
     for index in 0..span.strip_count() { visit(span.strip(index)) }
   }
+}
+
+// A strip is never empty. It shows all of its slice, unless that's a `:repeat`, and if the slice is
+// fixed, it fills the span.
+pub spec fn Strip.is_from(self, span: Span) -> Bool {
+  slice = span.slice
+  @band == slice.band
+    and @length >= 1
+    and @source_start == slice.start
+    and @source_length <= slice.length
+    and (slice.kind is :repeat or @source_length == slice.length)
+    and (slice.kind.is_flexible or (@start == span.start and @length == span.length))
+}
+
+pub spec fn Span.keeps_scale(self, scale: Scale) -> Bool {
+  @slice.kind.is_flexible or @length == @slice.length * scale.numerator / scale.denominator
 }
 
 // How many of the spans cover a position.

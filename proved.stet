@@ -1,0 +1,54 @@
+// Laws about the pieces that a user ends up with, in terms of the bands that they marked.
+
+part of framefit
+
+// This function is only here for its claims.
+fn pieces_for(frame: Frame, target: Rect) -> List<Piece> {
+  spec scale = frame.scale_for(target)
+  spec across = frame.columns
+  spec down = frame.rows
+
+  claim if succeeds {
+    every piece in result {
+      shows_its_band(column_of(piece), across) and shows_its_band(row_of(piece), down)
+    }
+  }
+
+  claim if succeeds {
+    every piece in result {
+      is_scaled_if_fixed(column_of(piece), across, scale)
+        and is_scaled_if_fixed(row_of(piece), down, scale)
+    }
+  }
+
+  claim if succeeds {
+    every piece in result {
+      is_centered_if_marked(column_of(piece), across, target.x, target.width)
+        and is_centered_if_marked(row_of(piece), down, target.y, target.height)
+    }
+  }
+
+  frame.fit(target).pieces()
+}
+
+// The source begins where its band does, and is the whole band unless that's marked `:repeat`.
+spec fn shows_its_band(strip: Strip, axis: Axis) -> Bool {
+  if strip.band >= axis.bands.size { return false }
+  marked = axis.bands[strip.band]
+  strip.source_start == axis.origin + axis.bands[..strip.band].sum(band => band.length())
+    and 1 <= strip.length
+    and strip.source_length <= marked.length()
+    and (marked is :repeat(_) or strip.source_length == marked.length())
+}
+
+spec fn is_scaled_if_fixed(strip: Strip, axis: Axis, scale: Scale) -> Bool {
+  marked = axis.bands.get(strip.band) else return false
+  marked is not :fixed(_) | :ornament(_)
+    or strip.length == marked.length() * scale.numerator / scale.denominator
+}
+
+spec fn is_centered_if_marked(strip: Strip, axis: Axis, start: Int, length: Int) -> Bool {
+  marked = axis.bands.get(strip.band) else return false
+  :ornament(ornament) = marked else return true
+  not ornament.is_centered or is_centered(strip.start, strip.length, start, length)
+}
