@@ -88,6 +88,10 @@ pub fn Frame.min_height(self) -> Int { @rows.min_length }
 pub fn Frame.fit(self, target: Rect) -> Layout fails FitError {
   claim fails == (target.width < 0 or target.height < 0 or not target.is_in_range())
   claim if succeeds { result.bounds == target }
+  claim if succeeds and target.width >= @min_width() and target.height >= @min_height() {
+    @columns.padding.is_kept(horizontal(target), horizontal(result.content))
+      and @rows.padding.is_kept(vertical(target), vertical(result.content))
+  }
 
   if target.width < 0 or target.height < 0 { fail FitError.negative_size }
   if not target.is_in_range() { fail FitError.out_of_range }
@@ -126,6 +130,14 @@ fn Frame.scale_for(self, target: Rect) -> Scale {
 // Lays out the smallest frame that has room for `content` and keeps its corners at full size. The
 // content stays where it is, and the layout's `bounds` say where the frame went.
 pub fn Frame.surround(self, content: Rect) -> Layout fails FitError {
+  claim if succeeds { result.content.encloses(content) }
+  claim if succeeds {
+    result.bounds.width
+        == max(content.width + @columns.padding.before + @columns.padding.after, @min_width())
+      and result.bounds.height
+        == max(content.height + @rows.padding.before + @rows.padding.after, @min_height())
+  }
+
   if content.width < 0 or content.height < 0 { fail FitError.negative_size }
 
   across =
@@ -171,6 +183,7 @@ pub type Layout {
 }
   claim covers_exactly(@columns, @bounds.x, @bounds.width)
   claim covers_exactly(@rows, @bounds.y, @bounds.height)
+  claim @bounds.encloses(@content)
 
 // Draw the picture's `source` rectangle into `destination`, scaling it if their sizes differ.
 // Neither is ever empty. `column` and `row` are the indexes of the bands that it comes from.

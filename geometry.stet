@@ -20,3 +20,8 @@ pub fn Rect.is_in_range(self) -> Bool {
 pub spec fn Rect.holds(self, x: Int, y: Int) -> Bool {
   @x <= x < @x + @width and @y <= y < @y + @height
 }
+
+pub spec fn Rect.encloses(self, inner: Rect) -> Bool {
+  @x <= inner.x <= inner.x + inner.width <= @x + @width
+    and @y <= inner.y <= inner.y + inner.height <= @y + @height
+}

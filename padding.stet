@@ -28,3 +28,9 @@ pub fn Padding.around(self, content: Extent, min_length: Length) -> Extent? {
   if start.checked_add(length) is none { return none }
   Extent { start, length }
 }
+
+// Whether the content is at exactly this distance from the frame's ends, if there's room for that.
+pub spec fn Padding.is_kept(self, frame: Extent, content: Extent) -> Bool {
+  left_over = frame.length - @before - @after
+  left_over < 0 or (content.start == frame.start + @before and content.length == left_over)
+}
