@@ -265,3 +265,29 @@ test "a frame around content is the smallest that has room and keeps its corners
   expect layout.bounds.width == max(width + padding.left + padding.right, min_width)
   expect layout.bounds.height == max(height + padding.top + padding.bottom, min_height)
 }
+
+// A panic fails this test, so it shows that whatever can't be fitted is refused properly.
+test "any numbers at all are either fitted or refused" (
+  markup: Markup,
+  extra: Band,
+  padding: Insets?,
+  origin: Point,
+  area: Rect,
+) {
+  var bands = markup.bands("column")
+  bands.insert(0, extra)
+  frame = Frame.new(bands, markup.bands("row"), padding, origin) catch _ { return }
+  layout = (if each(true, false) { frame.fit(area) } else { frame.surround(area) }) catch _ {
+    return
+  }
+
+  expect contains(layout.bounds, layout.content)
+  expect 0 <= layout.piece_count() <= i128(layout.bounds.width) * layout.bounds.height
+}
+
+test "tiny motifs can fill the largest target" (across: Markup, down: Markup, height: Side) {
+  frame = Frame.new(across.bands("column"), down.bands("row"))
+  layout =
+    frame.fit(Rect { width: Int.max_value(), height: each(Int(height) + 1, Int.max_value()) })
+  expect contains(layout.bounds, layout.content) and layout.piece_count() >= 1
+}
