@@ -1,3 +1,98 @@
 # framefit
 
-Fits a decorated frame to any size, by keeping, stretching or repeating marked bands of its artwork.
+Fits a decorated frame, such as a button, a speech bubble or a certificate's border, to any size.
+You mark the artwork's columns and rows, and get back pairs of source and destination rectangles to
+draw, and the area that's left for content. It never sees the picture, so it works with any renderer.
+All measurements are whole units, such as pixels.
+
+Add it to a Stet program with `stet add PATH/TO/THIS/FOLDER you/framefit`.
+
+```stet
+import you/framefit { Frame, Insets, Ornament, Rect }
+
+fn main() {
+  // The artwork is 120 by 64, with a crest in the middle of its top edge.
+  crest = Ornament { name: "crest", length: 40, presence: :optional }
+  frame = Frame.new(
+    columns: [:fixed(24), :whole_repeats(16), :ornament(crest), :whole_repeats(16), :fixed(24)],
+    rows: [:fixed(24), :stretch(16), :fixed(24)],
+    padding: Insets.all(30),
+  )
+
+  layout = frame.fit(Rect { width: 300, height: 100 })
+  for piece in layout.pieces() { Console.print("draw {piece.source} into {piece.destination}") }
+  Console.print("the content goes in {layout.content}")
+
+  // Or start from the content. This frame is 80 wide, which leaves no room for the crest.
+  label = frame.surround(Rect { x: 200, y: 200, width: 20, height: 12 })
+  Console.print("the frame goes in {label.bounds}, without {label.dropped}")
+}
+```
+
+demo/main.stet draws frames in the terminal, and shows how to copy the pieces:
+
+    ╔═╗          ╭─◆─╮          ╔═╗     ╔═╗              ╔═╗
+    ╚═╬══<>══<>══╯   ╰══<>══<>══╬═╝     ╚═╬══<>═════<>═══╬═╝
+      ║                         ║         ║              ║
+      ◇                         ◇       ╔═╬══<>═════<>═══╬═╗
+      ║                         ║       ╚═╝              ╚═╝
+    ╔═╬══<>══<>═══╡§╞═══<>══<>══╬═╗
+    ╚═╝                         ╚═╝
+
+## Marking the artwork
+List the columns from left to right and the rows from top to bottom, each with its length in the
+artwork. A column runs through the whole picture, so a crest and the seal below it share one.
+
+| Band | In the target |
+|-|-|
+| `:fixed(n)` | Keeps its length. |
+| `:stretch(n)` | Is drawn once, at any length. |
+| `:repeat(n)` | Is a motif that repeats at its own length. The last copy is cut off. |
+| `:whole_repeats(n)` | Is a motif that repeats a whole number of times. |
+| `:ornament(Ornament { name, length })` | Is fixed, and stays centered. Give it `is_centered: false` for a bubble's tail or a rosette. |
+
+The three bands in the middle of that table are *flexible*, and share the slack in proportion to
+their lengths. The columns and the rows each need one, and so does each side of a centered ornament.
+One column and one row may be centered. `Frame.new` fails with a `FrameError` that says what's wrong.
+
+Whole repeats take the nearest count, and are scaled to fill their band. To keep them at their exact
+length, put a `:stretch` beside them, which takes up what's left, or all of it if no motif is shown.
+
+An ornament whose `presence` is `:optional` is dropped when the corners would have to shrink for it.
+With `:dropped_below(n)`, it's also dropped from a frame that's narrower than n (for a row, shorter).
+The highest n goes first, `:optional` counts as 0, and ornaments with the same n go together.
+
+Below `frame.min_width()` or `frame.min_height()`, the corners, ornaments, motifs and padding all
+shrink by one factor, on both axes.
+
+`padding` is measured from the outer edges. Without it, the content runs from the first flexible band
+to the last. For artwork on a sprite sheet, pass `origin: Point { x, y }`.
+
+## Using a layout
+`frame.fit(target)` covers a rectangle. `frame.surround(content)` makes the smallest frame with
+full-size corners that has room for one. Both fail with a `FitError` if a size is negative, or an edge
+wouldn't fit in an Int.
+
+| | |
+|-|-|
+| `pieces()` | What to draw. Each piece has a `source`, a `destination`, and its bands' indexes as `column` and `row`, by which you can skip a hollow middle. |
+| `each_piece(visit)`, `piece_count()` | Visit or count the pieces without keeping them. The list takes 80 bytes a piece, so count first if a stranger chooses the size. |
+| `bounds`, `content` | The whole frame, and the area for content. |
+| `ornaments`, `dropped` | Where each ornament went, by its name, and the names of those that were left out. |
+
+## What's proved
+These hold for every frame and size. Those about pieces are about `pieces()`.
+- Every point of the target is in exactly one piece, and no piece reaches outside it.
+- A piece shows all of the band that it comes from, unless that's a `:repeat`. So whole repeats never
+  end in part of a motif.
+- Pieces of fixed bands and ornaments have their full length whenever the target is at least
+  `min_width()` by `min_height()`. Otherwise they're all scaled by one factor, and rounded down. It's
+  the largest factor at which that minimum size fits.
+- A centered ornament's pieces have the same room on both sides, to within one unit.
+- The content area is inside the frame, and after `surround` it includes the content that was given.
+- `fit` only refuses a target whose size is negative or whose edges don't fit in an Int.
+
+The rest is only tested, on examples and generated frames: working out the minimum size and the
+padding, which ornaments are dropped and that no other band goes missing, the order of the bands, the
+repeat counts and shares of slack, which markup is refused, `ornaments`, `each_piece` and
+`piece_count`. So is the absence of panics. The arithmetic is checked as it runs, and never wraps.
