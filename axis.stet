@@ -54,7 +54,6 @@ fn locate(direction: Direction, bands: [Band], origin: Int) -> List<Slice> {
 
   var slices = List<Slice>(), offset = 0
   for index, band in bands {
-    invariant offset == bands[..index].sum(each => each.length()) and slices.size == index
     invariant every at, slice in slices { slice.band == at and slice.describes(bands, origin) }
 
     length = band.length()

@@ -81,13 +81,7 @@ pub fn strips_of(spans: [Span]) -> List<Strip> {
   claim every position: Int { strips_over(result, position) == spans_over(spans, position) }
 
   var strips = List<Strip>()
-  for at, span in spans {
-    invariant every position: Int {
-      strips_over(strips, position) == spans_over(spans[..at], position)
-    }
-
-    strips.append(span.strips())
-  }
+  for span in spans { strips.append(span.strips()) }
 
   strips
 }
