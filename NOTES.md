@@ -18,7 +18,10 @@
 6. The content area is inside the frame, and a frame that's put around my content has room for it.
 
 ## Other rules
-- The nearest count of whole repeats rounds a half upward.
+- A count of whole repeats is the number of times that the flexible bands fit into the slack,
+  with a half rounded up. Each side of a centered ornament has one count for all of its bands.
+- Beside a `:stretch` or a `:repeat`, that count is lowered until the motifs fit unscaled, and may
+  be 0. Otherwise any slack at all shows at least one motif, however squeezed.
 - Motifs shrink along with the corners, but never below one unit.
 - Lengths are rounded down as they shrink, so equal corners stay equal. The few units that this
   leaves over go to the flexible bands.
@@ -29,3 +32,4 @@
 - When an ornament is dropped, the bands on its two sides meet, but each still repeats by itself.
 - Padding doesn't change when an ornament is dropped, and never makes the corners shrink. If it
   doesn't fit, the content area is empty, and lies inside the frame.
+- If a frame's minimum size is more than its content needs, `surround` splits the spare room evenly.

@@ -94,5 +94,5 @@ These hold for every frame and size. Those about pieces are about `pieces()`.
 
 The rest is only tested, on examples and generated frames: working out the minimum size and the
 padding, which ornaments are dropped and that no other band goes missing, the order of the bands, the
-repeat counts and shares of slack, which markup is refused, `ornaments`, `each_piece` and
-`piece_count`. So is the absence of panics. The arithmetic is checked as it runs, and never wraps.
+repeat counts and shares of slack, what `Frame.new` and `surround` refuse, `ornaments`, `each_piece`
+and `piece_count`. So is the absence of panics. The arithmetic is checked as it runs, and never wraps.
