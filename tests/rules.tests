@@ -1,82 +1,13 @@
 // Tries the rules in NOTES.md on generated frames. It sees only what a user would, and works out
 // what to expect from the markup alone.
 
-import framefit { Band, Frame, Insets, Layout, Ornament, Piece, Point, Presence, Rect }
-
-type Short = Int where 1 <= it <= 12
-type Side = Int where 0 <= it <= 90
-type Flexible = stretch(Short) | repeat(Short) | whole(Short)
-type Need = required | optional | below(Side)
-type Mark = fixed(Short) | flexible(Flexible) | ornament(Short, Need)
-type Marks = List<Mark> where it.size <= 2
-
-// Every value of these types is valid markup, since each half has a flexible band.
-data Half { outer: Marks, flexible: Flexible, inner: Marks }
-data Markup { first: Half, second: (Short, Need, Half)? }
-
-fn Markup.bands(self, prefix: Str, unit: Int = 1) -> List<Band> {
-  var bands = List<Band>()
-  for mark in @first.marks() { bands.push(mark.band("{prefix}{bands.size}", unit)) }
-  if @second is some((length, need, half)) {
-    bands.push(:ornament(Ornament {
-      name: prefix,
-      length: length * unit,
-      presence: need.presence(),
-    }))
-
-    for mark in half.marks().reversed() { bands.push(mark.band("{prefix}{bands.size}", unit)) }
-  }
-
-  bands
+import framefit { Band, Frame, Insets, Layout, Piece, Point, Rect }
+import ./markup {
+  Half, Markup, Short, Side, is_centered, is_fixed, is_optional, room_needed, threshold,
 }
-
-fn Half.marks(self) -> List<Mark> {
-  var marks: List<Mark> = copy @outer[..]
-  marks.push(:flexible(@flexible))
-  marks.extend(@inner)
-  marks
-}
-
-fn Mark.band(self, name: Str, unit: Int) -> Band {
-  match self {
-    :fixed(length) => :fixed(length * unit)
-    :flexible(:stretch(length)) => :stretch(length * unit)
-    :flexible(:repeat(length)) => :repeat(length * unit)
-    :flexible(:whole(length)) => :whole_repeats(length * unit)
-    :ornament(length, need) => :ornament(Ornament {
-      name,
-      length: length * unit,
-      is_centered: false,
-      presence: need.presence(),
-    })
-  }
-}
-
-fn Need.presence(self) -> Presence {
-  match self {
-    :required => :required
-    :optional => :optional
-    :below(length) => :dropped_below(length)
-  }
-}
-
-fn is_fixed(band: Band) -> Bool { band is :fixed(_) | :ornament(_) }
-
-fn is_optional(band: Band) -> Bool {
-  band is :ornament(ornament) and ornament.presence is not :required
-}
-
-fn is_centered(band: Band) -> Bool { band is :ornament(ornament) and ornament.is_centered }
 
 fn is_dropped(band: Band, layout: Layout) -> Bool {
   band is :ornament(ornament) and layout.dropped.has(ornament.name)
-}
-
-// The room that the fixed parts need, with a centered ornament in the middle.
-fn room_needed(bands: [Band]) -> Int {
-  center =
-    bands.find_where(is_centered) else return bands.filter(is_fixed).sum(band => band.length())
-  2 * max(room_needed(bands[..center]), room_needed(bands[center + 1..])) + bands[center].length()
 }
 
 // What a fixed band should measure, if it isn't dropped.
@@ -218,18 +149,6 @@ test "a frame at its artwork's size is just the artwork" (half: Half, center: Sh
   layout = frame.fit(frame.artwork())
   if layout.dropped.is_empty() {
     expect layout.pieces().all(piece => piece.source == piece.destination)
-  }
-}
-
-// Returns the band's threshold, if it's optional.
-fn threshold(band: Band) -> Int? {
-  :ornament(ornament) = band else return none
-  if ornament.presence is :dropped_below(length) {
-    length
-  } else if is_optional(band) {
-    0
-  } else {
-    none
   }
 }
 
