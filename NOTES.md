@@ -26,10 +26,17 @@
 - Lengths are rounded down as they shrink, so equal corners stay equal. The few units that this
   leaves over go to the flexible bands.
 - If a centered ornament leaves an odd number of units, the extra one goes to the right or below.
-  It never changes a count of whole repeats.
+  Both sides count their whole repeats from the shorter side's room.
+- Nothing is drawn thinner than one unit. So a band of whole repeats shows fewer than its count if
+  it's shorter than that, and a corner or an ornament that shrinks to nothing has no piece. Such an
+  ornament isn't dropped: its area is just empty.
+- The edges between shares of slack, and between whole repeats, are rounded down. The source of a
+  `:repeat`'s cut copy is rounded up.
 - Only the target's width decides which columns are dropped, and only its height which rows. They're
   measured at full size, even when the other axis is making everything shrink.
 - When an ornament is dropped, the bands on its two sides meet, but each still repeats by itself.
 - Padding doesn't change when an ornament is dropped, and never makes the corners shrink. If it
-  doesn't fit, the content area is empty, and lies inside the frame.
+  doesn't fit, the content area is empty, and divides the frame as the two paddings would.
+- The default padding shrinks as one length. If it's made of several fixed bands, which are each
+  rounded down, the content can begin a little after they end.
 - If a frame's minimum size is more than its content needs, `surround` splits the spare room evenly.

@@ -150,6 +150,17 @@ test "an odd unit doesn't give one side more motifs than the other" {
   expect widths([:whole_repeats(10), crest, :whole_repeats(10)], 69) == [12, 12, 20, 12, 13]
 }
 
+test "a single unit beside a centered ornament still has to show a whole motif" {
+  expect widths([:whole_repeats(10), crest, :whole_repeats(10)], 21) == [20, 1]
+}
+
+test "an ornament that shrinks to nothing has an empty area, and isn't dropped" {
+  frame = Frame.new([:fixed(90), :stretch(1), crest, :stretch(1), :fixed(90)], plain)
+  layout = frame.fit(Rect { width: 9, height: 1 })
+  expect layout.ornaments.get("crest") == Rect { x: 4, width: 0, height: 1 }
+  expect layout.dropped == [] and layout.pieces().map(piece => piece.column) == [0, 3, 4]
+}
+
 test "the fixed parts shrink once the longer side no longer fits beside a centered ornament" {
   lopsided: List<Band> = [:fixed(30), :stretch(1), crest, :stretch(1), :fixed(10)]
   expect Frame.new(lopsided, plain).min_width() == 80
@@ -232,6 +243,12 @@ test "padding is measured from the outer edges, and shrinks with the corners" {
 
   expect frame.fit(Rect { width: 100, height: 8 }).content
     == Rect { x: 5, y: 1, width: 80, height: 5 }
+}
+
+test "the default padding shrinks as one length" {
+  columns: List<Band> = [:fixed(3), :fixed(3), :stretch(1)]
+  layout = Frame.new(columns, nine_slice).fit(Rect { width: 10, height: 8 })
+  expect layout.pieces()[2].destination.x == 2 and layout.content.x == 3
 }
 
 test "padding that doesn't fit leaves an empty content area inside the frame" {

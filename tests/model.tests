@@ -1,0 +1,277 @@
+// A slow, plain version of `fit`, written from README.md and NOTES.md. It shares no code with the
+// package, which has to give exactly the same pieces, content area and ornaments.
+
+import framefit { Band, Frame, Insets, Piece, Point, Rect }
+import ./markup { Markup, Short, Side, is_centered, is_fixed, is_optional, room_needed, threshold }
+
+data Fraction { top: Int, bottom: Int }
+
+fn Fraction.times(self, length: Int) -> Int { Int(i128(length) * @top / @bottom) }
+
+fn factor_for(columns: [Band], rows: [Band], target: Rect) -> Fraction {
+  var factor = Fraction { top: 1, bottom: 1 }
+  for (bands, room) in [(columns, target.width), (rows, target.height)] {
+    needed = room_needed(bands.filter(band => not is_optional(band)))
+    if i128(needed) * factor.top > i128(room) * factor.bottom {
+      factor = Fraction { top: room, bottom: needed }
+    }
+  }
+
+  factor
+}
+
+fn is_shown(band: Band, bands: [Band], room: Int) -> Bool {
+  own = threshold(band) else return true
+  room >= own and room >= room_needed(bands.filter(other => (threshold(other) else own) <= own))
+}
+
+fn motif(band: Band, factor: Fraction) -> Int { max(factor.times(band.length()), 1) }
+
+fn is_whole(band: Band) -> Bool { band is :whole_repeats(_) }
+
+fn fills_any_length(band: Band) -> Bool { band is :stretch(_) | :repeat(_) }
+
+fn repeat_count(run: [Band], room: Int, factor: Fraction) -> Int {
+  slack = room - run.filter(is_fixed).sum(band => factor.times(band.length()))
+  flexible = run.filter(band => not is_fixed(band)).sum(band => motif(band, factor))
+  var count = 0
+  while i128(flexible) * (2 * count + 1) <= 2 * i128(slack) { count += 1 }
+  if not run.any(fills_any_length) { return max(count, 1) }
+
+  motifs = run.filter(is_whole).sum(band => motif(band, factor))
+  while i128(motifs) * count > slack { count -= 1 }
+  count
+}
+
+// What a band is given: its length, and the count that it uses if it's made of whole repeats.
+data Share { length: Int, count: Int }
+
+// The shares of bands that have no centered ornament among them.
+fn run_shares(run: [Band], room: Int, count: Int, factor: Fraction) -> List<Share> {
+  keeps_motifs = run.any(fills_any_length)
+  weights = run.map(band => {
+    if is_fixed(band) or (is_whole(band) and keeps_motifs) { 0 } else { band.length() }
+  })
+
+  var lengths = run.map(band => {
+    if is_fixed(band) { return factor.times(band.length()) }
+    if is_whole(band) and keeps_motifs { count * motif(band, factor) } else { 0 }
+  })
+
+  per_weight = Fraction { top: room - lengths.sum(), bottom: weights.sum() }
+  for at in 0..run.size {
+    lengths[at] += per_weight.times(weights[..at + 1].sum()) - per_weight.times(weights[..at].sum())
+  }
+
+  lengths.map(length => Share { length, count })
+}
+
+fn shares_of(shown: [Band], room: Int, factor: Fraction) -> List<Share> {
+  center = shown.find_where(is_centered)
+    else return run_shares(shown, room, repeat_count(shown, room, factor), factor)
+
+  middle = factor.times(shown[center].length())
+  half = (room - middle) / 2
+  (left, right) = (shown[..center], shown[center + 1..])
+  var shares = run_shares(left, half, repeat_count(left, half, factor), factor)
+  shares.push(Share { length: middle, count: 1 })
+  shares + run_shares(right, room - middle - half, repeat_count(right, half, factor), factor)
+}
+
+// The source length and the drawn length of each copy of a band.
+fn copies_of(band: Band, share: Share, factor: Fraction) -> List<(Int, Int)> {
+  var copies = List<(Int, Int)>()
+  if band is :repeat(_) {
+    pitch = motif(band, factor)
+    var left = share.length
+    while left > 0 {
+      drawn = min(left, pitch)
+      copies.push((Int((i128(band.length()) * drawn + pitch - 1) / pitch), drawn))
+      left -= drawn
+    }
+  } else {
+    count = if is_whole(band) { share.count } else { 1 }
+    per_copy = Fraction { top: share.length, bottom: count }
+    for at in 0..count {
+      drawn = per_copy.times(at + 1) - per_copy.times(at)
+      if drawn > 0 { copies.push((band.length(), drawn)) }
+    }
+  }
+
+  copies
+}
+
+// A piece, as seen along one axis. Its positions are from the artwork's edge and the target's.
+data Part { band: Size, source: Int, source_length: Int, start: Int, length: Int }
+
+data Stretch { start: Int, length: Int }
+
+data Placed {
+  parts: List<Part> = [],
+  ornaments: Map<Text, Stretch> = Map(),
+  dropped: List<Text> = [],
+}
+
+fn place(bands: [Band], room: Int, factor: Fraction) -> Placed {
+  var shares = shares_of(bands.filter(band => is_shown(band, bands, room)), room, factor)
+  var placed = Placed {}, start = 0
+  for index, band in bands {
+    if band is :ornament(ornament) {
+      if not is_shown(band, bands, room) {
+        placed.dropped.push(ornament.name)
+        continue
+      }
+
+      placed.ornaments[ornament.name] = Stretch { start, length: shares[0].length }
+    }
+
+    source = bands[..index].sum(earlier => earlier.length())
+    for (source_length, length) in copies_of(band, shares.remove(0), factor) {
+      placed.parts.push(Part { band: index, source, source_length, start, length })
+      start += length
+    }
+  }
+
+  placed
+}
+
+fn leading_fixed(bands: [Band]) -> Int {
+  if is_fixed(bands[0]) { bands[0].length() + leading_fixed(bands[1..]) } else { 0 }
+}
+
+fn default_padding(columns: [Band], rows: [Band]) -> Insets {
+  Insets {
+    left: leading_fixed(columns),
+    top: leading_fixed(rows),
+    right: leading_fixed(columns.reversed()),
+    bottom: leading_fixed(rows.reversed()),
+  }
+}
+
+fn between(before: Int, after: Int, room: Int) -> Stretch {
+  if before + after <= room {
+    return Stretch { start: before, length: room - before - after }
+  }
+
+  Stretch { start: Fraction { top: before, bottom: before + after }.times(room), length: 0 }
+}
+
+fn content_of(target: Rect, padding: Insets, factor: Fraction) -> Rect {
+  across = between(factor.times(padding.left), factor.times(padding.right), target.width)
+  down = between(factor.times(padding.top), factor.times(padding.bottom), target.height)
+  Rect {
+    x: target.x + across.start,
+    y: target.y + down.start,
+    width: across.length,
+    height: down.length,
+  }
+}
+
+fn pieces_of(across: Placed, down: Placed, origin: Point, target: Rect) -> List<Piece> {
+  down.parts.flat_map(row => across.parts.map(column => Piece {
+    source: Rect {
+      x: origin.x + column.source,
+      y: origin.y + row.source,
+      width: column.source_length,
+      height: row.source_length,
+    },
+    destination: Rect {
+      x: target.x + column.start,
+      y: target.y + row.start,
+      width: column.length,
+      height: row.length,
+    },
+    column: column.band,
+    row: row.band,
+  }))
+}
+
+fn ornaments_of(across: Placed, down: Placed, target: Rect) -> Map<Text, Rect> {
+  var areas = Map<Text, Rect>()
+  for name, column in across.ornaments {
+    areas[name] = Rect { ..target, x: target.x + column.start, width: column.length }
+  }
+
+  for name, row in down.ornaments {
+    areas[name] = Rect { ..target, y: target.y + row.start, height: row.length }
+  }
+
+  areas
+}
+
+fn compare(columns: [Band], rows: [Band], padding: Insets?, origin: Point, target: Rect) {
+  factor = factor_for(columns, rows, target)
+  across = place(columns, target.width, factor)
+  down = place(rows, target.height, factor)
+  pieces = pieces_of(across, down, origin, target)
+
+  layout = Frame.new(columns, rows, padding, origin).fit(target)
+  expect layout.pieces() == pieces
+  expect layout.piece_count() == pieces.size
+  expect layout.ornaments == ornaments_of(across, down, target)
+  expect layout.dropped == across.dropped + down.dropped
+  expect layout.content == content_of(target, padding else default_padding(columns, rows), factor)
+
+  var visited = List<Piece>()
+  layout.each_piece(piece => visited.push(piece))
+  expect visited == pieces
+}
+
+type Inset = Int where 0 <= it <= 30
+
+fn insets_of(sides: [Inset; 4]?, unit: Int = 1) -> Insets? {
+  [left, top, right, bottom] = try sides
+  Insets { left: left * unit, top: top * unit, right: right * unit, bottom: bottom * unit }
+}
+
+test "a layout is exactly the model's" (
+  across: Markup,
+  down: Markup,
+  sides: [Inset; 4]?,
+  origin: (i8, i8),
+  corner: (i8, i8),
+  width: Side,
+  height: Side,
+) {
+  compare(
+    across.bands("column"),
+    down.bands("row"),
+    insets_of(sides),
+    Point { x: origin.0, y: origin.1 },
+    Rect { x: corner.0, y: corner.1, width, height },
+  )
+}
+
+// Counts change and ornaments drop at exact widths, which a generated width seldom hits.
+test "it's the model's at every width, whether or not the rows shrink it" (
+  across: Markup,
+  sides: [Inset; 4]?,
+  height: Short,
+) {
+  columns = across.bands("column")
+  for width in 0..=90 {
+    compare(columns, [:fixed(7), :stretch(1)], insets_of(sides), Point {}, Rect { width, height })
+  }
+}
+
+test "it's the model's where products don't fit in an Int" (
+  across: Markup,
+  down: Markup,
+  sides: [Inset; 4]?,
+  less: Side,
+  divisors: (Short, Short),
+) {
+  unit = Int.max_value() / 160  // No markup is longer than 132 units.
+  compare(
+    across.bands("column", unit),
+    down.bands("row", unit),
+    insets_of(sides, unit),
+    Point { x: Int.min_value(), y: less },
+    Rect {
+      x: less,
+      y: Int.min_value(),
+      width: Int.max_value() / divisors.0 - less,
+      height: Int.max_value() / divisors.1,
+    },
+  )
+}
