@@ -1,10 +1,12 @@
 // A frame's columns, or its rows. The two are laid out separately, and share only a scale.
 
-import ./band { Band, Slice, kind_of, threshold_of }
+part proofs/axis
+
+import ./band { Band, Slice, describe_all, fixed_total, kind_of, room_needed, threshold_of }
 import ./errors { Direction, FrameError }
 import ./lengths { Length, Scale, is_centered }
 import ./padding { Padding }
-import ./run { fixed_length, place_run }
+import ./run { fixed_length, fixed_sum, place_run }
 import ./span { Span, covers_exactly }
 
 pub type Axis {
@@ -19,7 +21,8 @@ pub type Axis {
   pub readonly min_length: Length,
   pub readonly padding: Padding,
 }
-  claim every slice in @slices { slice.describes(@bands, @origin) }
+  claim describe_all(@slices, @bands, @origin)
+  claim @min_length == room_needed(@bands, none)
   claim has_one_center_at_most(@slices)
 
 pub fn Axis.new(direction: Direction, bands: [Band], padding: (Int, Int)?, origin: Int) -> Axis {
@@ -31,6 +34,7 @@ pub fn Axis.new(direction: Direction, bands: [Band], padding: (Int, Int)?, origi
 
   // Dropping ornaments never makes this longer, so it's the only one that needs checking.
   if needed_length(slices) > Int.max_value() { fail FrameError.artwork_out_of_range }
+  proof kept_slices_need(slices, bands, origin, none)
   Axis {
     thresholds: slices.filter_map(slice => slice.threshold).sorted(),
     bands,
@@ -47,10 +51,7 @@ pub fn Axis.new(direction: Direction, bands: [Band], padding: (Int, Int)?, origi
 }
 
 fn locate(direction: Direction, bands: [Band], origin: Int) -> List<Slice> {
-  claim if succeeds {
-    result.size == bands.size
-      and every at, slice in result { slice.band == at and slice.describes(bands, origin) }
-  }
+  claim if succeeds { describe_all(result, bands, origin) }
 
   var slices = List<Slice>(), offset = 0
   for index, band in bands {
@@ -108,6 +109,8 @@ fn find_center(slices: [Slice]) -> Int? { slices.find_where(slice => slice.kind 
 // The shortest target that holds the fixed slices at full size. Around a centered ornament, each
 // side needs as much room as the longer one.
 fn needed_length(slices: [Slice]) -> i128 {
+  claim result == exact_need(slices)
+
   center = find_center(slices) else return fixed_length(slices)
   longer_side = max(fixed_length(slices[..center]), fixed_length(slices[center + 1..]))
   2 * i128(longer_side) + slices[center].length
@@ -115,6 +118,8 @@ fn needed_length(slices: [Slice]) -> i128 {
 
 // The required slices, and the optional ones whose thresholds are at most `cutoff`.
 fn keeping(slices: [Slice], cutoff: Int?) -> List<Slice> {
+  claim result == kept(slices, cutoff)
+
   slices.filter(slice => {
     threshold = slice.threshold else return true
     cutoff is some(highest) and threshold <= highest

@@ -82,6 +82,45 @@ pub spec fn Slice.describes(self, bands: [Band], origin: Int) -> Bool {
   @start == origin + bands[..@band].sum(band => band.length())
     and @length == marked.length()
     and (@kind is :repeat) == (marked is :repeat(_))
-    and (@kind is :centered) == (marked is :ornament(ornament) and ornament.is_centered)
-    and @kind.is_flexible == (marked is not :fixed(_) | :ornament(_))
+    and (@kind is :centered) == marked.is_centered()
+    and @kind.is_flexible == not marked.is_fixed()
+    and @threshold == marked.drops_below()
+}
+
+// Whether there's one true slice for each band, in the same order.
+pub spec fn describe_all(slices: [Slice], bands: [Band], origin: Int) -> Bool {
+  slices.size == bands.size
+    and every at, slice in slices { slice.band == at and slice.describes(bands, origin) }
+}
+
+pub spec fn Band.is_fixed(self) -> Bool { self is :fixed(_) | :ornament(_) }
+
+pub spec fn Band.is_centered(self) -> Bool { self is :ornament(ornament) and ornament.is_centered }
+
+// Returns none unless the band is an ornament that may be dropped.
+pub spec fn Band.drops_below(self) -> Int? {
+  :ornament(ornament) = self else return none
+  if ornament.presence is :dropped_below(length) { return length }
+  if ornament.presence is :optional { 0 } else { none }
+}
+
+// Whether the band is left once the ornaments above `cutoff` are dropped. A cutoff of none drops
+// all the optional ones.
+pub spec fn Band.survives(self, cutoff: Int?) -> Bool {
+  own = @drops_below() else return true
+  cutoff is some(highest) and own <= highest
+}
+
+pub spec fn fixed_total(bands: [Band], cutoff: Int?) -> Int {
+  bands.sum(band => if band.is_fixed() and band.survives(cutoff) { band.length() } else { 0 })
+}
+
+// The room in which the surviving fixed parts fit at full size. Beside a centered ornament, each
+// side has to fit into its own half.
+pub spec fn room_needed(bands: [Band], cutoff: Int?) -> Int {
+  center = bands.find_where(band => band.is_centered() and band.survives(cutoff))
+    else return fixed_total(bands, cutoff)
+
+  longer_side = max(fixed_total(bands[..center], cutoff), fixed_total(bands[center + 1..], cutoff))
+  2 * longer_side + bands[center].length()
 }

@@ -8,7 +8,7 @@ pub module
 part proved
 
 import ./axis { Axis }
-import ./band
+import ./band { room_needed }
 import ./errors
 import ./geometry
 import ./lengths { Scale, is_centered, once_within }
@@ -79,10 +79,18 @@ pub fn Frame.artwork(self) -> Rect {
 }
 
 // The narrowest target in which the corners keep their size.
-pub fn Frame.min_width(self) -> Int { @columns.min_length }
+pub fn Frame.min_width(self) -> Int {
+  claim result == room_needed(@columns.bands, none)
+
+  @columns.min_length
+}
 
 // The shortest target in which the corners keep their size.
-pub fn Frame.min_height(self) -> Int { @rows.min_length }
+pub fn Frame.min_height(self) -> Int {
+  claim result == room_needed(@rows.bands, none)
+
+  @rows.min_length
+}
 
 // Lays the frame out so that it covers `target` exactly.
 pub fn Frame.fit(self, target: Rect) -> Layout fails FitError {

@@ -5,6 +5,8 @@ import ./lengths { Length, Positive, Scale, share_out }
 import ./span { Span, Tiling, covers_exactly }
 
 pub fn fixed_length(slices: [Slice]) -> Length {
+  claim result == fixed_sum(slices)
+
   slices.sum(slice => if slice.kind.is_flexible { 0 } else { slice.length })
 }
 
@@ -91,4 +93,8 @@ fn tiling(slice: Slice, repeats: Repeats, scale: Scale) -> Tiling {
       :exact(count) | :scaled(count) => :copies(count)
     }
   }
+}
+
+pub spec fn fixed_sum(slices: [Slice]) -> Int {
+  slices.sum(slice => if slice.kind.is_flexible { 0 } else { slice.length })
 }

@@ -1,0 +1,66 @@
+// Lemmas that carry facts about an axis's slices over to the bands that the user marked.
+
+part of axis
+
+spec fn is_kept(slice: Slice, cutoff: Int?) -> Bool {
+  threshold = slice.threshold else return true
+  cutoff is some(highest) and threshold <= highest
+}
+
+spec fn kept(slices: [Slice], cutoff: Int?) -> [Slice] {
+  slices.filter(slice => is_kept(slice, cutoff))
+}
+
+spec fn exact_need(slices: [Slice]) -> Int {
+  center = slices.find_where(slice => slice.kind is :centered) else return fixed_sum(slices)
+  2 * max(fixed_sum(slices[..center]), fixed_sum(slices[center + 1..])) + slices[center].length
+}
+
+proof fn kept_slices_total(slices: [Slice], bands: [Band], cutoff: Int?) {
+  require slices.size == bands.size
+  require every at, slice in slices {
+    slice.length == bands[at].length()
+      and slice.kind.is_flexible != bands[at].is_fixed()
+      and slice.threshold == bands[at].drops_below()
+  }
+
+  claim fixed_sum(kept(slices, cutoff)) == fixed_total(bands, cutoff)
+
+  if slices.size > 0 {
+    kept_slices_total(slices[..slices.size - 1], bands[..bands.size - 1], cutoff)
+  }
+}
+
+proof fn need_around(left: [Slice], middle: Slice, right: [Slice]) {
+  require middle.kind is :centered, every slice in left { slice.kind is not :centered }
+  claim exact_need(left + [middle] + right)
+    == 2 * max(fixed_sum(left), fixed_sum(right)) + middle.length
+
+  all = left + [middle] + right
+  prove all[left.size] == middle
+  prove all.find_where(slice => slice.kind is :centered) == left.size
+  prove all[..left.size] == left and all[left.size + 1..] == right
+}
+
+proof fn kept_around(slices: [Slice], at: Int, cutoff: Int?) {
+  require 0 <= at < slices.size, is_kept(slices[at], cutoff)
+  claim kept(slices, cutoff)
+    == kept(slices[..at], cutoff) + [slices[at]] + kept(slices[at + 1..], cutoff)
+
+  prove slices == slices[..at] + [slices[at]] + slices[at + 1..]
+}
+
+proof fn kept_slices_need(slices: [Slice], bands: [Band], origin: Int, cutoff: Int?) {
+  require describe_all(slices, bands, origin)
+  claim exact_need(kept(slices, cutoff)) == room_needed(bands, cutoff)
+
+  if bands.find_where(band => band.is_centered() and band.survives(cutoff)) is some(center) {
+    kept_around(slices, center, cutoff)
+    need_around(kept(slices[..center], cutoff), slices[center], kept(slices[center + 1..], cutoff))
+    kept_slices_total(slices[..center], bands[..center], cutoff)
+    kept_slices_total(slices[center + 1..], bands[center + 1..], cutoff)
+  } else {
+    prove every slice in kept(slices, cutoff) { slice.kind is not :centered }
+    kept_slices_total(slices, bands, cutoff)
+  }
+}
