@@ -2,7 +2,10 @@
 
 part proofs/axis
 
-import ./band { Band, Slice, describe_all, fixed_total, kind_of, room_needed, threshold_of }
+import ./band {
+  Band, Slice, describe_all, fixed_total, has_one_center_at_most, kind_of, room_needed,
+  threshold_of, total_length,
+}
 import ./errors { Direction, FrameError }
 import ./lengths { Length, Scale, is_centered }
 import ./padding { Padding }
@@ -22,8 +25,10 @@ pub type Axis {
   pub readonly padding: Padding,
 }
   claim describe_all(@slices, @bands, @origin)
+  claim @artwork_length == total_length(@slices)
   claim @min_length == room_needed(@bands, none)
-  claim has_one_center_at_most(@slices)
+  claim has_one_center_at_most(@bands)
+  claim @thresholds == @slices.filter_map(slice => slice.threshold).sorted()
 
 pub fn Axis.new(direction: Direction, bands: [Band], padding: (Int, Int)?, origin: Int) -> Axis {
   claim if succeeds { result.bands == bands and result.origin == origin }
@@ -52,6 +57,7 @@ pub fn Axis.new(direction: Direction, bands: [Band], padding: (Int, Int)?, origi
 
 fn locate(direction: Direction, bands: [Band], origin: Int) -> List<Slice> {
   claim if succeeds { describe_all(result, bands, origin) }
+  claim if succeeds { total_length(result) <= Int.max_value() }
 
   var slices = List<Slice>(), offset = 0
   for index, band in bands {
@@ -79,7 +85,15 @@ fn locate(direction: Direction, bands: [Band], origin: Int) -> List<Slice> {
 }
 
 fn check_center(bands: [Band], slices: [Slice]) {
+  claim if succeeds { has_one_center_at_most(bands) }
+
   for at, band in bands {
+    invariant every earlier in 0..at {
+      if bands[earlier].is_centered() {
+        slices.find_where(slice => slice.kind is :centered) == earlier
+      }
+    }
+
     if band is :ornament(ornament) and ornament.is_centered {
       if find_center(slices) != at { fail FrameError.center_taken(ornament.name) }
       if not (can_grow(slices[..at]) and can_grow(slices[at + 1..])) {
@@ -97,6 +111,8 @@ fn checked_padding(before: Int, after: Int) -> Padding {
 
 // All that lies outside the first and last flexible slices.
 fn border(slices: [Slice]) -> Padding {
+  proved require total_length(slices) <= Int.max_value()
+
   first = slices.find_where(slice => slice.kind.is_flexible) else panic("the axis can grow")
   last = slices.find_last_where(slice => slice.kind.is_flexible) else panic("the axis can grow")
   Padding { before: fixed_length(slices[..first]), after: fixed_length(slices[last + 1..]) }
@@ -109,6 +125,8 @@ fn find_center(slices: [Slice]) -> Int? { slices.find_where(slice => slice.kind 
 // The shortest target that holds the fixed slices at full size. Around a centered ornament, each
 // side needs as much room as the longer one.
 fn needed_length(slices: [Slice]) -> i128 {
+  proved require total_length(slices) <= Int.max_value()
+  claim never panics
   claim result == exact_need(slices)
 
   center = find_center(slices) else return fixed_length(slices)
@@ -119,6 +137,7 @@ fn needed_length(slices: [Slice]) -> i128 {
 // The required slices, and the optional ones whose thresholds are at most `cutoff`.
 fn keeping(slices: [Slice], cutoff: Int?) -> List<Slice> {
   claim result == kept(slices, cutoff)
+  claim total_length(result) <= total_length(slices)
 
   slices.filter(slice => {
     threshold = slice.threshold else return true
@@ -128,11 +147,32 @@ fn keeping(slices: [Slice], cutoff: Int?) -> List<Slice> {
 
 // The slices that a target of this length shows.
 fn Axis.shown(self, length: Length) -> List<Slice> {
-  passed = @thresholds.partition_point(
-    cutoff => cutoff <= length and needed_length(keeping(@slices, cutoff)) <= length
-  )
+  claim every slice in result {
+    slice.describes(@bands, @origin) and @bands[slice.band].is_shown(@bands, length)
+  }
 
-  keeping(@slices, @thresholds[..passed].last())
+  claim every at, band in @bands {
+    if band.is_shown(@bands, length) {
+      any slice in result { slice.band == at }
+    }
+  }
+
+  claim are_in_band_order(result)
+
+  passed = @thresholds.partition_point(threshold => @has_room(threshold, length))
+  cutoff = @thresholds[..passed].last()
+  proof cutoff_decides(self, passed, length)
+  proof kept_in_order(@slices, cutoff)
+  keeping(@slices, cutoff)
+}
+
+// Whether a target of this length can show all the ornaments whose thresholds are at most `cutoff`.
+fn Axis.has_room(self, cutoff: Int, length: Length) -> Bool {
+  claim never panics
+  claim result == fits(@bands, cutoff, length)
+
+  proof kept_slices_need(@slices, @bands, @origin, cutoff)
+  cutoff <= length and needed_length(keeping(@slices, cutoff)) <= length
 }
 
 pub fn Axis.place(self, start: Int, length: Length, scale: Scale) -> List<Span> {
@@ -145,7 +185,26 @@ pub fn Axis.place(self, start: Int, length: Length, scale: Scale) -> List<Span> 
     if span.slice.kind is :centered { is_centered(span.start, span.length, start, length) }
   }
 
-  slices = @shown(length)
+  claim every span in result { @bands[span.slice.band].is_shown(@bands, length) }
+  claim every at, band in @bands {
+    if band.is_shown(@bands, length) {
+      any span in result { span.slice.band == at }
+    }
+  }
+
+  claim every name: Text { @is_among(name, result) == @shows_ornament(name, length) }
+
+  place_slices(@shown(length), start, length, scale)
+}
+
+fn place_slices(slices: [Slice], start: Int, length: Length, scale: Scale) -> List<Span> {
+  claim covers_exactly(result, start, length)
+  claim result.size == slices.size
+  claim every at, span in result { span.slice == slices[at] and span.keeps_scale(scale) }
+  claim if find_center(slices) is some(at) {
+    is_centered(result[at].start, result[at].length, start, length)
+  }
+
   center = find_center(slices) else return place_run(slices, start, length, length, scale)
 
   middle = scale.apply(slices[center].length)
@@ -171,6 +230,22 @@ pub fn Axis.ornament_name(self, span: Span) -> Str? {
   if @bands[span.slice.band] is :ornament(ornament) { ornament.name } else { none }
 }
 
-spec fn has_one_center_at_most(slices: [Slice]) -> Bool {
-  slices.count(slice => slice.kind is :centered) <= 1
+pub spec fn Axis.has_ornament(self, name: Str) -> Bool {
+  any band in @bands { band.is_named(name) }
+}
+
+pub spec fn Axis.shows_ornament(self, name: Str, length: Int) -> Bool {
+  any band in @bands { band.is_named(name) and band.is_shown(@bands, length) }
+}
+
+pub spec fn Axis.drops_ornament(self, name: Str, length: Int) -> Bool {
+  any band in @bands { band.is_named(name) and not band.is_shown(@bands, length) }
+}
+
+pub spec fn Axis.names(self, span: Span, name: Str) -> Bool {
+  span.slice.band < @bands.size and @bands[span.slice.band].is_named(name)
+}
+
+pub spec fn Axis.is_among(self, name: Str, spans: [Span]) -> Bool {
+  any span in spans { @names(span, name) }
 }

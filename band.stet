@@ -93,9 +93,15 @@ pub spec fn describe_all(slices: [Slice], bands: [Band], origin: Int) -> Bool {
     and every at, slice in slices { slice.band == at and slice.describes(bands, origin) }
 }
 
+pub spec fn total_length(slices: [Slice]) -> Int { slices.sum(slice => slice.length) }
+
 pub spec fn Band.is_fixed(self) -> Bool { self is :fixed(_) | :ornament(_) }
 
 pub spec fn Band.is_centered(self) -> Bool { self is :ornament(ornament) and ornament.is_centered }
+
+pub spec fn Band.is_named(self, name: Str) -> Bool {
+  self is :ornament(ornament) and ornament.name == name
+}
 
 // Returns none unless the band is an ornament that may be dropped.
 pub spec fn Band.drops_below(self) -> Int? {
@@ -123,4 +129,25 @@ pub spec fn room_needed(bands: [Band], cutoff: Int?) -> Int {
 
   longer_side = max(fixed_total(bands[..center], cutoff), fixed_total(bands[center + 1..], cutoff))
   2 * longer_side + bands[center].length()
+}
+
+// Whether a target of this length shows one of the bands. An optional ornament has to reach its
+// threshold, and to fit at full size beside all that's dropped no sooner than it is.
+pub spec fn Band.is_shown(self, bands: [Band], length: Int) -> Bool {
+  own = @drops_below() else return true
+  own <= length and room_needed(bands, own) <= length
+}
+
+pub spec fn has_one_center_at_most(bands: [Band]) -> Bool {
+  every at, band in bands {
+    every other in 0..at { not (band.is_centered() and bands[other].is_centered()) }
+  }
+}
+
+pub spec fn has_distinct_names(bands: [Band]) -> Bool {
+  every at, band in bands {
+    every other in 0..at {
+      not (band is :ornament(ornament) and bands[other].is_named(ornament.name))
+    }
+  }
 }

@@ -5,10 +5,10 @@
 
 pub module
 
-part proved
+part proved, proofs/frame
 
 import ./axis { Axis }
-import ./band { room_needed }
+import ./band { has_distinct_names, room_needed }
 import ./errors
 import ./geometry
 import ./lengths { Scale, is_centered, once_within }
@@ -27,6 +27,13 @@ pub type Rect = geometry.Rect
 
 // Artwork that has been marked up. Make one for each picture, and fit it as often as you like.
 pub type Frame { columns: Axis, rows: Axis, ornament_names: List<Text> }
+  claim has_distinct_names(@columns.bands) and has_distinct_names(@rows.bands)
+  claim every name: Text {
+    not (@columns.has_ornament(name) and @rows.has_ornament(name))
+  }
+  claim every name: Text {
+    @ornament_names.has(name) == (@columns.has_ornament(name) or @rows.has_ornament(name))
+  }
 
 // The columns run from left to right and the rows from top to bottom, with no gaps.
 //
@@ -45,6 +52,7 @@ pub fn Frame.new(
 
   claim if succeeds { result.rows.bands == rows and result.rows.origin == origin.y }
 
+  proof names_of_both(columns, rows)
   Frame {
     columns: Axis.new(
       :columns,
@@ -58,8 +66,20 @@ pub fn Frame.new(
 }
 
 fn distinct_names(bands: [Band]) -> List<Text> {
+  claim succeeds == has_distinct_names(bands)
+  claim if succeeds {
+    every name: Text {
+      result.has(name) == any band in bands { band.is_named(name) }
+    }
+  }
+
   var names = Set<Text>()
-  for band in bands {
+  for at, band in bands {
+    invariant has_distinct_names(bands[..at])
+    invariant every name: Text {
+      names.has(name) == any earlier in 0..at { bands[earlier].is_named(name) }
+    }
+
     :ornament(ornament) = band else continue
     if names.has(ornament.name) { fail FrameError.duplicate_name(ornament.name) }
     names.add(ornament.name)
@@ -99,6 +119,22 @@ pub fn Frame.fit(self, target: Rect) -> Layout fails FitError {
   claim if succeeds and target.width >= @min_width() and target.height >= @min_height() {
     @columns.padding.is_kept(horizontal(target), horizontal(result.content))
       and @rows.padding.is_kept(vertical(target), vertical(result.content))
+  }
+
+  claim if succeeds {
+    every name: Text {
+      result.ornaments.has(name)
+        == (@columns.shows_ornament(name, target.width)
+          or @rows.shows_ornament(name, target.height))
+    }
+  }
+
+  claim if succeeds {
+    every name: Text {
+      result.dropped.has(name)
+        == (@columns.drops_ornament(name, target.width)
+          or @rows.drops_ornament(name, target.height))
+    }
   }
 
   if target.width < 0 or target.height < 0 { fail FitError.negative_size }
@@ -163,6 +199,21 @@ fn rect_of(across: Extent, down: Extent) -> Rect {
 }
 
 fn Frame.ornament_areas(self, target: Rect, columns: [Span], rows: [Span]) -> Map<Text, Rect> {
+  proved require every span in columns { span.slice.band < @columns.bands.size }
+  proved require every span in rows { span.slice.band < @rows.bands.size }
+  claim every name: Text {
+    result.has(name) == (@columns.is_among(name, columns) or @rows.is_among(name, rows))
+  }
+
+  claim every name, area in result {
+    (any span in columns {
+      @columns.names(span, name) and area == Rect { ..target, x: span.start, width: span.length }
+    })
+      or (any span in rows {
+        @rows.names(span, name) and area == Rect { ..target, y: span.start, height: span.length }
+      })
+  }
+
   var areas = Map<Text, Rect>()
   for span in columns {
     name = @columns.ornament_name(span) else continue

@@ -52,3 +52,12 @@ spec fn is_centered_if_marked(strip: Strip, axis: Axis, start: Int, length: Int)
   :ornament(ornament) = marked else return true
   not ornament.is_centered or is_centered(strip.start, strip.length, start, length)
 }
+
+// Rule 5, without reference to how ornaments are ranked.
+pub proof fn required_ornaments_stay(frame: Frame, target: Rect, ornament: Ornament) {
+  require ornament.presence is :required
+  require frame.columns.bands.has(:ornament(ornament)) or frame.rows.bands.has(:ornament(ornament))
+  claim if frame.fit(target) returns layout {
+    layout.ornaments.has(ornament.name) and not layout.dropped.has(ornament.name)
+  }
+}

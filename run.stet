@@ -1,10 +1,12 @@
 // Shares out a length among a run of neighboring slices, and chooses how often motifs repeat.
 
-import ./band { Slice }
+import ./band { Slice, total_length }
 import ./lengths { Length, Positive, Scale, share_out }
 import ./span { Span, Tiling, covers_exactly }
 
 pub fn fixed_length(slices: [Slice]) -> Length {
+  proved require total_length(slices) <= Int.max_value()
+  claim never panics
   claim result == fixed_sum(slices)
 
   slices.sum(slice => if slice.kind.is_flexible { 0 } else { slice.length })

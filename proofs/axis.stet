@@ -64,3 +64,70 @@ proof fn kept_slices_need(slices: [Slice], bands: [Band], origin: Int, cutoff: I
     kept_slices_total(slices, bands, cutoff)
   }
 }
+
+spec fn fits(bands: [Band], cutoff: Int, length: Int) -> Bool {
+  cutoff <= length and room_needed(bands, cutoff) <= length
+}
+
+spec fn are_in_band_order(slices: [Slice]) -> Bool {
+  every at, slice in slices {
+    every earlier in 0..at { slices[earlier].band < slice.band }
+  }
+}
+
+proof fn kept_in_order(slices: [Slice], cutoff: Int?) {
+  require are_in_band_order(slices)
+  claim are_in_band_order(kept(slices, cutoff))
+}
+
+proof fn fewer_total_less(bands: [Band], low: Int?, high: Int) {
+  require (low else high) <= high, every band in bands { band.length() >= 0 }
+  claim 0 <= fixed_total(bands, low) <= fixed_total(bands, high)
+}
+
+proof fn total_around(bands: [Band], at: Int, cutoff: Int?) {
+  require 0 <= at < bands.size, not bands[at].survives(cutoff)
+  claim fixed_total(bands, cutoff)
+    == fixed_total(bands[..at], cutoff) + fixed_total(bands[at + 1..], cutoff)
+}
+
+proof fn fewer_need_less(bands: [Band], low: Int?, high: Int) {
+  require (low else high) <= high, has_one_center_at_most(bands)
+  require every band in bands { band.length() >= 0 }
+  claim 0 <= room_needed(bands, low) <= room_needed(bands, high)
+
+  fewer_total_less(bands, low, high)
+  if bands.find_where(band => band.is_centered() and band.survives(high)) is some(center) {
+    fewer_total_less(bands[..center], low, high)
+    fewer_total_less(bands[center + 1..], low, high)
+    if bands[center].survives(low) {
+      prove bands.find_where(band => band.is_centered() and band.survives(low)) == center
+    } else {
+      prove bands.find_where(band => band.is_centered() and band.survives(low)) is none
+      total_around(bands, center, low)
+    }
+  }
+}
+
+// The search only looks at a few thresholds, but what it finds is right for all of them.
+proof fn cutoff_decides(axis: Axis, passed: Int, length: Int) {
+  spec thresholds = axis.thresholds
+
+  require 0 <= passed <= thresholds.size
+  require passed == 0 or fits(axis.bands, thresholds[passed - 1], length)
+  require passed == thresholds.size or not fits(axis.bands, thresholds[passed], length)
+
+  claim every at, slice in axis.slices {
+    is_kept(slice, thresholds[..passed].last()) == axis.bands[at].is_shown(axis.bands, length)
+  } by {
+    if slice.threshold is some(own) {
+      prove thresholds.has(own)
+      if passed > 0 and own <= thresholds[passed - 1] {
+        fewer_need_less(axis.bands, own, thresholds[passed - 1])
+      } else {
+        prove passed < thresholds.size and thresholds[passed] <= own
+        fewer_need_less(axis.bands, thresholds[passed], own)
+      }
+    }
+  }
+}
