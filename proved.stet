@@ -28,6 +28,20 @@ fn pieces_for(frame: Frame, target: Rect) -> List<Piece> {
     }
   }
 
+  claim if succeeds {
+    every piece in result {
+      is_cut_in_proportion(column_of(piece), across, scale)
+        and is_cut_in_proportion(row_of(piece), down, scale)
+    }
+  }
+
+  // In a frame that hasn't shrunk, a `:repeat` is never distorted, even where it's cut.
+  claim if succeeds and target.width >= frame.min_width() and target.height >= frame.min_height() {
+    every piece in result {
+      is_unscaled_if_repeat(column_of(piece), across) and is_unscaled_if_repeat(row_of(piece), down)
+    }
+  }
+
   frame.fit(target).pieces()
 }
 
@@ -37,7 +51,7 @@ spec fn shows_its_band(strip: Strip, axis: Axis) -> Bool {
   marked = axis.bands[strip.band]
   strip.source_start == axis.origin + axis.bands[..strip.band].sum(band => band.length())
     and 1 <= strip.length
-    and strip.source_length <= marked.length()
+    and 1 <= strip.source_length <= marked.length()
     and (marked is :repeat(_) or strip.source_length == marked.length())
 }
 
@@ -45,6 +59,16 @@ spec fn is_scaled_if_fixed(strip: Strip, axis: Axis, scale: Scale) -> Bool {
   marked = axis.bands.get(strip.band) else return false
   marked is not :fixed(_) | :ornament(_)
     or strip.length == marked.length() * scale.numerator / scale.denominator
+}
+
+spec fn is_cut_in_proportion(strip: Strip, axis: Axis, scale: Scale) -> Bool {
+  marked = axis.bands.get(strip.band) else return false
+  :repeat(motif) = marked else return true
+  strip.shows_in_proportion(motif, max(motif * scale.numerator / scale.denominator, 1))
+}
+
+spec fn is_unscaled_if_repeat(strip: Strip, axis: Axis) -> Bool {
+  axis.bands.get(strip.band) is not some(:repeat(_)) or strip.source_length == strip.length
 }
 
 spec fn is_centered_if_marked(strip: Strip, axis: Axis, start: Int, length: Int) -> Bool {

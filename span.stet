@@ -12,6 +12,7 @@ pub type Tiling =
 // The part of the target, along one axis, that a slice has to fill.
 pub data Span { slice: Slice, start: Int, length: Length, tiling: Tiling }
   where length == 0 or tiling is not :copies(0),
+    length == 0 or slice.length >= 1,
     slice.kind is :repeat or tiling is :copies(_),
     slice.kind.is_flexible or tiling is :copies(1)
 
@@ -92,20 +93,36 @@ pub fn each_strip<E>(spans: [Span], visit: fn(Strip) fails E) fails E {
   }
 }
 
-// A strip is never empty. It shows all of its slice, unless that's a `:repeat`, and if the slice is
-// fixed, it fills the span.
+// A strip is never empty, and lies within its span. It shows all of its slice, unless that's a
+// `:repeat`, and if the slice is fixed, it fills the span.
 pub spec fn Strip.is_from(self, span: Span) -> Bool {
   slice = span.slice
   @band == slice.band
     and @length >= 1
+    and span.start <= @start
+    and @start + @length <= span.start + span.length
     and @source_start == slice.start
-    and @source_length <= slice.length
+    and 1 <= @source_length <= slice.length
     and (slice.kind is :repeat or @source_length == slice.length)
     and (slice.kind.is_flexible or (@start == span.start and @length == span.length))
+    and @keeps_pitch(span)
+}
+
+spec fn Strip.keeps_pitch(self, span: Span) -> Bool {
+  :pitch(pitch) = span.tiling else return true
+  @shows_in_proportion(span.slice.length, pitch)
+    and (@length == pitch or @start + @length == span.start + span.length)
+}
+
+// Whether it shows the same fraction of a motif as it takes of `pitch`, rounded up to a whole unit.
+pub spec fn Strip.shows_in_proportion(self, motif: Int, pitch: Int) -> Bool {
+  @length <= pitch and (@source_length - 1) * pitch < motif * @length <= @source_length * pitch
 }
 
 pub spec fn Span.keeps_scale(self, scale: Scale) -> Bool {
-  @slice.kind.is_flexible or @length == @slice.length * scale.numerator / scale.denominator
+  shrunk = @slice.length * scale.numerator / scale.denominator
+  if @slice.kind is :repeat { return @tiling is :pitch(pitch) and pitch == max(shrunk, 1) }
+  @slice.kind.is_flexible or @length == shrunk
 }
 
 // How many of the spans cover a position.
