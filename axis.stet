@@ -10,7 +10,7 @@ import ./errors { Direction, FrameError }
 import ./lengths { Length, Scale, is_centered }
 import ./padding { Padding }
 import ./run { fixed_length, fixed_sum, place_run }
-import ./span { Span, covers_exactly }
+import ./span { Span, are_in_line, covers_exactly, follow_bands }
 
 pub type Axis {
   pub readonly bands: List<Band>,
@@ -177,6 +177,7 @@ fn Axis.has_room(self, cutoff: Int, length: Length) -> Bool {
 
 pub fn Axis.place(self, start: Int, length: Length, scale: Scale) -> List<Span> {
   claim covers_exactly(result, start, length)
+  claim are_in_line(result, start, length) and follow_bands(result)
   claim every span in result {
     span.slice.describes(@bands, @origin) and span.keeps_scale(scale)
   }
@@ -198,7 +199,7 @@ pub fn Axis.place(self, start: Int, length: Length, scale: Scale) -> List<Span> 
 }
 
 fn place_slices(slices: [Slice], start: Int, length: Length, scale: Scale) -> List<Span> {
-  claim covers_exactly(result, start, length)
+  claim covers_exactly(result, start, length) and are_in_line(result, start, length)
   claim result.size == slices.size
   claim every at, span in result { span.slice == slices[at] and span.keeps_scale(scale) }
   claim if find_center(slices) is some(at) {

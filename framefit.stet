@@ -13,7 +13,10 @@ import ./errors
 import ./geometry
 import ./lengths { Scale, is_centered, once_within }
 import ./padding { Extent }
-import ./span { Span, Strip, covers_exactly, each_strip, strips_of, strips_over }
+import ./span {
+  Span, Strip, are_in_line, covers_exactly, each_strip, follow_bands, spans_over, strips_of,
+  strips_over,
+}
 
 pub type Band = band.Band
 pub type Direction = errors.Direction
@@ -242,6 +245,8 @@ pub type Layout {
 }
   claim covers_exactly(@columns, @bounds.x, @bounds.width)
   claim covers_exactly(@rows, @bounds.y, @bounds.height)
+  claim are_in_line(@columns, @bounds.x, @bounds.width) and follow_bands(@columns)
+  claim are_in_line(@rows, @bounds.y, @bounds.height) and follow_bands(@rows)
   claim @bounds.encloses(@content)
 
 // Draw the picture's `source` rectangle into `destination`, scaling it if their sizes differ.

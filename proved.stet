@@ -85,3 +85,113 @@ pub proof fn required_ornaments_stay(frame: Frame, target: Rect, ornament: Ornam
     layout.ornaments.has(ornament.name) and not layout.dropped.has(ornament.name)
   }
 }
+
+// A piece of an earlier band ends before any piece of a later one begins.
+pub proof fn bands_keep_their_order(layout: Layout, first: Piece, second: Piece) {
+  require layout.pieces().has(first) and layout.pieces().has(second)
+  claim is_in_order(column_of(first), column_of(second))
+  claim is_in_order(row_of(first), row_of(second))
+}
+
+spec fn is_in_order(first: Strip, second: Strip) -> Bool {
+  first.band >= second.band or first.start + first.length <= second.start
+}
+
+// A corner, or any other crossing of two fixed bands or ornaments, is drawn.
+pub proof fn corners_are_drawn(frame: Frame, target: Rect, column: Size, row: Size) {
+  spec layout = frame.fit(target)
+  spec scale = frame.scale_for(target)
+
+  require frame.fit(target) returns _, layout.pieces() returns _
+  require is_visible(frame.columns, column, target.width, scale)
+  require is_visible(frame.rows, row, target.height, scale)
+
+  claim any piece in layout.pieces() { piece.column == column and piece.row == row }
+
+  across = span_for(layout.columns, column)
+  down = span_for(layout.rows, row)
+  crossing_is_drawn(layout, across, down, across.start, down.start)
+}
+
+// A fixed column is drawn all the way from the top of the frame to the bottom.
+pub proof fn fixed_columns_are_drawn(frame: Frame, target: Rect, column: Size, y: Int) {
+  spec layout = frame.fit(target)
+
+  require frame.fit(target) returns _, layout.pieces() returns _
+  require target.y <= y < target.y + target.height
+  require is_visible(frame.columns, column, target.width, frame.scale_for(target))
+
+  claim any piece in layout.pieces() {
+    piece.column == column and piece.destination.holds(piece.destination.x, y)
+  }
+
+  across = span_for(layout.columns, column)
+  prove spans_over(layout.rows, y) == 1
+  crossing_is_drawn(layout, across, span_over(layout.rows, y), across.start, y)
+}
+
+pub proof fn fixed_rows_are_drawn(frame: Frame, target: Rect, row: Size, x: Int) {
+  spec layout = frame.fit(target)
+
+  require frame.fit(target) returns _, layout.pieces() returns _
+  require target.x <= x < target.x + target.width
+  require is_visible(frame.rows, row, target.height, frame.scale_for(target))
+
+  claim any piece in layout.pieces() {
+    piece.row == row and piece.destination.holds(x, piece.destination.y)
+  }
+
+  down = span_for(layout.rows, row)
+  prove spans_over(layout.columns, x) == 1
+  crossing_is_drawn(layout, span_over(layout.columns, x), down, x, down.start)
+}
+
+// Whether this is a fixed band or an ornament that's neither dropped nor shrunk to under one unit.
+spec fn is_visible(axis: Axis, index: Int, length: Int, scale: Scale) -> Bool {
+  marked = axis.bands.get(index) else return false
+  marked.is_fixed()
+    and marked.is_shown(axis.bands, length)
+    and marked.length() * scale.numerator / scale.denominator >= 1
+}
+
+// The area that's listed for an ornament is where its pieces are, and a dropped one has none.
+pub proof fn ornaments_are_where_listed(frame: Frame, target: Rect, piece: Piece, name: Text) {
+  spec layout = frame.fit(target)
+  spec area = piece.destination
+
+  require frame.fit(target) returns _, layout.pieces() returns _
+  require layout.pieces().has(piece)
+
+  claim if frame.columns.bands[piece.column].is_named(name) {
+    layout.ornaments.get(name) == Rect { ..target, x: area.x, width: area.width }
+      and not layout.dropped.has(name)
+  }
+
+  claim if frame.rows.bands[piece.row].is_named(name) {
+    layout.ornaments.get(name) == Rect { ..target, y: area.y, height: area.height }
+      and not layout.dropped.has(name)
+  }
+}
+
+// Only the last copy of a `:repeat` is cut.
+pub proof fn earlier_copies_are_whole(frame: Frame, target: Rect, first: Piece, second: Piece) {
+  spec layout = frame.fit(target)
+  spec scale = frame.scale_for(target)
+
+  require frame.fit(target) returns _, layout.pieces() returns _
+  require layout.pieces().has(first) and layout.pieces().has(second)
+
+  claim is_whole_if_followed(column_of(first), column_of(second), frame.columns, scale)
+  claim is_whole_if_followed(row_of(first), row_of(second), frame.rows, scale)
+
+  followed_strip_is_whole(column_of(first), column_of(second), layout.columns, frame.columns, scale)
+  followed_strip_is_whole(row_of(first), row_of(second), layout.rows, frame.rows, scale)
+}
+
+spec fn is_whole_if_followed(strip: Strip, other: Strip, axis: Axis, scale: Scale) -> Bool {
+  marked = axis.bands.get(strip.band) else return false
+  :repeat(motif) = marked else return true
+  if other.band != strip.band or other.start < strip.start + strip.length { return true }
+  strip.source_length == motif
+    and strip.length == max(motif * scale.numerator / scale.denominator, 1)
+}

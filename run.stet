@@ -2,7 +2,7 @@
 
 import ./band { Slice, total_length }
 import ./lengths { Length, Positive, Scale, share_out }
-import ./span { Span, Tiling, covers_exactly }
+import ./span { Span, Tiling, are_in_line, covers_exactly }
 
 pub fn fixed_length(slices: [Slice]) -> Length {
   proved require total_length(slices) <= Int.max_value()
@@ -27,7 +27,7 @@ pub fn place_run(
   counted_room: Length,
   scale: Scale,
 ) -> List<Span> {
-  claim covers_exactly(result, start, room)
+  claim covers_exactly(result, start, room) and are_in_line(result, start, room)
   claim result.size == slices.size
   claim every at, span in result { span.slice == slices[at] and span.keeps_scale(scale) }
 
@@ -39,7 +39,7 @@ pub fn place_run(
   var spans = List<Span>(), next = start
   for at, slice in slices {
     invariant next == start + reserved[..at].sum() + shares[..at].sum() and next >= start
-    invariant covers_exactly(spans, start, next - start)
+    invariant covers_exactly(spans, start, next - start) and are_in_line(spans, start, next - start)
 
     length = reserved[at] + shares[at]
     spans.push(Span { slice, start: next, length, tiling: tiling(slice, repeats, scale) })

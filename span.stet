@@ -110,8 +110,9 @@ pub spec fn Strip.is_from(self, span: Span) -> Bool {
 
 spec fn Strip.keeps_pitch(self, span: Span) -> Bool {
   :pitch(pitch) = span.tiling else return true
+  is_last = @start + @length == span.start + span.length
   @shows_in_proportion(span.slice.length, pitch)
-    and (@length == pitch or @start + @length == span.start + span.length)
+    and (is_last or (@length == pitch and @source_length == span.slice.length))
 }
 
 // Whether it shows the same fraction of a motif as it takes of `pitch`, rounded up to a whole unit.
@@ -137,5 +138,20 @@ pub spec fn strips_over(strips: [Strip], position: Int) -> Int {
 pub spec fn covers_exactly(spans: [Span], start: Int, length: Int) -> Bool {
   every position: Int {
     spans_over(spans, position) == once_within(position, start, length)
+  }
+}
+
+// Whether each span ends before the next begins, and all are within the given stretch.
+pub spec fn are_in_line(spans: [Span], start: Int, length: Int) -> Bool {
+  every at, span in spans {
+    start <= span.start
+      and span.start + span.length <= start + length
+      and every earlier in 0..at { spans[earlier].start + spans[earlier].length <= span.start }
+  }
+}
+
+pub spec fn follow_bands(spans: [Span]) -> Bool {
+  every at, span in spans {
+    every earlier in 0..at { spans[earlier].slice.band < span.slice.band }
   }
 }
