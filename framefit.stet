@@ -14,8 +14,8 @@ import ./geometry
 import ./lengths { Scale, is_centered, once_within }
 import ./padding { Extent }
 import ./span {
-  Span, Strip, are_in_line, covers_exactly, each_strip, follow_bands, spans_over, strips_of,
-  strips_over,
+  Span, Strip, all_strips, are_in_line, covers_exactly, each_strip, follow_bands, spans_over,
+  strips_of, strips_over,
 }
 
 pub type Band = band.Band
@@ -268,6 +268,12 @@ pub fn Layout.pieces(self) -> List<Piece> {
     any span in @rows { row_of(piece).is_from(span) }
   }
 
+  claim result == grid(all_strips(@columns), all_strips(@rows))
+
+  proof no_more_strips_than_units(@columns, @bounds.x, @bounds.width)
+  proof no_more_strips_than_units(@rows, @bounds.y, @bounds.height)
+  proof grid_size(all_strips(@columns), all_strips(@rows))
+
   // A target that's empty one way may still be vast the other way.
   if @bounds.width == 0 or @bounds.height == 0 { return [] }
 
@@ -275,6 +281,7 @@ pub fn Layout.pieces(self) -> List<Piece> {
   rows = strips_of(@rows)
   var pieces = List<Piece>()
   for at, row in rows {
+    invariant pieces == grid(columns, rows[..at])
     invariant every x: Int, y: Int {
       pieces_over(pieces, x, y)
         == if strips_over(columns, x) == 1 { strips_over(rows[..at], y) } else { 0 }
@@ -294,6 +301,15 @@ fn row_of_pieces(columns: [Strip], row: Strip) -> List<Piece> {
       == if once_within(y, row.start, row.length) == 1 { strips_over(columns, x) } else { 0 }
   }
 
+  columns.map(column => piece_at(column, row))
+}
+
+// Every column crossed with every row, a row at a time.
+spec fn grid(columns: [Strip], rows: [Strip]) -> [Piece] {
+  rows.flat_map(row => grid_row(columns, row))
+}
+
+spec fn grid_row(columns: [Strip], row: Strip) -> [Piece] {
   columns.map(column => piece_at(column, row))
 }
 
@@ -332,6 +348,12 @@ pub fn Layout.each_piece<E>(self, visit: fn(Piece) fails E) fails E {
 // How many pieces there are, without making them. Small motifs in a vast target can make more than
 // memory holds, so check this first if the size comes from someone you don't trust.
 pub fn Layout.piece_count(self) -> i128 {
+  claim never panics
+  claim result == grid(all_strips(@columns), all_strips(@rows)).size
+
+  proof grid_size(all_strips(@columns), all_strips(@rows))
+  proof no_more_strips_than_units(@columns, @bounds.x, @bounds.width)
+  proof no_more_strips_than_units(@rows, @bounds.y, @bounds.height)
   i128(@columns.sum(span => span.strip_count())) * @rows.sum(span => span.strip_count())
 }
 

@@ -195,3 +195,25 @@ spec fn is_whole_if_followed(strip: Strip, other: Strip, axis: Axis, scale: Scal
   strip.source_length == motif
     and strip.length == max(motif * scale.numerator / scale.denominator, 1)
 }
+
+// `each_piece` visits just what `pieces()` lists, in that order, so every law here holds for it
+// too.
+pub proof fn each_piece_visits_the_pieces(layout: Layout) {
+  require visited(layout) returns _, layout.pieces() returns _
+
+  // This is proved to be the same as `visited`, so it returns too unless memory runs out.
+  require visited_by_loops(layout) returns _
+  claim visited(layout) == layout.pieces()
+
+  prove visited_by_loops(layout) == visited(layout)
+}
+
+pub proof fn piece_count_counts_the_pieces(layout: Layout) {
+  claim if layout.pieces() returns pieces { layout.piece_count() == pieces.size }
+}
+
+fn visited(layout: Layout) -> List<Piece> {
+  var pieces = List<Piece>()
+  layout.each_piece(piece => pieces.push(piece))
+  pieces
+}

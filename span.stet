@@ -13,6 +13,7 @@ pub type Tiling =
 pub data Span { slice: Slice, start: Int, length: Length, tiling: Tiling }
   where length == 0 or tiling is not :copies(0),
     length == 0 or slice.length >= 1,
+    start <= Int.max_value() - length,
     slice.kind is :repeat or tiling is :copies(_),
     slice.kind.is_flexible or tiling is :copies(1)
 
@@ -35,8 +36,9 @@ fn Span.offset(self, index: Length) -> Length {
   }
 }
 
-fn Span.strip(self, index: Length) -> Strip {
+pub fn Span.strip(self, index: Length) -> Strip {
   require index < @strip_count()
+  claim never panics
   claim result.is_from(self)
 
   offset = @offset(index)
@@ -57,6 +59,7 @@ fn Span.strip(self, index: Length) -> Strip {
 }
 
 fn Span.strips(self) -> List<Strip> {
+  claim result == @strip_list()
   claim every strip in result { strip.is_from(self) }
   claim every position: Int {
     strips_over(result, position) == once_within(position, @start, @length)
@@ -75,6 +78,7 @@ fn Span.strips(self) -> List<Strip> {
 }
 
 pub fn strips_of(spans: [Span]) -> List<Strip> {
+  claim result == all_strips(spans)
   claim every strip in result {
     any span in spans { strip.is_from(span) }
   }
@@ -92,6 +96,14 @@ pub fn each_strip<E>(spans: [Span], visit: fn(Strip) fails E) fails E {
     for index in 0..span.strip_count() { visit(span.strip(index)) }
   }
 }
+
+pub spec fn Span.strip_list(self) -> [Strip] {
+  claim result.size == @strip_count()
+
+  range_list(0, @strip_count()).map(index => @strip(index))
+}
+
+pub spec fn all_strips(spans: [Span]) -> [Strip] { spans.flat_map(span => span.strip_list()) }
 
 // A strip is never empty, and lies within its span. It shows all of its slice, unless that's a
 // `:repeat`, and if the slice is fixed, it fills the span.

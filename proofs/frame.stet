@@ -67,3 +67,58 @@ proof fn followed_strip_is_whole(
   require any span in spans { other.is_from(span) }
   claim is_whole_if_followed(strip, other, axis, scale)
 }
+
+proof fn no_more_strips_than_units(spans: [Span], start: Int, length: Int) {
+  require length >= 0, are_in_line(spans, start, length)
+  claim 0 <= spans.sum(span => span.strip_count()) <= length
+  claim all_strips(spans).size == spans.sum(span => span.strip_count())
+
+  if spans.last() is some(last) {
+    prove spans == spans[..spans.size - 1] + [last]
+    no_more_strips_than_units(spans[..spans.size - 1], start, last.start - start)
+  }
+}
+
+proof fn grid_size(columns: [Strip], rows: [Strip]) {
+  claim grid(columns, rows).size == columns.size * rows.size
+
+  if rows.last() is some(last) {
+    prove rows == rows[..rows.size - 1] + [last]
+    grid_size(columns, rows[..rows.size - 1])
+  }
+}
+
+// The loops of `each_piece`, written out so that they can have invariants.
+fn visited_by_loops(layout: Layout) -> List<Piece> {
+  spec across = all_strips(layout.columns)
+  claim same as visited
+  claim result == grid(across, all_strips(layout.rows))
+
+  proof no_more_strips_than_units(layout.columns, layout.bounds.x, layout.bounds.width)
+  proof grid_size(across, all_strips(layout.rows))
+  var pieces = List<Piece>()
+  if layout.bounds.width == 0 { return pieces }
+  for row_at, row_span in layout.rows {
+    invariant pieces == grid(across, all_strips(layout.rows[..row_at]))
+
+    spec above_span = pieces
+    for row_index in 0..row_span.strip_count() {
+      invariant pieces == above_span + grid(across, row_span.strip_list()[..row_index])
+
+      spec above = pieces
+      row = row_span.strip(row_index)
+      for at, span in layout.columns {
+        invariant pieces == above + grid_row(all_strips(layout.columns[..at]), row)
+
+        spec earlier = pieces
+        for index in 0..span.strip_count() {
+          invariant pieces == earlier + grid_row(span.strip_list()[..index], row)
+
+          pieces.push(piece_at(span.strip(index), row))
+        }
+      }
+    }
+  }
+
+  pieces
+}

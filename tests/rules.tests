@@ -143,6 +143,28 @@ test "painting the pieces paints each pixel once" (
   expect visited == layout.pieces()
 }
 
+data Enough {}
+
+test "visiting stops at the first call that fails" (
+  across: Markup,
+  down: Markup,
+  width: Side,
+  height: Side,
+  limit: Short,
+) {
+  layout = Frame.new(across.bands("column"), down.bands("row")).fit(Rect { width, height })
+  var visited = List<Piece>(), has_failed = false
+  layout.each_piece(piece => {
+    visited.push(piece)
+    if visited.size == limit { fail Enough {} }
+  }) catch _ {
+    has_failed = true
+  }
+
+  expect visited == layout.pieces().first_items(limit)
+  expect has_failed == (layout.piece_count() >= limit)
+}
+
 test "a frame at its artwork's size is just the artwork" (half: Half, center: Short, origin: Side) {
   bands = Markup { first: half, second: (center, :required, half) }.bands("column")
   frame = Frame.new(bands, [:stretch(5)], origin: Point { x: origin, y: -origin })
