@@ -3,8 +3,8 @@
 part proofs/axis
 
 import ./band {
-  Band, Slice, describe_all, fixed_total, has_one_center_at_most, kind_of, room_needed,
-  threshold_of, total_length,
+  Band, Slice, can_be_located, can_stay_centered, describe_all, fixed_total, has_flexible,
+  has_one_center_at_most, is_valid_markup, kind_of, room_needed, threshold_of, total_length,
 }
 import ./errors { Direction, FrameError }
 import ./lengths { Length, Scale, is_centered }
@@ -27,19 +27,27 @@ pub type Axis {
   claim describe_all(@slices, @bands, @origin)
   claim @artwork_length == total_length(@slices)
   claim @min_length == room_needed(@bands, none)
-  claim has_one_center_at_most(@bands)
+  claim is_valid_markup(@bands, @origin)
   claim @thresholds == @slices.filter_map(slice => slice.threshold).sorted()
 
 pub fn Axis.new(direction: Direction, bands: [Band], padding: (Int, Int)?, origin: Int) -> Axis {
+  claim never panics
+  claim succeeds == (is_valid_markup(bands, origin) and is_valid_padding(padding))
   claim if succeeds { result.bands == bands and result.origin == origin }
 
   slices = locate(direction, bands, origin)
   if not can_grow(slices) { fail FrameError.nothing_flexible(direction) }
   check_center(bands, slices)
 
+  proof {
+    kept_slices_need(slices, bands, origin, none)
+    kept_slices_need(slices, bands, origin, Int.max_value())
+    prove kept(slices, Int.max_value()) == slices
+    fewer_need_less(bands, none, Int.max_value())
+  }
+
   // Dropping ornaments never makes this longer, so it's the only one that needs checking.
   if needed_length(slices) > Int.max_value() { fail FrameError.artwork_out_of_range }
-  proof kept_slices_need(slices, bands, origin, none)
   Axis {
     thresholds: slices.filter_map(slice => slice.threshold).sorted(),
     bands,
@@ -56,12 +64,16 @@ pub fn Axis.new(direction: Direction, bands: [Band], padding: (Int, Int)?, origi
 }
 
 fn locate(direction: Direction, bands: [Band], origin: Int) -> List<Slice> {
+  claim never panics
+  claim succeeds == can_be_located(bands, origin)
   claim if succeeds { describe_all(result, bands, origin) }
   claim if succeeds { total_length(result) <= Int.max_value() }
 
   var slices = List<Slice>(), offset = 0
   for index, band in bands {
     invariant every at, slice in slices { slice.band == at and slice.describes(bands, origin) }
+    invariant offset == bands[..index].sum(each => each.length()) and offset == total_length(slices)
+    invariant can_be_located(bands[..index], origin)
 
     length = band.length()
     if length < 0 or (length == 0 and band is not :fixed(_)) {
@@ -85,12 +97,21 @@ fn locate(direction: Direction, bands: [Band], origin: Int) -> List<Slice> {
 }
 
 fn check_center(bands: [Band], slices: [Slice]) {
-  claim if succeeds { has_one_center_at_most(bands) }
+  proved require slices.size == bands.size
+  proved require every at, band in bands {
+    (slices[at].kind is :centered) == band.is_centered()
+      and slices[at].kind.is_flexible != band.is_fixed()
+  }
+
+  claim never panics
+  claim succeeds == (has_one_center_at_most(bands) and can_stay_centered(bands))
 
   for at, band in bands {
     invariant every earlier in 0..at {
       if bands[earlier].is_centered() {
         slices.find_where(slice => slice.kind is :centered) == earlier
+          and has_flexible(bands[..earlier])
+          and has_flexible(bands[earlier + 1..])
       }
     }
 
@@ -109,9 +130,15 @@ fn checked_padding(before: Int, after: Int) -> Padding {
   Padding { before, after }
 }
 
+spec fn is_valid_padding(padding: (Int, Int)?) -> Bool {
+  (before, after) = padding else return true
+  before >= 0 and after >= 0 and before + after <= Int.max_value()
+}
+
 // All that lies outside the first and last flexible slices.
 fn border(slices: [Slice]) -> Padding {
-  proved require total_length(slices) <= Int.max_value()
+  proved require total_length(slices) <= Int.max_value() and can_grow(slices)
+  claim never panics
 
   first = slices.find_where(slice => slice.kind.is_flexible) else panic("the axis can grow")
   last = slices.find_last_where(slice => slice.kind.is_flexible) else panic("the axis can grow")

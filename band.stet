@@ -151,3 +151,28 @@ pub spec fn has_distinct_names(bands: [Band]) -> Bool {
     }
   }
 }
+
+// Whether these are acceptable columns or rows, for artwork that begins at `origin`.
+pub spec fn is_valid_markup(bands: [Band], origin: Int) -> Bool {
+  can_be_located(bands, origin)
+    and has_flexible(bands)
+    and has_one_center_at_most(bands)
+    and can_stay_centered(bands)
+    and room_needed(bands, Int.max_value()) <= Int.max_value()
+}
+
+pub spec fn can_be_located(bands: [Band], origin: Int) -> Bool {
+  max(origin, 0) + bands.sum(band => band.length()) <= Int.max_value() and every band in bands {
+    band.length() >= if band is :fixed(_) { 0 } else { 1 }
+  }
+}
+
+pub spec fn has_flexible(bands: [Band]) -> Bool {
+  any band in bands { not band.is_fixed() }
+}
+
+pub spec fn can_stay_centered(bands: [Band]) -> Bool {
+  every at, band in bands {
+    if band.is_centered() { has_flexible(bands[..at]) and has_flexible(bands[at + 1..]) }
+  }
+}

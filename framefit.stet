@@ -8,7 +8,7 @@ pub module
 part proved, proofs/frame
 
 import ./axis { Axis }
-import ./band { has_distinct_names, room_needed }
+import ./band { has_distinct_names, is_valid_markup, room_needed }
 import ./errors
 import ./geometry
 import ./lengths { Scale, is_centered, once_within }
@@ -49,6 +49,13 @@ pub fn Frame.new(
   padding: Insets? = none,
   origin: Point = Point {},
 ) -> Frame fails FrameError {
+  claim never panics
+  claim succeeds
+    == (is_valid_markup(columns, origin.x)
+      and is_valid_markup(rows, origin.y)
+      and (padding else Insets {}).is_valid()
+      and has_distinct_names(columns + rows))
+
   claim if succeeds {
     result.columns.bands == columns and result.columns.origin == origin.x
   }

@@ -283,3 +283,13 @@ test "padding and content that are out of range are refused" {
     )
   ) fails FitError.out_of_range
 }
+
+fn frame_message(error: FrameError) -> Text { "{error}" }
+
+test frame_message {
+  :bad_length(:rows, 2)       => "rows[2] needs a length of at least 1, or at least 0 if it's fixed"
+  :nothing_flexible(:columns) => "the columns need a band that stretches or repeats"
+  :cannot_center("crest")     => "crest needs a band that stretches or repeats on each side of it"
+  :center_taken("seal")       => "seal can't be centered, since another ornament is"
+  :duplicate_name("seal")     => "two ornaments are named seal"
+}

@@ -25,3 +25,8 @@ pub spec fn Rect.encloses(self, inner: Rect) -> Bool {
   @x <= inner.x <= inner.x + inner.width <= @x + @width
     and @y <= inner.y <= inner.y + inner.height <= @y + @height
 }
+
+pub spec fn Insets.is_valid(self) -> Bool {
+  min(min(@left, @right), min(@top, @bottom)) >= 0
+    and max(@left + @right, @top + @bottom) <= Int.max_value()
+}
