@@ -9,7 +9,7 @@ import ./band {
 import ./errors { Direction, FrameError }
 import ./lengths { Length, Scale, is_centered }
 import ./padding { Padding }
-import ./run { fixed_length, fixed_sum, place_run }
+import ./run { fixed_length, fixed_sum, place_run, shrunk_sum, shrunk_sum_is_scaled }
 import ./span { Span, are_in_line, covers_exactly, follow_bands }
 
 pub type Axis {
@@ -174,6 +174,7 @@ fn keeping(slices: [Slice], cutoff: Int?) -> List<Slice> {
 
 // The slices that a target of this length shows.
 fn Axis.shown(self, length: Length) -> List<Slice> {
+  claim never panics
   claim every slice in result {
     slice.describes(@bands, @origin) and @bands[slice.band].is_shown(@bands, length)
   }
@@ -185,11 +186,14 @@ fn Axis.shown(self, length: Length) -> List<Slice> {
   }
 
   claim are_in_band_order(result)
+  claim can_fill(result) and exact_need(result) <= max(length, @min_length)
 
   passed = @thresholds.partition_point(threshold => @has_room(threshold, length))
   cutoff = @thresholds[..passed].last()
   proof cutoff_decides(self, passed, length)
   proof kept_in_order(@slices, cutoff)
+  proof kept_slices_need(@slices, @bands, @origin, cutoff)
+  proof kept_slices_fill(self, cutoff)
   keeping(@slices, cutoff)
 }
 
@@ -203,6 +207,9 @@ fn Axis.has_room(self, cutoff: Int, length: Length) -> Bool {
 }
 
 pub fn Axis.place(self, start: Int, length: Length, scale: Scale) -> List<Span> {
+  proved require start + length <= Int.max_value()
+  proved require @min_length * scale.numerator <= length * scale.denominator
+  claim never panics
   claim covers_exactly(result, start, length)
   claim are_in_line(result, start, length) and follow_bands(result)
   claim every span in result {
@@ -226,6 +233,9 @@ pub fn Axis.place(self, start: Int, length: Length, scale: Scale) -> List<Span> 
 }
 
 fn place_slices(slices: [Slice], start: Int, length: Length, scale: Scale) -> List<Span> {
+  proved require can_fill(slices) and start + length <= Int.max_value()
+  proved require exact_need(slices) * scale.numerator <= length * scale.denominator
+  claim never panics
   claim covers_exactly(result, start, length) and are_in_line(result, start, length)
   claim result.size == slices.size
   claim every at, span in result { span.slice == slices[at] and span.keeps_scale(scale) }
@@ -233,6 +243,7 @@ fn place_slices(slices: [Slice], start: Int, length: Length, scale: Scale) -> Li
     is_centered(result[at].start, result[at].length, start, length)
   }
 
+  proof each_run_fits(slices, length, scale)
   center = find_center(slices) else return place_run(slices, start, length, length, scale)
 
   middle = scale.apply(slices[center].length)

@@ -124,6 +124,7 @@ pub fn Frame.min_height(self) -> Int {
 
 // Lays the frame out so that it covers `target` exactly.
 pub fn Frame.fit(self, target: Rect) -> Layout fails FitError {
+  claim never panics
   claim fails == (target.width < 0 or target.height < 0 or not target.is_in_range())
   claim if succeeds { result.bounds == target }
   claim if succeeds and target.width >= @min_width() and target.height >= @min_height() {
@@ -184,6 +185,7 @@ fn Frame.scale_for(self, target: Rect) -> Scale {
 // Lays out the smallest frame that has room for `content` and keeps its corners at full size. The
 // content stays where it is, and the layout's `bounds` say where the frame went.
 pub fn Frame.surround(self, content: Rect) -> Layout fails FitError {
+  claim never panics
   claim if succeeds { result.content.encloses(content) }
   claim if succeeds {
     result.bounds.width
@@ -262,6 +264,8 @@ pub data Piece { source: Rect, destination: Rect, column: Size, row: Size }
 
 // The pieces to draw, from left to right and then from top to bottom.
 pub fn Layout.pieces(self) -> List<Piece> {
+  claim never panics
+
   // No seam, no overlap, and nothing outside the target.
   claim every x: Int, y: Int {
     pieces_over(result, x, y) == if @bounds.holds(x, y) { 1 } else { 0 }

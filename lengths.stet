@@ -33,6 +33,8 @@ pub fn portion(length: Length, part: Length, whole: Positive) -> Length {
 // not the shares themselves, so they add up to `total` and each is within a unit of its exact size.
 pub fn share_out(total: Length, weights: [Length]) -> List<Length> {
   require weights.sum() >= 1
+  proved require weights.sum() <= Int.max_value()
+  claim never panics
   claim result.size == weights.size and result.sum() == total
   claim every at, weight in weights {
     if weight == 0 { result[at] == 0 }

@@ -213,6 +213,8 @@ pub proof fn piece_count_counts_the_pieces(layout: Layout) {
 }
 
 fn visited(layout: Layout) -> List<Piece> {
+  claim never panics
+
   var pieces = List<Piece>()
   layout.each_piece(piece => pieces.push(piece))
   pieces

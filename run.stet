@@ -1,5 +1,7 @@
 // Shares out a length among a run of neighboring slices, and chooses how often motifs repeat.
 
+part proofs/run
+
 import ./band { Slice, total_length }
 import ./lengths { Length, Positive, Scale, share_out }
 import ./span { Span, Tiling, are_in_line, covers_exactly }
@@ -14,6 +16,11 @@ pub fn fixed_length(slices: [Slice]) -> Length {
 
 // What the fixed slices take up at this scale.
 fn shrunk_length(slices: [Slice], scale: Scale) -> Length {
+  proved require total_length(slices) <= Int.max_value()
+  claim never panics
+  claim result == shrunk_sum(slices, scale)
+
+  proof shrunk_sum_is_scaled(slices, scale)
   slices.sum(slice => if slice.kind.is_flexible { 0 } else { scale.apply(slice.length) })
 }
 
@@ -27,13 +34,21 @@ pub fn place_run(
   counted_room: Length,
   scale: Scale,
 ) -> List<Span> {
+  proved require total_length(slices) <= Int.max_value() and start + room <= Int.max_value()
+  proved require shrunk_sum(slices, scale) <= counted_room <= room
+  proved require any slice in slices { slice.kind.is_flexible }
+  claim never panics
   claim covers_exactly(result, start, room) and are_in_line(result, start, room)
   claim result.size == slices.size
   claim every at, span in result { span.slice == slices[at] and span.keeps_scale(scale) }
 
   repeats = choose_repeats(slices, counted_room - shrunk_length(slices, scale), scale)
+  proof run_sums(slices, repeats, scale)
   reserved: List<Length> = slices.map(slice => reserved_length(slice, repeats, scale))
   weights: List<Length> = slices.map(slice => weight(slice, repeats))
+  prove reserved == slices.map(slice => exact_reserved(slice, repeats, scale))
+  prove reserved.sum() <= room
+  prove weights.sum() == slices.sum(slice => weight(slice, repeats))
   shares = share_out(room - reserved.sum(), weights)
 
   var spans = List<Span>(), next = start
@@ -58,6 +73,15 @@ type Repeats =
   | scaled(Length)
 
 fn choose_repeats(slices: [Slice], slack: Length, scale: Scale) -> Repeats {
+  proved require total_length(slices) <= Int.max_value()
+  proved require any slice in slices { slice.kind.is_flexible }
+  claim never panics
+  claim match result {
+    :exact(count) => count * motif_sum(slices, scale) <= slack and has_filler(slices)
+    :scaled(count) => count >= 1 and not has_filler(slices)
+  }
+
+  proof motif_sums(slices, scale)
   motifs = slices.sum(slice => if slice.kind is :whole_repeats { motif(slice, scale) } else { 0 })
   if motifs == 0 { return :exact(0) }
 
@@ -99,4 +123,21 @@ fn tiling(slice: Slice, repeats: Repeats, scale: Scale) -> Tiling {
 
 pub spec fn fixed_sum(slices: [Slice]) -> Int {
   slices.sum(slice => if slice.kind.is_flexible { 0 } else { slice.length })
+}
+
+pub spec fn shrunk_sum(slices: [Slice], scale: Scale) -> Int {
+  slices.sum(slice => if slice.kind.is_flexible { 0 } else { scale.apply(slice.length) })
+}
+
+spec fn motif_sum(slices: [Slice], scale: Scale) -> Int {
+  slices.sum(slice => if slice.kind is :whole_repeats { motif(slice, scale) } else { 0 })
+}
+
+spec fn flexible_sum(slices: [Slice], scale: Scale) -> Int {
+  slices.sum(slice => if slice.kind.is_flexible { motif(slice, scale) } else { 0 })
+}
+
+// Whether some slice can take up any length without scaling a motif.
+spec fn has_filler(slices: [Slice]) -> Bool {
+  any slice in slices { slice.kind is :stretch | :repeat }
 }

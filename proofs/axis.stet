@@ -32,11 +32,14 @@ proof fn kept_slices_total(slices: [Slice], bands: [Band], cutoff: Int?) {
 }
 
 proof fn need_around(left: [Slice], middle: Slice, right: [Slice]) {
-  require middle.kind is :centered, every slice in left { slice.kind is not :centered }
-  claim exact_need(left + [middle] + right)
-    == 2 * max(fixed_sum(left), fixed_sum(right)) + middle.length
+  spec all = left + [middle] + right
 
-  all = left + [middle] + right
+  require middle.kind is :centered, every slice in left { slice.kind is not :centered }
+
+  claim exact_need(all) == 2 * max(fixed_sum(left), fixed_sum(right)) + middle.length
+  claim all.find_where(slice => slice.kind is :centered) == left.size
+  claim all[..left.size] == left and all[left.size + 1..] == right
+
   prove all[left.size] == middle
   prove all.find_where(slice => slice.kind is :centered) == left.size
   prove all[..left.size] == left and all[left.size + 1..] == right
@@ -129,5 +132,61 @@ proof fn cutoff_decides(axis: Axis, passed: Int, length: Int) {
         fewer_need_less(axis.bands, thresholds[passed], own)
       }
     }
+  }
+}
+
+// Whether there's something to take up the slack, on each side of the center if there is one.
+spec fn can_fill(slices: [Slice]) -> Bool {
+  if total_length(slices) > Int.max_value() { return false }
+  center = slices.find_where(slice => slice.kind is :centered) else return grows(slices)
+  grows(slices[..center]) and grows(slices[center + 1..])
+}
+
+spec fn grows(slices: [Slice]) -> Bool {
+  any slice in slices { slice.kind.is_flexible }
+}
+
+proof fn kept_slices_grow(axis: Axis, from: Int, to: Int, cutoff: Int?) {
+  require 0 <= from <= to <= axis.slices.size, has_flexible(axis.bands[from..to])
+  claim grows(kept(axis.slices[from..to], cutoff))
+
+  if axis.bands[from..to].find_where(band => not band.is_fixed()) is some(at) {
+    slice = axis.slices[from..to][at]
+    prove slice.kind.is_flexible and is_kept(slice, cutoff)
+    prove kept(axis.slices[from..to], cutoff).has(slice)
+  }
+}
+
+proof fn kept_slices_fill(axis: Axis, cutoff: Int?) {
+  spec slices = axis.slices
+  claim can_fill(kept(slices, cutoff))
+
+  prove total_length(kept(slices, cutoff)) <= total_length(slices)
+  if axis.bands.find_where(band => band.is_centered() and band.survives(cutoff)) is some(center) {
+    kept_around(slices, center, cutoff)
+    need_around(kept(slices[..center], cutoff), slices[center], kept(slices[center + 1..], cutoff))
+    kept_slices_grow(axis, 0, center, cutoff)
+    kept_slices_grow(axis, center + 1, slices.size, cutoff)
+  } else {
+    prove every slice in kept(slices, cutoff) { slice.kind is not :centered }
+    kept_slices_grow(axis, 0, slices.size, cutoff)
+  }
+}
+
+proof fn each_run_fits(slices: [Slice], length: Length, scale: Scale) {
+  require exact_need(slices) * scale.numerator <= length * scale.denominator
+  claim if slices.find_where(slice => slice.kind is :centered) is some(center) {
+    2 * max(shrunk_sum(slices[..center], scale), shrunk_sum(slices[center + 1..], scale))
+        + scale.apply(slices[center].length)
+      <= length
+  } else {
+    shrunk_sum(slices, scale) <= length
+  }
+
+  if slices.find_where(slice => slice.kind is :centered) is some(center) {
+    shrunk_sum_is_scaled(slices[..center], scale)
+    shrunk_sum_is_scaled(slices[center + 1..], scale)
+  } else {
+    shrunk_sum_is_scaled(slices, scale)
   }
 }

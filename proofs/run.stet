@@ -1,0 +1,42 @@
+// Lemmas that show that a run's lengths fit into its room.
+
+part of run
+
+pub proof fn shrunk_sum_is_scaled(slices: [Slice], scale: Scale) {
+  claim 0 <= shrunk_sum(slices, scale) <= total_length(slices)
+  claim shrunk_sum(slices, scale) * scale.denominator <= fixed_sum(slices) * scale.numerator
+
+  if slices.size > 0 { shrunk_sum_is_scaled(slices[..slices.size - 1], scale) }
+}
+
+proof fn motif_sums(slices: [Slice], scale: Scale) {
+  claim 0 <= motif_sum(slices, scale) <= flexible_sum(slices, scale) <= total_length(slices)
+  claim has_filler(slices) == (motif_sum(slices, scale) < flexible_sum(slices, scale))
+  claim (flexible_sum(slices, scale) >= 1) == any slice in slices { slice.kind.is_flexible }
+
+  if slices.size > 0 { motif_sums(slices[..slices.size - 1], scale) }
+}
+
+spec fn exact_reserved(slice: Slice, repeats: Repeats, scale: Scale) -> Int {
+  claim result >= 0
+
+  if not slice.kind.is_flexible { return scale.apply(slice.length) }
+  if slice.kind is :whole_repeats and repeats is :exact(count) {
+    count * motif(slice, scale)
+  } else {
+    0
+  }
+}
+
+proof fn run_sums(slices: [Slice], repeats: Repeats, scale: Scale) {
+  spec reserved = slices.sum(slice => exact_reserved(slice, repeats, scale))
+  spec weights = slices.sum(slice => weight(slice, repeats))
+  spec unscaled_count = if repeats is :exact(count) { count } else { 0 }
+  claim reserved == shrunk_sum(slices, scale) + unscaled_count * motif_sum(slices, scale)
+  claim 0 <= weights <= total_length(slices)
+  claim every slice in slices {
+    exact_reserved(slice, repeats, scale) <= reserved and weight(slice, repeats) <= weights
+  }
+
+  if slices.size > 0 { run_sums(slices[..slices.size - 1], repeats, scale) }
+}
