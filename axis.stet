@@ -26,6 +26,7 @@ pub type Axis {
 }
   claim describe_all(@slices, @bands, @origin)
   claim @artwork_length == total_length(@slices)
+  claim @artwork_length == @bands.sum(band => band.length())
   claim @min_length == room_needed(@bands, none)
   claim is_valid_markup(@bands, @origin)
   claim @thresholds == @slices.filter_map(slice => slice.threshold).sorted()
@@ -34,6 +35,13 @@ pub fn Axis.new(direction: Direction, bands: [Band], padding: (Int, Int)?, origi
   claim never panics
   claim succeeds == (is_valid_markup(bands, origin) and is_valid_padding(padding))
   claim if succeeds { result.bands == bands and result.origin == origin }
+  claim if succeeds {
+    if padding is some((before, after)) {
+      result.has_padding(before, after)
+    } else {
+      result.has_default_padding()
+    }
+  }
 
   slices = locate(direction, bands, origin)
   if not can_grow(slices) { fail FrameError.nothing_flexible(direction) }
@@ -44,6 +52,7 @@ pub fn Axis.new(direction: Direction, bands: [Band], padding: (Int, Int)?, origi
     kept_slices_need(slices, bands, origin, Int.max_value())
     prove kept(slices, Int.max_value()) == slices
     fewer_need_less(bands, none, Int.max_value())
+    borders_agree(slices, bands, origin)
   }
 
   // Dropping ornaments never makes this longer, so it's the only one that needs checking.
@@ -67,7 +76,7 @@ fn locate(direction: Direction, bands: [Band], origin: Int) -> List<Slice> {
   claim never panics
   claim succeeds == can_be_located(bands, origin)
   claim if succeeds { describe_all(result, bands, origin) }
-  claim if succeeds { total_length(result) <= Int.max_value() }
+  claim if succeeds { total_length(result) == bands.sum(band => band.length()) }
 
   var slices = List<Slice>(), offset = 0
   for index, band in bands {
@@ -139,6 +148,10 @@ spec fn is_valid_padding(padding: (Int, Int)?) -> Bool {
 fn border(slices: [Slice]) -> Padding {
   proved require total_length(slices) <= Int.max_value() and can_grow(slices)
   claim never panics
+  claim slices.find_where(slice => slice.kind.is_flexible) is some(at)
+    and result.before == fixed_sum(slices[..at])
+  claim slices.find_last_where(slice => slice.kind.is_flexible) is some(at)
+    and result.after == fixed_sum(slices[at + 1..])
 
   first = slices.find_where(slice => slice.kind.is_flexible) else panic("the axis can grow")
   last = slices.find_last_where(slice => slice.kind.is_flexible) else panic("the axis can grow")
@@ -287,4 +300,18 @@ pub spec fn Axis.names(self, span: Span, name: Str) -> Bool {
 
 pub spec fn Axis.is_among(self, name: Str, spans: [Span]) -> Bool {
   any span in spans { @names(span, name) }
+}
+
+// Whether the padding is all that lies outside the first and last flexible bands.
+pub spec fn Axis.has_default_padding(self) -> Bool {
+  first = @bands.find_where(band => not band.is_fixed()) else return false
+  last = @bands.find_last_where(band => not band.is_fixed()) else return false
+  @has_padding(
+    @bands[..first].sum(band => band.length()),
+    @bands[last + 1..].sum(band => band.length()),
+  )
+}
+
+pub spec fn Axis.has_padding(self, before: Int, after: Int) -> Bool {
+  @padding.before == before and @padding.after == after
 }

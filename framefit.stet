@@ -61,6 +61,14 @@ pub fn Frame.new(
   }
 
   claim if succeeds { result.rows.bands == rows and result.rows.origin == origin.y }
+  claim if succeeds {
+    if padding is some(insets) {
+      result.columns.has_padding(insets.left, insets.right)
+        and result.rows.has_padding(insets.top, insets.bottom)
+    } else {
+      result.columns.has_default_padding() and result.rows.has_default_padding()
+    }
+  }
 
   proof names_of_both(columns, rows)
   Frame {
@@ -133,6 +141,11 @@ pub fn Frame.fit(self, target: Rect) -> Layout fails FitError {
   }
 
   claim if succeeds {
+    @columns.padding.is_kept_at(@scale_for(target), horizontal(target), horizontal(result.content))
+      and @rows.padding.is_kept_at(@scale_for(target), vertical(target), vertical(result.content))
+  }
+
+  claim if succeeds {
     every name: Text {
       result.ornaments.has(name)
         == (@columns.shows_ornament(name, target.width)
@@ -186,7 +199,17 @@ fn Frame.scale_for(self, target: Rect) -> Scale {
 // content stays where it is, and the layout's `bounds` say where the frame went.
 pub fn Frame.surround(self, content: Rect) -> Layout fails FitError {
   claim never panics
+  claim succeeds
+    == (@columns.padding.can_surround(content.x, content.width, @min_width())
+      and @rows.padding.can_surround(content.y, content.height, @min_height()))
+
   claim if succeeds { result.content.encloses(content) }
+  claim if succeeds { identical(result, @fit(result.bounds)) }
+  claim if succeeds {
+    result.bounds.x == @columns.padding.outer_start(content.x, content.width, @min_width())
+      and result.bounds.y == @rows.padding.outer_start(content.y, content.height, @min_height())
+  }
+
   claim if succeeds {
     result.bounds.width
         == max(content.width + @columns.padding.before + @columns.padding.after, @min_width())
@@ -202,9 +225,19 @@ pub fn Frame.surround(self, content: Rect) -> Layout fails FitError {
   @fit(rect_of(across, down))
 }
 
-fn horizontal(rect: Rect) -> Extent { Extent { start: rect.x, length: rect.width } }
+fn horizontal(rect: Rect) -> Extent {
+  require rect.width >= 0
+  claim result.start == rect.x and result.length == rect.width
 
-fn vertical(rect: Rect) -> Extent { Extent { start: rect.y, length: rect.height } }
+  Extent { start: rect.x, length: rect.width }
+}
+
+fn vertical(rect: Rect) -> Extent {
+  require rect.height >= 0
+  claim result.start == rect.y and result.length == rect.height
+
+  Extent { start: rect.y, length: rect.height }
+}
 
 fn rect_of(across: Extent, down: Extent) -> Rect {
   Rect { x: across.start, y: down.start, width: across.length, height: down.length }

@@ -34,3 +34,23 @@ pub spec fn Padding.is_kept(self, frame: Extent, content: Extent) -> Bool {
   left_over = frame.length - @before - @after
   left_over < 0 or (content.start == frame.start + @before and content.length == left_over)
 }
+
+// The same, for padding that has shrunk. If it still doesn't fit, the content is empty.
+pub spec fn Padding.is_kept_at(self, scale: Scale, frame: Extent, content: Extent) -> Bool {
+  before = @before * scale.numerator / scale.denominator
+  left_over = frame.length - before - @after * scale.numerator / scale.denominator
+  content.length == max(left_over, 0) and (left_over < 0 or content.start == frame.start + before)
+}
+
+// Where a frame around this content begins, when any spare room is split evenly.
+pub spec fn Padding.outer_start(self, start: Int, length: Int, min_length: Int) -> Int {
+  start - @before - max(min_length - length - @before - @after, 0) / 2
+}
+
+pub spec fn Padding.can_surround(self, start: Int, length: Int, min_length: Int) -> Bool {
+  outer_start = @outer_start(start, length, min_length)
+  outer_length = max(length + @before + @after, min_length)
+  length >= 0
+    and outer_start >= Int.min_value()
+    and max(outer_start, 0) + outer_length <= Int.max_value()
+}

@@ -35,6 +35,11 @@ fn pieces_for(frame: Frame, target: Rect) -> List<Piece> {
     }
   }
 
+  // No piece shows any of its neighbors on a sprite sheet.
+  claim if succeeds {
+    every piece in result { frame.artwork().encloses(piece.source) }
+  }
+
   // In a frame that hasn't shrunk, a `:repeat` is never distorted, even where it's cut.
   claim if succeeds and target.width >= frame.min_width() and target.height >= frame.min_height() {
     every piece in result {

@@ -190,3 +190,31 @@ proof fn each_run_fits(slices: [Slice], length: Length, scale: Scale) {
     shrunk_sum_is_scaled(slices, scale)
   }
 }
+
+proof fn all_fixed_total(slices: [Slice], bands: [Band]) {
+  require slices.size == bands.size
+  require every at, slice in slices {
+    slice.length == bands[at].length() and not slice.kind.is_flexible
+  }
+
+  claim fixed_sum(slices) == bands.sum(band => band.length())
+
+  if slices.size > 0 {
+    all_fixed_total(slices[..slices.size - 1], bands[..bands.size - 1])
+  }
+}
+
+proof fn borders_agree(slices: [Slice], bands: [Band], origin: Int) {
+  spec first = bands.find_where(band => not band.is_fixed()) else never
+  spec last = bands.find_last_where(band => not band.is_fixed()) else never
+
+  require describe_all(slices, bands, origin), has_flexible(bands)
+
+  claim slices.find_where(slice => slice.kind.is_flexible) == first
+  claim slices.find_last_where(slice => slice.kind.is_flexible) == last
+  claim fixed_sum(slices[..first]) == bands[..first].sum(band => band.length())
+  claim fixed_sum(slices[last + 1..]) == bands[last + 1..].sum(band => band.length())
+
+  all_fixed_total(slices[..first], bands[..first])
+  all_fixed_total(slices[last + 1..], bands[last + 1..])
+}
