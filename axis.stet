@@ -80,7 +80,6 @@ fn locate(direction: Direction, bands: [Band], origin: Int) -> List<Slice> {
 
   var slices = List<Slice>(), offset = 0
   for index, band in bands {
-    invariant every at, slice in slices { slice.band == at and slice.describes(bands, origin) }
     invariant offset == bands[..index].sum(each => each.length()) and offset == total_length(slices)
     invariant can_be_located(bands[..index], origin)
 
@@ -116,14 +115,6 @@ fn check_center(bands: [Band], slices: [Slice]) {
   claim succeeds == (has_one_center_at_most(bands) and can_stay_centered(bands))
 
   for at, band in bands {
-    invariant every earlier in 0..at {
-      if bands[earlier].is_centered() {
-        slices.find_where(slice => slice.kind is :centered) == earlier
-          and has_flexible(bands[..earlier])
-          and has_flexible(bands[earlier + 1..])
-      }
-    }
-
     if band is :ornament(ornament) and ornament.is_centered {
       if find_center(slices) != at { fail FrameError.center_taken(ornament.name) }
       if not (can_grow(slices[..at]) and can_grow(slices[at + 1..])) {

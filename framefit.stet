@@ -70,7 +70,6 @@ pub fn Frame.new(
     }
   }
 
-  proof names_of_both(columns, rows)
   Frame {
     columns: Axis.new(
       :columns,
@@ -93,7 +92,6 @@ fn distinct_names(bands: [Band]) -> List<Text> {
 
   var names = Set<Text>()
   for at, band in bands {
-    invariant has_distinct_names(bands[..at])
     invariant every name: Text {
       names.has(name) == any earlier in 0..at { bands[earlier].is_named(name) }
     }

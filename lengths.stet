@@ -42,7 +42,12 @@ pub fn share_out(total: Length, weights: [Length]) -> List<Length> {
 
   whole = weights.sum()
   var shares = List<Length>(), weight_so_far = 0, given = 0
-  for weight in weights {
+  for index, weight in weights {
+    // The last boundary is `total`, since by then the weights add up to `whole`.
+    invariant weight_so_far == weights[..index].sum()
+      and given == shares.sum()
+      and given * whole <= total * weight_so_far < (given + 1) * whole
+
     weight_so_far += weight
     boundary = portion(total, weight_so_far, whole)
     shares.push(boundary - given)

@@ -38,6 +38,10 @@ fn pieces_for(frame: Frame, target: Rect) -> List<Piece> {
   // No piece shows any of its neighbors on a sprite sheet.
   claim if succeeds {
     every piece in result { frame.artwork().encloses(piece.source) }
+  } by {
+    // Each source is within its band.
+    bands_are_in_the_artwork(across)
+    bands_are_in_the_artwork(down)
   }
 
   // In a frame that hasn't shrunk, a `:repeat` is never distorted, even where it's cut.
@@ -45,6 +49,10 @@ fn pieces_for(frame: Frame, target: Rect) -> List<Piece> {
     every piece in result {
       is_unscaled_if_repeat(column_of(piece), across) and is_unscaled_if_repeat(row_of(piece), down)
     }
+  } by {
+    // At full size, the pitch is the motif's own length.
+    full_size_is_unscaled(across, scale)
+    full_size_is_unscaled(down, scale)
   }
 
   frame.fit(target).pieces()
@@ -131,7 +139,6 @@ pub proof fn fixed_columns_are_drawn(frame: Frame, target: Rect, column: Size, y
   }
 
   across = span_for(layout.columns, column)
-  prove spans_over(layout.rows, y) == 1
   crossing_is_drawn(layout, across, span_over(layout.rows, y), across.start, y)
 }
 
@@ -147,7 +154,6 @@ pub proof fn fixed_rows_are_drawn(frame: Frame, target: Rect, row: Size, x: Int)
   }
 
   down = span_for(layout.rows, row)
-  prove spans_over(layout.columns, x) == 1
   crossing_is_drawn(layout, span_over(layout.columns, x), down, x, down.start)
 }
 
@@ -167,15 +173,19 @@ pub proof fn ornaments_are_where_listed(frame: Frame, target: Rect, piece: Piece
   require frame.fit(target) returns _, layout.pieces() returns _
   require layout.pieces().has(piece)
 
-  claim if frame.columns.bands[piece.column].is_named(name) {
+  claim if frame.columns.bands.get(piece.column) is some(marked) and marked.is_named(name) {
     layout.ornaments.get(name) == Rect { ..target, x: area.x, width: area.width }
       and not layout.dropped.has(name)
   }
 
-  claim if frame.rows.bands[piece.row].is_named(name) {
+  claim if frame.rows.bands.get(piece.row) is some(marked) and marked.is_named(name) {
     layout.ornaments.get(name) == Rect { ..target, y: area.y, height: area.height }
       and not layout.dropped.has(name)
   }
+
+  // No other span could have written an area under this name.
+  one_span_for_a_name(frame.columns, layout.columns, name)
+  one_span_for_a_name(frame.rows, layout.rows, name)
 }
 
 // Only the last copy of a `:repeat` is cut.

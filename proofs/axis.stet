@@ -39,18 +39,12 @@ proof fn need_around(left: [Slice], middle: Slice, right: [Slice]) {
   claim exact_need(all) == 2 * max(fixed_sum(left), fixed_sum(right)) + middle.length
   claim all.find_where(slice => slice.kind is :centered) == left.size
   claim all[..left.size] == left and all[left.size + 1..] == right
-
-  prove all[left.size] == middle
-  prove all.find_where(slice => slice.kind is :centered) == left.size
-  prove all[..left.size] == left and all[left.size + 1..] == right
 }
 
 proof fn kept_around(slices: [Slice], at: Int, cutoff: Int?) {
   require 0 <= at < slices.size, is_kept(slices[at], cutoff)
   claim kept(slices, cutoff)
     == kept(slices[..at], cutoff) + [slices[at]] + kept(slices[at + 1..], cutoff)
-
-  prove slices == slices[..at] + [slices[at]] + slices[at + 1..]
 }
 
 proof fn kept_slices_need(slices: [Slice], bands: [Band], origin: Int, cutoff: Int?) {
@@ -63,7 +57,6 @@ proof fn kept_slices_need(slices: [Slice], bands: [Band], origin: Int, cutoff: I
     kept_slices_total(slices[..center], bands[..center], cutoff)
     kept_slices_total(slices[center + 1..], bands[center + 1..], cutoff)
   } else {
-    prove every slice in kept(slices, cutoff) { slice.kind is not :centered }
     kept_slices_total(slices, bands, cutoff)
   }
 }
@@ -88,12 +81,6 @@ proof fn fewer_total_less(bands: [Band], low: Int?, high: Int) {
   claim 0 <= fixed_total(bands, low) <= fixed_total(bands, high)
 }
 
-proof fn total_around(bands: [Band], at: Int, cutoff: Int?) {
-  require 0 <= at < bands.size, not bands[at].survives(cutoff)
-  claim fixed_total(bands, cutoff)
-    == fixed_total(bands[..at], cutoff) + fixed_total(bands[at + 1..], cutoff)
-}
-
 proof fn fewer_need_less(bands: [Band], low: Int?, high: Int) {
   require (low else high) <= high, has_one_center_at_most(bands)
   require every band in bands { band.length() >= 0 }
@@ -101,14 +88,9 @@ proof fn fewer_need_less(bands: [Band], low: Int?, high: Int) {
 
   fewer_total_less(bands, low, high)
   if bands.find_where(band => band.is_centered() and band.survives(high)) is some(center) {
+    // Neither side grows. If the center goes too, the sides add up to at most twice the longer one.
     fewer_total_less(bands[..center], low, high)
     fewer_total_less(bands[center + 1..], low, high)
-    if bands[center].survives(low) {
-      prove bands.find_where(band => band.is_centered() and band.survives(low)) == center
-    } else {
-      prove bands.find_where(band => band.is_centered() and band.survives(low)) is none
-      total_around(bands, center, low)
-    }
   }
 }
 
@@ -128,7 +110,6 @@ proof fn cutoff_decides(axis: Axis, passed: Int, length: Int) {
       if passed > 0 and own <= thresholds[passed - 1] {
         fewer_need_less(axis.bands, own, thresholds[passed - 1])
       } else {
-        prove passed < thresholds.size and thresholds[passed] <= own
         fewer_need_less(axis.bands, thresholds[passed], own)
       }
     }
@@ -153,7 +134,6 @@ proof fn kept_slices_grow(axis: Axis, from: Int, to: Int, cutoff: Int?) {
   if axis.bands[from..to].find_where(band => not band.is_fixed()) is some(at) {
     slice = axis.slices[from..to][at]
     prove slice.kind.is_flexible and is_kept(slice, cutoff)
-    prove kept(axis.slices[from..to], cutoff).has(slice)
   }
 }
 

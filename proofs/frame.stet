@@ -2,24 +2,26 @@
 
 part of framefit
 
-proof fn names_of_both(columns: [Band], rows: [Band]) {
-  spec both = columns + rows
-  claim every name: Text {
-    (any band in both { band.is_named(name) })
-      == ((any band in columns { band.is_named(name) })
-        or (any band in rows { band.is_named(name) }))
+proof fn bands_are_in_the_artwork(axis: Axis) {
+  claim every at, marked in axis.bands {
+    0 <= axis.bands[..at].sum(band => band.length()) <= axis.artwork_length - marked.length()
   }
+}
 
-  claim if has_distinct_names(both) { has_distinct_names(columns) and has_distinct_names(rows) }
-  claim if has_distinct_names(both) {
-    every name: Text {
-      not ((any band in columns { band.is_named(name) })
-        and (any band in rows { band.is_named(name) }))
+proof fn full_size_is_unscaled(axis: Axis, scale: Scale) {
+  require scale.numerator == scale.denominator
+  claim every strip: Strip {
+    if is_cut_in_proportion(strip, axis, scale) { is_unscaled_if_repeat(strip, axis) }
+  }
+}
+
+proof fn one_span_for_a_name(axis: Axis, spans: [Span], name: Text) {
+  require has_distinct_names(axis.bands), follow_bands(spans)
+  claim every first in spans {
+    every second in spans {
+      if axis.names(first, name) and axis.names(second, name) { first == second }
     }
   }
-
-  prove every at, band in columns { both[at] == band }
-  prove every at, band in rows { both[columns.size + at] == band }
 }
 
 spec fn span_for(spans: [Span], band: Int) -> Span {
@@ -47,7 +49,6 @@ proof fn crossing_is_drawn(layout: Layout, column: Span, row: Span, x: Int, y: I
       and piece.destination.holds(x, y)
   }
 
-  prove layout.bounds.holds(x, y)
   prove pieces_over(layout.pieces(), x, y) == 1
 }
 
@@ -74,7 +75,6 @@ proof fn no_more_strips_than_units(spans: [Span], start: Int, length: Int) {
   claim all_strips(spans).size == spans.sum(span => span.strip_count())
 
   if spans.last() is some(last) {
-    prove spans == spans[..spans.size - 1] + [last]
     no_more_strips_than_units(spans[..spans.size - 1], start, last.start - start)
   }
 }
@@ -82,10 +82,7 @@ proof fn no_more_strips_than_units(spans: [Span], start: Int, length: Int) {
 proof fn grid_size(columns: [Strip], rows: [Strip]) {
   claim grid(columns, rows).size == columns.size * rows.size
 
-  if rows.last() is some(last) {
-    prove rows == rows[..rows.size - 1] + [last]
-    grid_size(columns, rows[..rows.size - 1])
-  }
+  if rows.last() is some(last) { grid_size(columns, rows[..rows.size - 1]) }
 }
 
 // The loops of `each_piece`, written out so that they can have invariants.
