@@ -81,18 +81,52 @@ wouldn't fit in an Int.
 | `ornaments`, `dropped` | Where each ornament went, by its name, and the names of those that were left out. |
 
 ## What's proved
-These hold for every frame and size. Those about pieces are about `pieces()`.
+These hold for every frame and size, whether the layout comes from `fit` or from `surround`. The
+claims are in framefit.stet and proved.stet.
+
+**The pieces**
 - Every point of the target is in exactly one piece, and no piece reaches outside it.
+- The bands come in the order that you listed them. No source or destination is empty, and every
+  source is inside `frame.artwork()`.
 - A piece shows all of the band that it comes from, unless that's a `:repeat`. So whole repeats never
   end in part of a motif.
-- Pieces of fixed bands and ornaments have their full length whenever the target is at least
-  `min_width()` by `min_height()`. Otherwise they're all scaled by one factor, and rounded down. It's
-  the largest factor at which that minimum size fits.
-- A centered ornament's pieces have the same room on both sides, to within one unit.
-- The content area is inside the frame, and after `surround` it includes the content that was given.
-- `fit` only refuses a target whose size is negative or whose edges don't fit in an Int.
+- Only the last copy of a `:repeat` is cut, and it shows the same fraction of the motif as it's drawn
+  with, rounded up. Unless the frame has shrunk, a copy is exactly as long as its source.
+- `piece_count()` is the size of `pieces()`. Collecting what `each_piece` visits gives that same list,
+  so all of this holds for it too.
 
-The rest is only tested, on examples and generated frames: working out the minimum size and the
-padding, which ornaments are dropped and that no other band goes missing, the order of the bands, the
-repeat counts and shares of slack, what `Frame.new` and `surround` refuse, `ornaments`, `each_piece`
-and `piece_count`. So is the absence of panics. The arithmetic is checked as it runs, and never wraps.
+**Corners and ornaments**
+- `min_width()` and `min_height()` are the total of the fixed bands and required ornaments. Around a
+  required centered ornament, the longer side counts twice, in place of the shorter.
+- In a target that's at least that large, fixed bands and ornaments have their full length. Otherwise
+  they're all scaled by one factor, and rounded down. It's the largest at which that minimum fits.
+- Every fixed band, and every ornament that isn't dropped, is drawn from one edge of the frame to the
+  other, and so is every corner where two of them cross, unless it's less than one unit long by then.
+- Ornaments are dropped exactly as described above, and `dropped` names them. A required one never is.
+- A centered ornament's pieces have the same room on both sides, to within one unit.
+- `ornaments` has just those that weren't dropped, and each area is where that ornament's pieces are.
+
+**The content**
+- The content area is inside the frame. It's what your padding or the default leaves, once that has
+  shrunk with the corners, and it's empty if the padding doesn't fit.
+- After `surround`, it includes the content that was given. The frame is the content plus the padding,
+  or else the minimum size, with the spare room split evenly.
+
+**Refusals and panics**
+- `Frame.new` refuses just these: a band whose length is negative, or 0 unless it's `:fixed`; a missing
+  flexible band; a second centered ornament on one axis; a name that's used twice; negative padding;
+  and measurements that don't fit in an Int.
+- `fit` and `surround` refuse just a negative size, or a frame whose size or edges don't fit in an Int.
+- Those three calls, `pieces()` and `piece_count()` never panic, and nor does collecting the pieces by
+  `each_piece`. They can still run out of memory.
+
+## What's only tested
+- How many whole repeats there are and how long each is, how the flexible bands share the slack, and
+  that a `:stretch` is drawn once.
+- Just where an empty area lies, whether it's the content's or that of an ornament that has shrunk to
+  nothing.
+- That `pieces()` runs from left to right and then from top to bottom, and the order of `dropped`.
+- Which error a refusal gives, and that `each_piece` stops at the first call that fails.
+
+tests/model.tests covers the first three. It's a plain version of `fit` that shares no code with the
+package, and the two have to agree exactly on generated frames, up to the limits of an Int.
