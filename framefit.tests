@@ -236,6 +236,22 @@ test "by default, the content runs from the first flexible band to the last" {
     == Rect { x: 5, y: 8, width: 88, height: 34 }
 }
 
+fn leafy(presence: Presence) -> List<Band> {
+  [:fixed(4), side_ornament("leaf", 20, presence), :stretch(1), :fixed(4)]
+}
+
+test "by default, the content gets the room that a dropped ornament leaves" {
+  layout = Frame.new(leafy(:optional), plain).fit(Rect { width: 27, height: 1 })
+  expect layout.dropped == ["leaf"]
+  expect layout.content == Rect { x: 4, width: 19, height: 1 }
+}
+
+test "a frame around content keeps no room for an ornament that it drops" {
+  layout = Frame.new(leafy(:dropped_below(100)), plain).surround(Rect { width: 10, height: 1 })
+  expect layout.dropped == ["leaf"]
+  expect layout.bounds == Rect { x: -4, width: 18, height: 1 }
+}
+
 test "padding is measured from the outer edges, and shrinks with the corners" {
   frame = Frame.new(nine_slice, nine_slice, uneven)
   expect frame.fit(Rect { x: 1, y: 1, width: 100, height: 50 }).content
@@ -245,10 +261,10 @@ test "padding is measured from the outer edges, and shrinks with the corners" {
     == Rect { x: 5, y: 1, width: 80, height: 5 }
 }
 
-test "the default padding shrinks as one length" {
+test "by default, the content begins where the shrunken fixed bands end" {
   columns: List<Band> = [:fixed(3), :fixed(3), :stretch(1)]
   layout = Frame.new(columns, nine_slice).fit(Rect { width: 10, height: 8 })
-  expect layout.pieces()[2].destination.x == 2 and layout.content.x == 3
+  expect layout.pieces()[2].destination.x == 2 and layout.content.x == 2
 }
 
 test "padding that doesn't fit leaves an empty content area inside the frame" {
