@@ -207,6 +207,33 @@ test "a frame around content is the smallest that has room and keeps its corners
   expect layout.bounds.height == max(height + padding.top + padding.bottom, min_height)
 }
 
+test "the default content area is all that the outer fixed bands' pieces leave" (
+  across: Markup,
+  height: Short,
+) {
+  columns = across.bands("column")
+  frame = Frame.new(columns, [:fixed(7), :stretch(1)])
+  for width in 0..=90 {
+    layout = frame.fit(Rect { width, height })
+    top = layout.pieces().filter(piece => piece.destination.y == 0)
+    left = total_width(top.filter(piece => columns[..piece.column + 1].all(is_fixed)))
+    right = total_width(top.filter(piece => columns[piece.column..].all(is_fixed)))
+    expect (layout.content.x, layout.content.width) == (left, width - left - right)
+  }
+}
+
+fn total_width(pieces: [Piece]) -> Int { pieces.sum(piece => piece.destination.width) }
+
+test "with the default padding, no narrower frame has room for the content" (
+  across: Markup,
+  content_width: Side,
+) {
+  frame = Frame.new(across.bands("column"), [:stretch(1)])
+  var width = frame.min_width()
+  while frame.fit(Rect { width, height: 1 }).content.width < content_width { width += 1 }
+  expect frame.surround(Rect { width: content_width, height: 1 }).bounds.width == width
+}
+
 // A panic fails this test, so it shows that whatever can't be fitted is refused properly.
 test "any numbers at all are either fitted or refused" (
   markup: Markup,
