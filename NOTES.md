@@ -35,8 +35,7 @@
 - Only the target's width decides which columns are dropped, and only its height which rows. They're
   measured at full size, even when the other axis is making everything shrink.
 - When an ornament is dropped, the bands on its two sides meet, but each still repeats by itself.
-- Padding doesn't change when an ornament is dropped, and never makes the corners shrink. If it
-  doesn't fit, the content area is empty, and divides the frame as the two paddings would.
-- The default padding shrinks as one length. If it's made of several fixed bands, which are each
-  rounded down, the content can begin a little after they end.
+- Padding that's given doesn't change when an ornament is dropped, and never makes the corners shrink.
+  If it doesn't fit, the content area is empty, and divides the frame as the two paddings would.
+- `surround` never makes a frame larger just to keep an optional ornament.
 - If a frame's minimum size is more than its content needs, `surround` splits the spare room evenly.

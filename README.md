@@ -66,7 +66,8 @@ Below `frame.min_width()` or `frame.min_height()`, the corners, ornaments, motif
 shrink by one factor, on both axes.
 
 `padding` is measured from the outer edges. Without it, the content runs from the first flexible band
-to the last. For artwork on a sprite sheet, pass `origin: Point { x, y }`.
+to the last, so it gains the room of a dropped ornament that lay outside them. For artwork on a sprite
+sheet, pass `origin: Point { x, y }`.
 
 ## Using a layout
 `frame.fit(target)` covers a rectangle. `frame.surround(content)` makes the smallest frame with
@@ -107,10 +108,12 @@ claims are in framefit.stet and proved.stet.
 - `ornaments` has just those that weren't dropped, and each area is where that ornament's pieces are.
 
 **The content**
-- The content area is inside the frame. It's what your padding or the default leaves, once that has
-  shrunk with the corners, and it's empty if the padding doesn't fit.
+- The content area is inside the frame. It's what your padding leaves, once that has shrunk with the
+  corners, and it's empty if the padding doesn't fit. The default padding is the total of the bands
+  outside the first and last flexible ones, each shrunk by itself, without any that were dropped.
 - After `surround`, it includes the content that was given. The frame is the content plus the padding,
-  or else the minimum size, with the spare room split evenly.
+  or else the minimum size, with the spare room split evenly. No smaller frame with full-size corners
+  has room for the content and its padding.
 
 **Refusals and panics**
 - `Frame.new` refuses just these: a band whose length is negative, or 0 unless it's `:fixed`; a missing

@@ -1,15 +1,15 @@
 // A frame's columns, or its rows. The two are laid out separately, and share only a scale.
 
-part proofs/axis
+part content, proofs/axis
 
 import ./band {
   Band, Slice, can_be_located, can_stay_centered, describe_all, fixed_total, has_flexible,
   has_one_center_at_most, is_valid_markup, kind_of, room_needed, threshold_of, total_length,
 }
 import ./errors { Direction, FrameError }
-import ./lengths { Length, Scale, is_centered }
-import ./padding { Padding }
-import ./run { fixed_length, fixed_sum, place_run, shrunk_sum, shrunk_sum_is_scaled }
+import ./lengths { Length, Scale, full_size, is_centered }
+import ./padding { Extent, Padding }
+import ./run { fixed_length, fixed_sum, place_run, shrunk_length, shrunk_sum, shrunk_sum_is_scaled }
 import ./span { Span, are_in_line, covers_exactly, follow_bands }
 
 pub type Axis {
@@ -22,7 +22,8 @@ pub type Axis {
   pub readonly artwork_length: Length,
   // The shortest target in which the required parts keep their size.
   pub readonly min_length: Length,
-  pub readonly padding: Padding,
+  // The padding that the user gave, if any.
+  pub readonly padding: Padding?,
 }
   claim describe_all(@slices, @bands, @origin)
   claim @artwork_length == total_length(@slices)
@@ -39,7 +40,7 @@ pub fn Axis.new(direction: Direction, bands: [Band], padding: (Int, Int)?, origi
     if padding is some((before, after)) {
       result.has_padding(before, after)
     } else {
-      result.has_default_padding()
+      result.padding is none
     }
   }
 
@@ -52,7 +53,6 @@ pub fn Axis.new(direction: Direction, bands: [Band], padding: (Int, Int)?, origi
     kept_slices_need(slices, bands, origin, Int.max_value())
     prove kept(slices, Int.max_value()) == slices
     fewer_need_less(bands, none, Int.max_value())
-    borders_agree(slices, bands, origin)
   }
 
   // Dropping ornaments never makes this longer, so it's the only one that needs checking.
@@ -64,11 +64,7 @@ pub fn Axis.new(direction: Direction, bands: [Band], padding: (Int, Int)?, origi
     slices,
     artwork_length: slices.sum(slice => slice.length),
     min_length: Length(needed_length(keeping(slices, none))),
-    padding: if padding is some((before, after)) {
-      checked_padding(before, after)
-    } else {
-      border(slices)
-    },
+    padding: if padding is some((before, after)) { checked_padding(before, after) } else { none },
   }
 }
 
@@ -135,20 +131,6 @@ spec fn is_valid_padding(padding: (Int, Int)?) -> Bool {
   before >= 0 and after >= 0 and before + after <= Int.max_value()
 }
 
-// All that lies outside the first and last flexible slices.
-fn border(slices: [Slice]) -> Padding {
-  proved require total_length(slices) <= Int.max_value() and can_grow(slices)
-  claim never panics
-  claim slices.find_where(slice => slice.kind.is_flexible) is some(at)
-    and result.before == fixed_sum(slices[..at])
-  claim slices.find_last_where(slice => slice.kind.is_flexible) is some(at)
-    and result.after == fixed_sum(slices[at + 1..])
-
-  first = slices.find_where(slice => slice.kind.is_flexible) else panic("the axis can grow")
-  last = slices.find_last_where(slice => slice.kind.is_flexible) else panic("the axis can grow")
-  Padding { before: fixed_length(slices[..first]), after: fixed_length(slices[last + 1..]) }
-}
-
 fn can_grow(slices: [Slice]) -> Bool { slices.any(slice => slice.kind.is_flexible) }
 
 fn find_center(slices: [Slice]) -> Int? { slices.find_where(slice => slice.kind is :centered) }
@@ -189,6 +171,7 @@ fn Axis.shown(self, length: Length) -> List<Slice> {
     }
   }
 
+  claim result == @shown_among(@slices, length)
   claim are_in_band_order(result)
   claim can_fill(result) and exact_need(result) <= max(length, @min_length)
 
@@ -293,16 +276,6 @@ pub spec fn Axis.is_among(self, name: Str, spans: [Span]) -> Bool {
   any span in spans { @names(span, name) }
 }
 
-// Whether the padding is all that lies outside the first and last flexible bands.
-pub spec fn Axis.has_default_padding(self) -> Bool {
-  first = @bands.find_where(band => not band.is_fixed()) else return false
-  last = @bands.find_last_where(band => not band.is_fixed()) else return false
-  @has_padding(
-    @bands[..first].sum(band => band.length()),
-    @bands[last + 1..].sum(band => band.length()),
-  )
-}
-
 pub spec fn Axis.has_padding(self, before: Int, after: Int) -> Bool {
-  @padding.before == before and @padding.after == after
+  @padding is some(given) and given.before == before and given.after == after
 }

@@ -11,7 +11,7 @@ import ./axis { Axis }
 import ./band { has_distinct_names, is_valid_markup, room_needed }
 import ./errors
 import ./geometry
-import ./lengths { Scale, is_centered, once_within }
+import ./lengths { Scale, full_size, is_centered, once_within }
 import ./padding { Extent }
 import ./span {
   Span, Strip, all_strips, are_in_line, covers_exactly, each_strip, follow_bands, spans_over,
@@ -66,7 +66,7 @@ pub fn Frame.new(
       result.columns.has_padding(insets.left, insets.right)
         and result.rows.has_padding(insets.top, insets.bottom)
     } else {
-      result.columns.has_default_padding() and result.rows.has_default_padding()
+      result.columns.padding is none and result.rows.padding is none
     }
   }
 
@@ -134,13 +134,13 @@ pub fn Frame.fit(self, target: Rect) -> Layout fails FitError {
   claim fails == (target.width < 0 or target.height < 0 or not target.is_in_range())
   claim if succeeds { result.bounds == target }
   claim if succeeds and target.width >= @min_width() and target.height >= @min_height() {
-    @columns.padding.is_kept(horizontal(target), horizontal(result.content))
-      and @rows.padding.is_kept(vertical(target), vertical(result.content))
+    @columns.leaves(horizontal(target), horizontal(result.content), full_size)
+      and @rows.leaves(vertical(target), vertical(result.content), full_size)
   }
 
   claim if succeeds {
-    @columns.padding.is_kept_at(@scale_for(target), horizontal(target), horizontal(result.content))
-      and @rows.padding.is_kept_at(@scale_for(target), vertical(target), vertical(result.content))
+    @columns.leaves(horizontal(target), horizontal(result.content), @scale_for(target))
+      and @rows.leaves(vertical(target), vertical(result.content), @scale_for(target))
   }
 
   claim if succeeds {
@@ -168,8 +168,8 @@ pub fn Frame.fit(self, target: Rect) -> Layout fails FitError {
   ornaments = @ornament_areas(target, columns, rows)
   dropped = @ornament_names.filter(name => not ornaments.has(name))
   content = rect_of(
-    @columns.padding.inside(horizontal(target), scale),
-    @rows.padding.inside(vertical(target), scale),
+    @columns.padding_at(target.width, scale).inside(horizontal(target)),
+    @rows.padding_at(target.height, scale).inside(vertical(target)),
   )
 
   Layout { bounds: target, content, ornaments, dropped, columns, rows }
@@ -198,28 +198,31 @@ fn Frame.scale_for(self, target: Rect) -> Scale {
 pub fn Frame.surround(self, content: Rect) -> Layout fails FitError {
   claim never panics
   claim succeeds
-    == (@columns.padding.can_surround(content.x, content.width, @min_width())
-      and @rows.padding.can_surround(content.y, content.height, @min_height()))
+    == (@columns.can_surround(content.x, content.width)
+      and @rows.can_surround(content.y, content.height))
 
   claim if succeeds { result.content.encloses(content) }
   claim if succeeds { identical(result, @fit(result.bounds)) }
   claim if succeeds {
-    result.bounds.x == @columns.padding.outer_start(content.x, content.width, @min_width())
-      and result.bounds.y == @rows.padding.outer_start(content.y, content.height, @min_height())
+    result.bounds.x == @columns.outer_start(content.x, content.width, result.bounds.width)
+      and result.bounds.y == @rows.outer_start(content.y, content.height, result.bounds.height)
   }
 
   claim if succeeds {
-    result.bounds.width
-        == max(content.width + @columns.padding.before + @columns.padding.after, @min_width())
+    result.bounds.width == max(@columns.padded(content.width, result.bounds.width), @min_width())
       and result.bounds.height
-        == max(content.height + @rows.padding.before + @rows.padding.after, @min_height())
+        == max(@rows.padded(content.height, result.bounds.height), @min_height())
+  }
+
+  claim if succeeds {
+    @columns.is_shortest_around(content.width, result.bounds.width)
+      and @rows.is_shortest_around(content.height, result.bounds.height)
   }
 
   if content.width < 0 or content.height < 0 { fail FitError.negative_size }
 
-  across =
-    @columns.padding.around(horizontal(content), @min_width()) else fail FitError.out_of_range
-  down = @rows.padding.around(vertical(content), @min_height()) else fail FitError.out_of_range
+  across = @columns.around(horizontal(content)) else fail FitError.out_of_range
+  down = @rows.around(vertical(content)) else fail FitError.out_of_range
   @fit(rect_of(across, down))
 }
 
@@ -244,6 +247,7 @@ fn rect_of(across: Extent, down: Extent) -> Rect {
 fn Frame.ornament_areas(self, target: Rect, columns: [Span], rows: [Span]) -> Map<Text, Rect> {
   proved require every span in columns { span.slice.band < @columns.bands.size }
   proved require every span in rows { span.slice.band < @rows.bands.size }
+  proved require follow_bands(columns) and follow_bands(rows)
   claim every name: Text {
     result.has(name) == (@columns.is_among(name, columns) or @rows.is_among(name, rows))
   }
@@ -255,6 +259,16 @@ fn Frame.ornament_areas(self, target: Rect, columns: [Span], rows: [Span]) -> Ma
       or (any span in rows {
         @rows.names(span, name) and area == Rect { ..target, y: span.start, height: span.length }
       })
+  }
+
+  claim every name: Text {
+    lists_columns(result, name, @columns, columns, target)
+      and lists_rows(result, name, @rows, rows, target)
+  } by {
+    // No other span could have written an area under this name.
+    one_span_for_a_name(@columns, columns, name)
+    one_span_for_a_name(@rows, rows, name)
+    prove not (@columns.is_among(name, columns) and @rows.is_among(name, rows))
   }
 
   var areas = Map<Text, Rect>()

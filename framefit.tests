@@ -252,6 +252,18 @@ test "a frame around content keeps no room for an ornament that it drops" {
   expect layout.bounds == Rect { x: -4, width: 18, height: 1 }
 }
 
+test "a frame around content grows for each ornament that appears" {
+  columns = leafy(:optional) + [side_ornament("bud", 5, :dropped_below(45))]
+  frame = Frame.new(columns, plain)
+  expect frame.surround(Rect { width: 19, height: 1 }).bounds.width == 27
+  expect frame.surround(Rect { width: 20, height: 1 }).bounds.width == 53
+}
+
+test "padding that's given is kept when an ornament is dropped" {
+  frame = Frame.new(leafy(:optional), plain, Insets { left: 10, right: 4 })
+  expect frame.fit(Rect { width: 27, height: 1 }).content == Rect { x: 10, width: 13, height: 1 }
+}
+
 test "padding is measured from the outer edges, and shrinks with the corners" {
   frame = Frame.new(nine_slice, nine_slice, uneven)
   expect frame.fit(Rect { x: 1, y: 1, width: 100, height: 50 }).content

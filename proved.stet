@@ -183,9 +183,15 @@ pub proof fn ornaments_are_where_listed(frame: Frame, target: Rect, piece: Piece
       and not layout.dropped.has(name)
   }
 
-  // No other span could have written an area under this name.
-  one_span_for_a_name(frame.columns, layout.columns, name)
-  one_span_for_a_name(frame.rows, layout.rows, name)
+  column_is_where_listed(
+    frame.columns,
+    layout.columns,
+    layout.ornaments,
+    target,
+    column_of(piece),
+    name,
+  )
+  row_is_where_listed(frame.rows, layout.rows, layout.ornaments, target, row_of(piece), name)
 }
 
 // Only the last copy of a `:repeat` is cut.

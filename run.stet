@@ -15,7 +15,7 @@ pub fn fixed_length(slices: [Slice]) -> Length {
 }
 
 // What the fixed slices take up at this scale.
-fn shrunk_length(slices: [Slice], scale: Scale) -> Length {
+pub fn shrunk_length(slices: [Slice], scale: Scale) -> Length {
   proved require total_length(slices) <= Int.max_value()
   claim never panics
   claim result == shrunk_sum(slices, scale)

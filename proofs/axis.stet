@@ -171,30 +171,87 @@ proof fn each_run_fits(slices: [Slice], length: Length, scale: Scale) {
   }
 }
 
-proof fn all_fixed_total(slices: [Slice], bands: [Band]) {
-  require slices.size == bands.size
-  require every at, slice in slices {
-    slice.length == bands[at].length() and not slice.kind.is_flexible
+spec fn Axis.shown_among(self, slices: [Slice], length: Int) -> [Slice] {
+  slices.filter(slice => @bands.get(slice.band) is some(band) and band.is_shown(@bands, length))
+}
+
+proof fn shown_fixed_total(axis: Axis, from: Int, to: Int, length: Int, scale: Scale) {
+  require 0 <= from <= to <= axis.bands.size
+  require every at in from..to { axis.bands[at].is_fixed() }
+  claim shrunk_sum(axis.shown_among(axis.slices[from..to], length), scale)
+    == axis.drawn_length(axis.bands[from..to], length, scale)
+  claim not grows(axis.shown_among(axis.slices[from..to], length))
+
+  if from < to { shown_fixed_total(axis, from, to - 1, length, scale) }
+}
+
+proof fn shown_around(axis: Axis, at: Int, length: Int) {
+  spec slices = axis.slices
+
+  require 0 <= at < slices.size, not axis.bands[at].is_fixed()
+
+  claim axis.shown_among(slices, length)
+    == axis.shown_among(slices[..at], length)
+      + [slices[at]]
+      + axis.shown_among(slices[at + 1..], length)
+}
+
+proof fn flexible_between(left: [Slice], middle: Slice, right: [Slice]) {
+  spec all = left + [middle] + right
+
+  require middle.kind.is_flexible
+
+  claim grows(left) or all.find_where(slice => slice.kind.is_flexible) == left.size
+  claim grows(right) or all.find_last_where(slice => slice.kind.is_flexible) == left.size
+  claim all[..left.size] == left and all[left.size + 1..] == right
+}
+
+proof fn borders_agree(axis: Axis, length: Int, scale: Scale) {
+  spec shown = axis.shown_among(axis.slices, length)
+
+  require axis.padding is none
+
+  claim shown.find_where(slice => slice.kind.is_flexible) is some(at)
+      and shrunk_sum(shown[..at], scale) == axis.padding_before(length, scale) by {
+    first = axis.bands.find_where(band => not band.is_fixed()) else never
+    shown_around(axis, first, length)
+    flexible_between(
+      axis.shown_among(axis.slices[..first], length),
+      axis.slices[first],
+      axis.shown_among(axis.slices[first + 1..], length),
+    )
+    shown_fixed_total(axis, 0, first, length, scale)
   }
 
-  claim fixed_sum(slices) == bands.sum(band => band.length())
-
-  if slices.size > 0 {
-    all_fixed_total(slices[..slices.size - 1], bands[..bands.size - 1])
+  claim shown.find_last_where(slice => slice.kind.is_flexible) is some(at)
+      and shrunk_sum(shown[at + 1..], scale) == axis.padding_after(length, scale) by {
+    last = axis.bands.find_last_where(band => not band.is_fixed()) else never
+    shown_around(axis, last, length)
+    flexible_between(
+      axis.shown_among(axis.slices[..last], length),
+      axis.slices[last],
+      axis.shown_among(axis.slices[last + 1..], length),
+    )
+    shown_fixed_total(axis, last + 1, axis.bands.size, length, scale)
   }
 }
 
-proof fn borders_agree(slices: [Slice], bands: [Band], origin: Int) {
-  spec first = bands.find_where(band => not band.is_fixed()) else never
-  spec last = bands.find_last_where(band => not band.is_fixed()) else never
+proof fn longer_draws_more(axis: Axis, fixed: [Band], length: Int, longer: Int) {
+  require length <= longer, every band in fixed { band.length() >= 0 }
+  claim axis.drawn_length(fixed, length, full_size) <= axis.drawn_length(fixed, longer, full_size)
 
-  require describe_all(slices, bands, origin), has_flexible(bands)
+  if fixed.size > 0 {
+    longer_draws_more(axis, fixed[..fixed.size - 1], length, longer)
+  }
+}
 
-  claim slices.find_where(slice => slice.kind.is_flexible) == first
-  claim slices.find_last_where(slice => slice.kind.is_flexible) == last
-  claim fixed_sum(slices[..first]) == bands[..first].sum(band => band.length())
-  claim fixed_sum(slices[last + 1..]) == bands[last + 1..].sum(band => band.length())
-
-  all_fixed_total(slices[..first], bands[..first])
-  all_fixed_total(slices[last + 1..], bands[last + 1..])
+proof fn padding_never_falls(axis: Axis, content: Int, length: Int) {
+  claim every longer: Int {
+    if longer >= length { axis.padded(content, longer) >= axis.padded(content, length) }
+  } by {
+    first = axis.bands.find_where(band => not band.is_fixed()) else never
+    last = axis.bands.find_last_where(band => not band.is_fixed()) else never
+    longer_draws_more(axis, axis.bands[..first], length, longer)
+    longer_draws_more(axis, axis.bands[last + 1..], length, longer)
+  }
 }

@@ -24,6 +24,66 @@ proof fn one_span_for_a_name(axis: Axis, spans: [Span], name: Text) {
   }
 }
 
+spec fn lists_columns(
+  areas: Map<Text, Rect>,
+  name: Text,
+  axis: Axis,
+  spans: [Span],
+  target: Rect,
+) -> Bool {
+  every span in spans {
+    if axis.names(span, name) {
+      areas.get(name) == Rect { ..target, x: span.start, width: span.length }
+    }
+  }
+}
+
+proof fn column_is_where_listed(
+  axis: Axis,
+  spans: [Span],
+  areas: Map<Text, Rect>,
+  target: Rect,
+  strip: Strip,
+  name: Text,
+) {
+  require lists_columns(areas, name, axis, spans, target)
+  require every span in spans { span.slice.describes(axis.bands, axis.origin) }
+  require any span in spans { strip.is_from(span) }
+  claim if axis.bands.get(strip.band) is some(marked) and marked.is_named(name) {
+    areas.get(name) == Rect { ..target, x: strip.start, width: strip.length }
+  }
+}
+
+spec fn lists_rows(
+  areas: Map<Text, Rect>,
+  name: Text,
+  axis: Axis,
+  spans: [Span],
+  target: Rect,
+) -> Bool {
+  every span in spans {
+    if axis.names(span, name) {
+      areas.get(name) == Rect { ..target, y: span.start, height: span.length }
+    }
+  }
+}
+
+proof fn row_is_where_listed(
+  axis: Axis,
+  spans: [Span],
+  areas: Map<Text, Rect>,
+  target: Rect,
+  strip: Strip,
+  name: Text,
+) {
+  require lists_rows(areas, name, axis, spans, target)
+  require every span in spans { span.slice.describes(axis.bands, axis.origin) }
+  require any span in spans { strip.is_from(span) }
+  claim if axis.bands.get(strip.band) is some(marked) and marked.is_named(name) {
+    areas.get(name) == Rect { ..target, y: strip.start, height: strip.length }
+  }
+}
+
 spec fn span_for(spans: [Span], band: Int) -> Span {
   require any span in spans { span.slice.band == band }
   claim spans.has(result) and result.slice.band == band

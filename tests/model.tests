@@ -135,20 +135,20 @@ fn place(bands: [Band], room: Int, factor: Fraction) -> Placed {
   placed
 }
 
-fn leading_fixed(bands: [Band]) -> Int {
-  if is_fixed(bands[0]) { bands[0].length() + leading_fixed(bands[1..]) } else { 0 }
+fn leading_fixed(bands: [Band], factor: Fraction) -> Int {
+  if not is_fixed(bands[0]) { return 0 }
+  factor.times(bands[0].length()) + leading_fixed(bands[1..], factor)
 }
 
-fn default_padding(columns: [Band], rows: [Band]) -> Insets {
-  Insets {
-    left: leading_fixed(columns),
-    top: leading_fixed(rows),
-    right: leading_fixed(columns.reversed()),
-    bottom: leading_fixed(rows.reversed()),
-  }
+// The padding at the two ends of an axis.
+fn padding_of(bands: [Band], given: (Int, Int)?, room: Int, factor: Fraction) -> (Int, Int) {
+  if given is some((before, after)) { return (factor.times(before), factor.times(after)) }
+  shown = bands.filter(band => is_shown(band, bands, room))
+  (leading_fixed(shown, factor), leading_fixed(shown.reversed(), factor))
 }
 
-fn between(before: Int, after: Int, room: Int) -> Stretch {
+fn between(padding: (Int, Int), room: Int) -> Stretch {
+  (before, after) = padding
   if before + after <= room {
     return Stretch { start: before, length: room - before - after }
   }
@@ -156,9 +156,17 @@ fn between(before: Int, after: Int, room: Int) -> Stretch {
   Stretch { start: Fraction { top: before, bottom: before + after }.times(room), length: 0 }
 }
 
-fn content_of(target: Rect, padding: Insets, factor: Fraction) -> Rect {
-  across = between(factor.times(padding.left), factor.times(padding.right), target.width)
-  down = between(factor.times(padding.top), factor.times(padding.bottom), target.height)
+fn content_of(
+  columns: [Band],
+  rows: [Band],
+  padding: Insets?,
+  target: Rect,
+  factor: Fraction,
+) -> Rect {
+  sides = padding.map(insets => (insets.left, insets.right))
+  ends = padding.map(insets => (insets.top, insets.bottom))
+  across = between(padding_of(columns, sides, target.width, factor), target.width)
+  down = between(padding_of(rows, ends, target.height, factor), target.height)
   Rect {
     x: target.x + across.start,
     y: target.y + down.start,
@@ -210,7 +218,7 @@ fn compare(columns: [Band], rows: [Band], padding: Insets?, origin: Point, targe
   expect layout.piece_count() == pieces.size
   expect layout.ornaments == ornaments_of(across, down, target)
   expect layout.dropped == across.dropped + down.dropped
-  expect layout.content == content_of(target, padding else default_padding(columns, rows), factor)
+  expect layout.content == content_of(columns, rows, padding, target, factor)
 
   var visited = List<Piece>()
   layout.each_piece(piece => visited.push(piece))
