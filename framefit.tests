@@ -132,6 +132,14 @@ test "an empty target has no pieces, however long it is" {
   layout.each_piece(piece => { fail Enough { piece } })
 }
 
+test "visiting a thin frame isn't slowed by all the columns that have no room" {
+  columns: List<Band> = List.filled(100_000, :repeat(1))
+  layout = Frame.new(columns, [:repeat(1)]).fit(Rect { width: 1, height: 1_000_000 })
+  var visits = 0
+  layout.each_piece(_ => { visits += 1 })
+  expect visits == 1_000_000
+}
+
 const crest: Band = :ornament(Ornament { name: "crest", length: 20 })
 
 test "a centered ornament is in the middle, however the artwork was drawn around it" {
