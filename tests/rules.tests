@@ -1,7 +1,7 @@
 // Tries the rules in NOTES.md on generated frames. It sees only what a user would, and works out
 // what to expect from the markup alone.
 
-import framefit { Band, Frame, Insets, Layout, Piece, Point, Rect }
+import framefit { Band, Frame, Insets, Layout, Ornament, Piece, Point, Rect }
 import ./markup {
   Half, Markup, Short, Side, is_centered, is_fixed, is_optional, room_needed, threshold,
 }
@@ -163,6 +163,34 @@ test "visiting stops at the first call that fails" (
 
   expect visited == layout.pieces().first_items(limit)
   expect has_failed == (layout.piece_count() >= limit)
+}
+
+// Work that grew with the square of the bands, or with the bands times the pieces, would run past a
+// test's limit.
+test "a great many bands of any kind are cheap if they draw nothing" {
+  kind = each(0..6)
+  many: List<Band> = List.filled_by(100_000, at => {
+    ornament = Ornament { name: "{at}", length: 1, is_centered: false }
+    match kind {
+      0 => :fixed(0)
+      1 => :stretch(1)
+      2 => :repeat(1)
+      3 => :whole_repeats(1)
+      4 => :ornament(ornament)
+      else => :ornament(Ornament { ..ornament, presence: :dropped_below(at) })
+    }
+  })
+
+  thin = many + [:stretch(1)]
+  layout = if each(true, false) {
+    Frame.new(thin, [:repeat(1)]).fit(Rect { width: 1, height: 500_000 })
+  } else {
+    Frame.new([:repeat(1)], thin).fit(Rect { width: 500_000, height: 1 })
+  }
+
+  var visits = 0
+  layout.each_piece(_ => { visits += 1 })
+  expect visits == 500_000 and layout.pieces().size == visits and layout.piece_count() == visits
 }
 
 test "a frame at its artwork's size is just the artwork" (half: Half, center: Short, origin: Side) {
