@@ -397,8 +397,10 @@ spec fn pieces_over(pieces: [Piece], x: Int, y: Int) -> Int {
 // Visits the same pieces in the same order, without keeping them in memory. It stops at the first
 // call that fails.
 pub fn Layout.each_piece<E>(self, visit: fn(Piece) fails E) fails E {
-  if @bounds.width == 0 { return }  // Otherwise every row would be searched for nothing.
-  each_strip(@rows, row => each_strip(@columns, column => visit(piece_at(column, row))))
+  // Every row goes through these, so leave out the ones that would give it nothing.
+  columns = @columns.filter(span => span.length > 0)
+  if columns.is_empty() { return }
+  each_strip(@rows, row => each_strip(columns, column => visit(piece_at(column, row))))
 }
 
 // How many pieces there are, without making them. Small motifs in a vast target can make more than

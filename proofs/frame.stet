@@ -145,16 +145,23 @@ proof fn grid_size(columns: [Strip], rows: [Strip]) {
   if rows.last() is some(last) { grid_size(columns, rows[..rows.size - 1]) }
 }
 
+proof fn empty_spans_have_no_strips(spans: [Span]) {
+  claim all_strips(spans.filter(span => span.length > 0)) == all_strips(spans)
+
+  if spans.size > 0 { empty_spans_have_no_strips(spans[..spans.size - 1]) }
+}
+
 // The loops of `each_piece`, written out so that they can have invariants.
 fn visited_by_loops(layout: Layout) -> List<Piece> {
   spec across = all_strips(layout.columns)
   claim same as visited
   claim result == grid(across, all_strips(layout.rows))
 
-  proof no_more_strips_than_units(layout.columns, layout.bounds.x, layout.bounds.width)
+  proof empty_spans_have_no_strips(layout.columns)
   proof grid_size(across, all_strips(layout.rows))
   var pieces = List<Piece>()
-  if layout.bounds.width == 0 { return pieces }
+  columns = layout.columns.filter(span => span.length > 0)
+  if columns.is_empty() { return pieces }
   for row_at, row_span in layout.rows {
     invariant pieces == grid(across, all_strips(layout.rows[..row_at]))
 
@@ -164,8 +171,8 @@ fn visited_by_loops(layout: Layout) -> List<Piece> {
 
       spec above = pieces
       row = row_span.strip(row_index)
-      for at, span in layout.columns {
-        invariant pieces == above + grid_row(all_strips(layout.columns[..at]), row)
+      for at, span in columns {
+        invariant pieces == above + grid_row(all_strips(columns[..at]), row)
 
         spec earlier = pieces
         for index in 0..span.strip_count() {
