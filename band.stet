@@ -37,6 +37,14 @@ pub type Presence =
   | dropped_below(Int)
 
 pub fn Band.length(self) -> Int {
+  // The other claims and the model all measure bands with this, so they'd share a slip in it.
+  claim if self is :ornament(ornament) {
+    result == ornament.length
+  } else {
+    self is :fixed(length) | :stretch(length) | :repeat(length) | :whole_repeats(length)
+      and result == length
+  }
+
   match self {
     :fixed(length) | :stretch(length) | :repeat(length) | :whole_repeats(length) => length
     :ornament(ornament) => ornament.length

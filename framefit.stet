@@ -106,6 +106,9 @@ fn distinct_names(bands: [Band]) -> List<Text> {
 
 // The part of the picture that the bands cover. Every piece's source is inside it.
 pub fn Frame.artwork(self) -> Rect {
+  claim result.x == @columns.origin and result.width == @columns.bands.sum(band => band.length())
+  claim result.y == @rows.origin and result.height == @rows.bands.sum(band => band.length())
+
   Rect {
     x: @columns.origin,
     y: @rows.origin,

@@ -14,6 +14,10 @@ pub fn Insets.all(distance: Int) -> Insets {
 
 // Whether the right and bottom edges fit in an Int.
 pub fn Rect.is_in_range(self) -> Bool {
+  claim result
+    == (Int.min_value() <= @x + @width <= Int.max_value()
+      and Int.min_value() <= @y + @height <= Int.max_value())
+
   @x.checked_add(@width) is not none and @y.checked_add(@height) is not none
 }
 
