@@ -72,7 +72,8 @@ sheet, pass `origin: Point { x, y }`.
 ## Using a layout
 `frame.fit(target)` covers a rectangle. `frame.surround(content)` makes the smallest frame with
 full-size corners that has room for one. Both fail with a `FitError` if a size is negative, or an edge
-wouldn't fit in an Int.
+wouldn't fit in an Int. Without `padding`, `surround` may try a size for each `:dropped_below` outside
+the flexible bands, so its time can grow with the square of their number (10 ms for a thousand).
 
 | | |
 |-|-|
@@ -130,6 +131,9 @@ claims are in framefit.stet and proved.stet.
   nothing.
 - That `pieces()` runs from left to right and then from top to bottom, and the order of `dropped`.
 - Which error a refusal gives, and that `each_piece` stops at the first call that fails.
+- That the default content area begins and ends just where the pieces beside it do, and that
+  `Insets.all` sets all four sides.
+- That a great many bands don't make `Frame.new`, `fit` or reading the pieces slow.
 
-tests/model.tests covers the first three. It's a plain version of `fit` that shares no code with the
-package, and the two have to agree exactly on generated frames, up to the limits of an Int.
+tests/model.tests covers the first three. It's a plain version of `fit` that shares only `Band.length`
+with the package, and the two have to agree exactly on generated frames, up to the limits of an Int.

@@ -25,7 +25,7 @@ pub fn shrunk_length(slices: [Slice], scale: Scale) -> Length {
 }
 
 // Fills `room` from `start`. The flexible slices share the slack in proportion to their lengths in
-// the artwork, so a frame that's fitted to its artwork's size comes out just as it was drawn.
+// the artwork, so a run that's given its length there comes out just as it was drawn.
 // The repeats are counted as if the room were just `counted_room`.
 pub fn place_run(
   slices: [Slice],

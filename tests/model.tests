@@ -1,5 +1,6 @@
-// A slow, plain version of `fit`, written from README.md and NOTES.md. It shares no code with the
-// package, which has to give exactly the same pieces, content area and ornaments.
+// A slow, plain version of `fit`, written from README.md and NOTES.md. It shares only
+// `Band.length` with the package, which has to give exactly the same pieces, content area and
+// ornaments.
 
 import framefit { Band, Frame, Insets, Piece, Point, Rect }
 import ./markup { Markup, Short, Side, is_centered, is_fixed, is_optional, room_needed, threshold }
