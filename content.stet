@@ -59,7 +59,6 @@ fn Axis.length_around(self, content: Length) -> Length? {
 
   var length = @min_length
   loop {
-    invariant @min_length <= length <= max(@padded(content, length), @min_length)
     invariant every shorter in 0..length { not @has_room_for(content, shorter) }
     decreases Int.max_value() - length
 

@@ -329,10 +329,6 @@ pub fn Layout.pieces(self) -> List<Piece> {
 
   claim result == grid(all_strips(@columns), all_strips(@rows))
 
-  proof no_more_strips_than_units(@columns, @bounds.x, @bounds.width)
-  proof no_more_strips_than_units(@rows, @bounds.y, @bounds.height)
-  proof grid_size(all_strips(@columns), all_strips(@rows))
-
   // A target that's empty one way may still be vast the other way.
   if @bounds.width == 0 or @bounds.height == 0 { return [] }
 

@@ -90,7 +90,7 @@ proof fn fewer_need_less(bands: [Band], low: Int?, high: Int) {
   if bands.find_where(band => band.is_centered() and band.survives(high)) is some(center) {
     // Neither side grows. If the center goes too, the sides add up to at most twice the longer one.
     fewer_total_less(bands[..center], low, high)
-    fewer_total_less(bands[center + 1..], low, high)
+    fewer_total_less(bands[center + 1..], low, high)  // The other side.
   }
 }
 
@@ -214,7 +214,7 @@ proof fn borders_agree(axis: Axis, length: Int, scale: Scale) {
   claim shown.find_where(slice => slice.kind.is_flexible) is some(at)
       and shrunk_sum(shown[..at], scale) == axis.padding_before(length, scale) by {
     first = axis.bands.find_where(band => not band.is_fixed()) else never
-    shown_around(axis, first, length)
+    shown_around(axis, first, length)  // A flexible band is never dropped.
     flexible_between(
       axis.shown_among(axis.slices[..first], length),
       axis.slices[first],
@@ -252,6 +252,6 @@ proof fn padding_never_falls(axis: Axis, content: Int, length: Int) {
     first = axis.bands.find_where(band => not band.is_fixed()) else never
     last = axis.bands.find_last_where(band => not band.is_fixed()) else never
     longer_draws_more(axis, axis.bands[..first], length, longer)
-    longer_draws_more(axis, axis.bands[last + 1..], length, longer)
+    longer_draws_more(axis, axis.bands[last + 1..], length, longer)  // The other end.
   }
 }
