@@ -1,22 +1,7 @@
 # Notes
 
 ## Open questions
-- **A centered ornament can compete with the corners.** If the fixed parts on its two sides differ
-  in length, there are sizes at which they'd all fit, but only with the ornament off center. SPEC.md
-  says that it "must stay centered", so here the fixed parts "fit" only when each side fits into its
-  own half. Below that size they shrink. Frames with equal sides never meet this, but a lopsided one
-  can shrink even at its artwork's own size: with corners of 30 and 10 around a crest of 20, that
-  happens below 80, and not 60. The alternative is to let the ornament slide off center first.
-- **Do corners "shrink together" across both axes?** Here they do, as in CSS: a frame that's too
-  narrow also gets shorter corners, so that a round corner stays round.
-- **Should a sliver of slack show a whole motif?** Here it does, even squeezed into one unit, and
-  rounding can leave such a sliver between shrunken corners: two of 8 in a width of 15 become 7, 1
-  and 7. The alternative is to give those units to the fixed bands, so that equal corners may differ.
-- **Should `surround` make room for optional ornaments?** Here it makes the smallest frame, so a bubble
-  around a short text may lose its optional tail. The alternative is to grow until they all fit.
-- **Should an optional ornament that fits be dropped with one that doesn't?** Here all the `:optional`
-  ones on an axis go together, to keep pairs whole, so a tail of 3 goes with a banner of 100 at a width
-  of 102. The alternative is to keep as many as fit, and have users mark their pairs.
+None.
 
 ## Rules that must always hold
 1. The pieces cover my target exactly, with no seam, no overlap and nothing outside it.
@@ -26,17 +11,30 @@
 4. An ornament that I marked as centered is in the middle of the frame.
 5. Only optional ornaments are dropped, and no corner shrinks to make room for one.
 6. The content area is inside the frame, and a frame that's put around my content has room for it.
+7. An aimed tip is exactly on its aim whenever it can reach it, and otherwise as near as the rules
+   for aiming allow. The tip that I'm told of is where it's drawn.
+8. Aiming never changes the frame's bounds, its content area, the size of a corner or an ornament, or
+   what's dropped. Rules 1 to 6 hold of an aimed layout too.
 
 ## Other rules
+- Centering wins over the corners' size. Around a centered ornament, the fixed parts "fit" only when
+  each side fits into its own half, so a lopsided frame can shrink even at its artwork's own size.
+- Corners shrink alike on both axes, so a frame that's too narrow also gets shorter corners.
+- A sliver of slack shows a whole motif, even squeezed into one unit. Rounding can leave such a sliver
+  between shrunken corners: two of 8 in a width of 15 become 7, 1 and 7.
+- Surrounding makes the smallest frame. It doesn't grow to keep an optional ornament, even an aimed one.
+- Optional ornaments on an axis that have one threshold go together, even if one of them would fit.
 - A count of whole repeats is the number of times that the flexible bands fit into the slack,
-  with a half rounded up. Each side of a centered ornament has one count for all of its bands.
+  with a half rounded up. Centered and aimed ornaments divide an axis into runs, and each run has one
+  count for all of its bands, and shares out its own slack.
 - Beside a `:stretch` or a `:repeat`, that count is lowered until the motifs fit unscaled, and may
   be 0. Otherwise any slack at all shows at least one motif, however squeezed.
 - Motifs shrink along with the corners, but never below one unit.
 - Lengths are rounded down as they shrink, so equal corners stay equal. The few units that this
   leaves over go to the flexible bands.
 - If a centered ornament leaves an odd number of units, the extra one goes to the right or below.
-  Both sides count their whole repeats from the shorter side's room.
+  Both sides count their whole repeats from the shorter side's room, unless a side shows an aimed
+  ornament. Then each of that side's runs counts from its own room.
 - Nothing is drawn thinner than one unit. So a band of whole repeats shows fewer than its count if
   it's shorter than that, and a corner or an ornament that shrinks to nothing has no piece. Such an
   ornament isn't dropped: its area is just empty.
@@ -50,3 +48,13 @@
 - Without padding, a larger frame can have less room for content, if an optional ornament appears
   outside its flexible bands.
 - If a frame's minimum size is more than its content needs, `surround` splits the spare room evenly.
+- A tip is from 0 to its ornament's length, and by default half of that, rounded down. That distance
+  then shrinks with the corners, rounded down. Every ornament that isn't dropped has a tip, even if it
+  has shrunk to nothing.
+- An aimed ornament slides as far as the flexible bands can give way, on its own side of a centered
+  one. If the centered one is dropped, it has the whole axis.
+- Aimed ornaments are settled in the artwork's order. Each gets as near as those before it allow,
+  leaving only the room that the fixed bands and shown ornaments after it need.
+- The aim of a dropped ornament is ignored, and divides nothing.
+- An aim is refused if its name is unknown or aimed twice, or its ornament is centered or can't slide.
+  That's judged with every ornament present, and before the size is looked at.

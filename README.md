@@ -55,6 +55,10 @@ The three bands in the middle of that table are *flexible*, and share the slack 
 their lengths. The columns and the rows each need one, and so does each side of a centered ornament.
 One column and one row may be centered. `Frame.new` fails with a `FrameError` that says what's wrong.
 
+**Centering wins over the corners' size.** The fixed parts on each side of a centered ornament have to
+fit into their own half, or everything shrinks. So a lopsided frame can shrink even at its artwork's
+own size: with corners of 30 and 10 around a crest of 20, it shrinks below a width of 80, and not 60.
+
 Whole repeats take the nearest count, and are scaled to fill their band. To keep them at their exact
 length, put a `:stretch` beside them, which takes up what's left, or all of it if no motif is shown.
 
