@@ -1,4 +1,5 @@
-// Why a frame can't be made, or can't be fitted.
+// Why a frame can't be made, or can't be fitted. Users match on these, so a new case in one of them
+// would stop their programs from building.
 
 pub type Direction = columns | rows
 
@@ -26,6 +27,17 @@ FrameError is Shown {
       :duplicate_name(name) => "two ornaments are named {name}"
       :negative_padding => "the padding is negative"
       :artwork_out_of_range => "the artwork's measurements don't fit in an Int"
+    }
+  }
+}
+
+pub type TipError = unknown_ornament(Text) | outside_ornament(Text)
+
+TipError is Shown {
+  fn text(self) -> Text {
+    match self {
+      :unknown_ornament(name) => "no ornament is named {name}"
+      :outside_ornament(name) => "{name} needs a tip that's from 0 to its length"
     }
   }
 }

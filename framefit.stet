@@ -5,13 +5,13 @@
 
 pub module
 
-part proved, proofs/frame
+part tips, proved, proofs/frame
 
 import ./axis { Axis }
 import ./band { has_distinct_names, is_valid_markup, room_needed }
 import ./errors
 import ./geometry
-import ./lengths { Scale, full_size, is_centered, once_within }
+import ./lengths { Length, Scale, full_size, is_centered, once_within }
 import ./padding { Extent }
 import ./span {
   Span, Strip, all_strips, are_in_line, covers_exactly, each_strip, follow_bands, spans_over,
@@ -27,16 +27,23 @@ pub type Ornament = band.Ornament
 pub type Point = geometry.Point
 pub type Presence = band.Presence
 pub type Rect = geometry.Rect
+pub type TipError = errors.TipError
 
 // Artwork that has been marked up. Make one for each picture, and fit it as often as you like.
-pub type Frame { columns: Axis, rows: Axis, ornament_names: List<Text> }
+pub type Frame {
+  columns: Axis,
+  rows: Axis,
+  // Each ornament's tip, by its name, in the artwork's order.
+  tips: Map<Text, Tip>,
+}
   claim has_distinct_names(@columns.bands) and has_distinct_names(@rows.bands)
   claim every name: Text {
     not (@columns.has_ornament(name) and @rows.has_ornament(name))
   }
   claim every name: Text {
-    @ornament_names.has(name) == (@columns.has_ornament(name) or @rows.has_ornament(name))
+    @tips.has(name) == (@columns.has_ornament(name) or @rows.has_ornament(name))
   }
+  claim are_on_ornaments(@tips, @columns.bands) and are_on_ornaments(@tips, @rows.bands)
 
 // The columns run from left to right and the rows from top to bottom, with no gaps.
 //
@@ -78,30 +85,8 @@ pub fn Frame.new(
       origin.x,
     ),
     rows: Axis.new(:rows, rows, padding.map(insets => (insets.top, insets.bottom)), origin.y),
-    ornament_names: distinct_names(columns + rows),
+    tips: default_tips(columns + rows),
   }
-}
-
-fn distinct_names(bands: [Band]) -> List<Text> {
-  claim succeeds == has_distinct_names(bands)
-  claim if succeeds {
-    every name: Text {
-      result.has(name) == any band in bands { band.is_named(name) }
-    }
-  }
-
-  var names = Set<Text>()
-  for at, band in bands {
-    invariant every name: Text {
-      names.has(name) == any earlier in 0..at { bands[earlier].is_named(name) }
-    }
-
-    :ornament(ornament) = band else continue
-    if names.has(ornament.name) { fail FrameError.duplicate_name(ornament.name) }
-    names.add(ornament.name)
-  }
-
-  names.keys()
 }
 
 // The part of the picture that the bands cover. Every piece's source is inside it.
@@ -169,13 +154,14 @@ pub fn Frame.fit(self, target: Rect) -> Layout fails FitError {
   columns = @columns.place(target.x, target.width, scale)
   rows = @rows.place(target.y, target.height, scale)
   ornaments = @ornament_areas(target, columns, rows)
-  dropped = @ornament_names.filter(name => not ornaments.has(name))
+  tips = @tip_positions(columns, rows, scale)
+  dropped = @tips.filter_map((name, _) => if ornaments.has(name) { none } else { copy name })
   content = rect_of(
     @columns.padding_at(target.width, scale).inside(horizontal(target)),
     @rows.padding_at(target.height, scale).inside(vertical(target)),
   )
 
-  Layout { bounds: target, content, ornaments, dropped, columns, rows }
+  Layout { bounds: target, content, ornaments, tips, dropped, columns, rows }
 }
 
 // Both axes use the one scale, so that the corners keep their shape as they shrink.
@@ -295,6 +281,8 @@ pub type Layout {
   pub readonly content: Rect,
   // Where each ornament's band went. A column is as tall as the frame, and a row is as wide.
   pub readonly ornaments: Map<Text, Rect>,
+  // Where the tip of each of those ornaments landed: an x for a column, and a y for a row.
+  pub readonly tips: Map<Text, Int>,
   // The names of the optional ornaments that were left out.
   pub readonly dropped: List<Text>,
   columns: List<Span>,

@@ -67,6 +67,10 @@ pub fn is_optional(band: Band) -> Bool {
 
 pub fn is_centered(band: Band) -> Bool { band is :ornament(ornament) and ornament.is_centered }
 
+pub fn ornaments_in(bands: [Band]) -> List<Ornament> {
+  bands.filter_map(band => if band is :ornament(ornament) { ornament } else { none })
+}
+
 // The room that the fixed parts need, with a centered ornament in the middle.
 pub fn room_needed(bands: [Band]) -> Int {
   center =

@@ -1,9 +1,11 @@
 // A slow, plain version of `fit`, written from README.md and NOTES.md. It shares only
-// `Band.length` with the package, which has to give exactly the same pieces, content area and
-// ornaments.
+// `Band.length` with the package, which has to give exactly the same pieces, content area,
+// ornaments and tips.
 
-import framefit { Band, Frame, Insets, Piece, Point, Rect }
-import ./markup { Markup, Short, Side, is_centered, is_fixed, is_optional, room_needed, threshold }
+import framefit { Band, Frame, Insets, Ornament, Piece, Point, Rect }
+import ./markup {
+  Markup, Short, Side, is_centered, is_fixed, is_optional, ornaments_in, room_needed, threshold,
+}
 
 data Fraction { top: Int, bottom: Int }
 
@@ -208,16 +210,48 @@ fn ornaments_of(across: Placed, down: Placed, target: Rect) -> Map<Text, Rect> {
   areas
 }
 
-fn compare(columns: [Band], rows: [Band], padding: Insets?, origin: Point, target: Rect) {
+// How far an ornament's tip is from its start, once it has shrunk.
+fn tip_offset(ornament: Ornament, marked: Map<Text, Int>, factor: Fraction) -> Int {
+  factor.times(marked.get(ornament.name) else ornament.length / 2)
+}
+
+fn tips_of(
+  bands: [Band],
+  placed: Placed,
+  marked: Map<Text, Int>,
+  factor: Fraction,
+  edge: Int,
+) -> List<(Text, Int)> {
+  ornaments_in(bands).filter_map(ornament => {
+    area = try placed.ornaments.get(ornament.name)
+    (ornament.name, edge + area.start + tip_offset(ornament, marked, factor))
+  })
+}
+
+fn compare(
+  columns: [Band],
+  rows: [Band],
+  padding: Insets?,
+  origin: Point,
+  target: Rect,
+  marked: Map<Text, Int> = Map(),
+) {
   factor = factor_for(columns, rows, target)
   across = place(columns, target.width, factor)
   down = place(rows, target.height, factor)
   pieces = pieces_of(across, down, origin, target)
 
-  layout = Frame.new(columns, rows, padding, origin).fit(target)
+  var frame = Frame.new(columns, rows, padding, origin)
+  for name, distance in marked { frame = frame.with_tip(name, distance) }
+
+  layout = frame.fit(target)
   expect layout.pieces() == pieces
   expect layout.piece_count() == pieces.size
   expect layout.ornaments == ornaments_of(across, down, target)
+  expect layout.tips == Map.of_pairs(
+    tips_of(columns, across, marked, factor, target.x)
+      + tips_of(rows, down, marked, factor, target.y)
+  )
   expect layout.dropped == across.dropped + down.dropped
   expect layout.content == content_of(columns, rows, padding, target, factor)
 
@@ -283,4 +317,27 @@ test "it's the model's where products don't fit in an Int" (
       height: Int.max_value() / divisors.1,
     },
   )
+}
+
+// Gives the first few ornaments a tip, which is so many twelfths of the way along.
+fn tips_for(bands: [Band], twelfths: [u8]) -> Map<Text, Int> {
+  var marked = Map<Text, Int>()
+  for at, ornament in ornaments_in(bands).first_items(twelfths.size) {
+    marked[ornament.name] = Fraction { top: twelfths[at] % 13, bottom: 12 }.times(ornament.length)
+  }
+
+  marked
+}
+
+test "tips that were marked land where the model's do" (
+  across: Markup,
+  down: Markup,
+  twelfths: List<u8>,
+  corner: (i8, i8),
+  width: Side,
+  height: Side,
+) {
+  (columns, rows) = (across.bands("column"), down.bands("row"))
+  target = Rect { x: corner.0, y: corner.1, width, height }
+  compare(columns, rows, none, Point {}, target, tips_for(columns + rows, twelfths))
 }

@@ -1,0 +1,65 @@
+// The point on each ornament that can be aimed, and where it lands in a layout.
+
+part of framefit
+
+// A distance from the start of an ornament's band, in the artwork.
+data Tip { distance: Length, ornament_length: Length } where distance <= ornament_length
+
+// Every ornament's tip begins in its middle. This also finds any name that's used twice.
+fn default_tips(bands: [Band]) -> Map<Text, Tip> {
+  proved require every band in bands { band.length() >= 0 }
+  claim succeeds == has_distinct_names(bands)
+  claim if succeeds {
+    every name: Text {
+      result.has(name) == any band in bands { band.is_named(name) }
+    }
+  }
+
+  var tips = Map<Text, Tip>()
+  for at, band in bands {
+    invariant every name: Text {
+      tips.has(name) == any earlier in 0..at { bands[earlier].is_named(name) }
+    }
+
+    :ornament(ornament) = band else continue
+    if tips.has(ornament.name) { fail FrameError.duplicate_name(ornament.name) }
+    tips[ornament.name] = Tip { distance: ornament.length / 2, ornament_length: ornament.length }
+  }
+
+  tips
+}
+
+// Makes the same frame, but with an ornament's tip at this distance from the start of its band in
+// the artwork. It can be from 0 to the ornament's length, and by default it's half of that.
+pub fn Frame.with_tip(take self, name: Str, distance: Int) -> Frame fails TipError {
+  edit tip = @tips.get(name) else fail TipError.unknown_ornament(name)
+  if not (0 <= distance <= tip.ornament_length) { fail TipError.outside_ornament(name) }
+  tip.distance = distance
+  self
+}
+
+// How far into its ornament a tip is drawn.
+fn Frame.tip_offset(self, name: Str, scale: Scale) -> Length { scale.apply(@tips[name].distance) }
+
+fn Frame.tip_positions(self, columns: [Span], rows: [Span], scale: Scale) -> Map<Text, Int> {
+  var positions = Map<Text, Int>()
+  for span in columns {
+    name = @columns.ornament_name(span) else continue
+    positions[name] = span.start + @tip_offset(name, scale)
+  }
+
+  for span in rows {
+    name = @rows.ornament_name(span) else continue
+    positions[name] = span.start + @tip_offset(name, scale)
+  }
+
+  positions
+}
+
+spec fn are_on_ornaments(tips: Map<Text, Tip>, bands: [Band]) -> Bool {
+  every band in bands {
+    if band is :ornament(ornament) {
+      tips.get(ornament.name) is some(tip) and tip.ornament_length == ornament.length
+    }
+  }
+}
