@@ -9,7 +9,8 @@ import ./band {
 import ./errors { Direction, FrameError }
 import ./lengths { Length, Scale, full_size, is_centered }
 import ./padding { Extent, Padding }
-import ./run { fixed_length, fixed_sum, place_run, shrunk_length, shrunk_sum, shrunk_sum_is_scaled }
+import ./run { fixed_length, fixed_sum, shrunk_length, shrunk_sum, shrunk_sum_is_scaled }
+import ./side { Goals, place_side }
 import ./span { Span, are_in_line, covers_exactly, follow_bands }
 
 pub type Axis {
@@ -193,7 +194,7 @@ fn Axis.has_room(self, cutoff: Int, length: Length) -> Bool {
   cutoff <= length and needed_length(keeping(@slices, cutoff)) <= length
 }
 
-pub fn Axis.place(self, start: Int, length: Length, scale: Scale) -> List<Span> {
+pub fn Axis.place(self, start: Int, length: Length, scale: Scale, goals: Goals) -> List<Span> {
   proved require start + length <= Int.max_value()
   proved require @min_length * scale.numerator <= length * scale.denominator
   claim never panics
@@ -216,10 +217,16 @@ pub fn Axis.place(self, start: Int, length: Length, scale: Scale) -> List<Span> 
 
   claim every name: Text { @is_among(name, result) == @shows_ornament(name, length) }
 
-  place_slices(@shown(length), start, length, scale)
+  place_slices(@shown(length), start, length, scale, goals)
 }
 
-fn place_slices(slices: [Slice], start: Int, length: Length, scale: Scale) -> List<Span> {
+fn place_slices(
+  slices: [Slice],
+  start: Int,
+  length: Length,
+  scale: Scale,
+  goals: Goals,
+) -> List<Span> {
   proved require can_fill(slices) and start + length <= Int.max_value()
   proved require exact_need(slices) * scale.numerator <= length * scale.denominator
   claim never panics
@@ -231,15 +238,15 @@ fn place_slices(slices: [Slice], start: Int, length: Length, scale: Scale) -> Li
   }
 
   proof each_run_fits(slices, length, scale)
-  center = find_center(slices) else return place_run(slices, start, length, length, scale)
+  center = find_center(slices) else return place_side(slices, start, length, length, scale, goals)
 
   middle = scale.apply(slices[center].length)
   before = (length - middle) / 2
   after = length - middle - before
 
-  // Both sides count their repeats from `before`, so that an odd unit never gives one side of a
-  // symmetric frame a motif more than the other.
-  var spans = place_run(slices[..center], start, before, before, scale)
+  // Without aims, both sides count their repeats from `before`, so that an odd unit never gives one
+  // side of a symmetric frame a motif more than the other.
+  var spans = place_side(slices[..center], start, before, before, scale, goals)
   spans.push(Span {
     slice: slices[center],
     start: start + before,
@@ -247,7 +254,9 @@ fn place_slices(slices: [Slice], start: Int, length: Length, scale: Scale) -> Li
     tiling: :copies(1),
   })
 
-  spans.append(place_run(slices[center + 1..], start + before + middle, after, before, scale))
+  spans.append(
+    place_side(slices[center + 1..], start + before + middle, after, before, scale, goals)
+  )
   spans
 }
 

@@ -52,3 +52,23 @@ FitError is Shown {
     }
   }
 }
+
+// Why an ornament can't be aimed. None of these depends on the frame's size.
+pub type AimError =
+  | unknown_ornament(Text)
+  | aimed_twice(Text)
+  | centered(Text)
+  // One side of it has no flexible band before the nearest end of the artwork, centered ornament
+  // or other aimed ornament.
+  | cannot_slide(Text)
+
+AimError is Shown {
+  fn text(self) -> Text {
+    match self {
+      :unknown_ornament(name) => "no ornament is named {name}"
+      :aimed_twice(name) => "{name} is aimed twice"
+      :centered(name) => "{name} can't be aimed, since it's centered"
+      :cannot_slide(name) => "{name} needs a band that stretches or repeats on each side to slide"
+    }
+  }
+}

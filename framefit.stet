@@ -5,19 +5,21 @@
 
 pub module
 
-part tips, proved, proofs/frame
+part tips, aims, proved, proofs/frame
 
 import ./axis { Axis }
-import ./band { has_distinct_names, is_valid_markup, room_needed }
+import ./band { has_distinct_names, is_valid_markup, kind_of, room_needed }
 import ./errors
 import ./geometry
 import ./lengths { Length, Scale, full_size, is_centered, once_within }
 import ./padding { Extent }
+import ./side { Goals }
 import ./span {
   Span, Strip, all_strips, are_in_line, covers_exactly, each_strip, follow_bands, spans_over,
   strips_of, strips_over,
 }
 
+pub type AimError = errors.AimError
 pub type Band = band.Band
 pub type Direction = errors.Direction
 pub type FitError = errors.FitError
@@ -147,12 +149,18 @@ pub fn Frame.fit(self, target: Rect) -> Layout fails FitError {
     }
   }
 
+  @lay_out(target, Map())
+}
+
+// `points` holds the aims, which have been checked, by their ornaments' names.
+fn Frame.lay_out(self, target: Rect, points: Map<Text, Point>) -> Layout fails FitError {
   if target.width < 0 or target.height < 0 { fail FitError.negative_size }
   if not target.is_in_range() { fail FitError.out_of_range }
 
   scale = @scale_for(target)
-  columns = @columns.place(target.x, target.width, scale)
-  rows = @rows.place(target.y, target.height, scale)
+  columns =
+    @columns.place(target.x, target.width, scale, @goals(@columns.bands, :columns, points, scale))
+  rows = @rows.place(target.y, target.height, scale, @goals(@rows.bands, :rows, points, scale))
   ornaments = @ornament_areas(target, columns, rows)
   tips = @tip_positions(columns, rows, scale)
   dropped = @tips.filter_map((name, _) => if ornaments.has(name) { none } else { copy name })

@@ -1,6 +1,8 @@
 // Examples of tips and aims, as a user sees them.
 
-import framefit { Band, Frame, Ornament, Presence, Rect, TipError }
+import framefit {
+  Aim, AimError, Band, FitError, Frame, Layout, Ornament, Point, Presence, Rect, TipError,
+}
 
 const rows: List<Band> = [:fixed(12), :stretch(10), :fixed(30)]
 const crest: Band = :ornament(Ornament { name: "crest", length: 20 })
@@ -69,4 +71,167 @@ fn tip_message(error: TipError) -> Text { "{error}" }
 test tip_message {
   :unknown_ornament("tale") => "no ornament is named tale"
   :outside_ornament("tail") => "tail needs a tip that's from 0 to its length"
+}
+
+fn aim(ornament: Str, x: Int, y: Int = 0) -> Aim { Aim { ornament, point: Point { x, y } } }
+
+fn widths(layout: Layout) -> List<Int> {
+  layout.pieces().filter(piece => piece.row == 0).map(piece => piece.destination.width)
+}
+
+fn heights(layout: Layout) -> List<Int> {
+  layout.pieces().filter(piece => piece.column == 0).map(piece => piece.destination.height)
+}
+
+fn start_and_tip(layout: Layout, name: Str) -> (Int, Int) {
+  (layout.ornaments[name].x, layout.tips[name])
+}
+
+test "an aimed tail has its tip on the aim" {
+  layout = bubble().fit_aimed(wide, [aim("tail", 420, 300)])
+  expect widths(layout) == [12, 304, 20, 52, 12]
+  expect layout.ornaments["tail"] == Rect { x: 416, width: 20, height: 90 }
+  expect layout.tips["tail"] == 420
+  expect layout.content == Rect { x: 112, y: 12, width: 376, height: 48 }
+}
+
+test "a tail stops at the corners, however far away its aim is" {
+  lowest = bubble().fit_aimed(wide, [aim("tail", Int.min_value())])
+  expect start_and_tip(lowest, "tail") == (112, 116)
+  expect lowest.pieces().all(piece => piece.column != 1)
+
+  highest = bubble().fit_aimed(wide, [aim("tail", Int.max_value())])
+  expect start_and_tip(highest, "tail") == (468, 472)
+  expect each(lowest.content, highest.content) == Rect { x: 112, y: 12, width: 376, height: 48 }
+}
+
+test "an aimed tip shrinks with the corners" {
+  low = Rect { width: 100, height: 21 }
+  layout = bubble().fit_aimed(low, [aim("tail", 60)])
+  expect widths(layout) == [6, 52, 10, 26, 6] and start_and_tip(layout, "tail") == (58, 60)
+  expect start_and_tip(bubble().fit_aimed(low, [aim("tail", 500)]), "tail") == (84, 86)
+}
+
+const plain = Rect { width: 200, height: 90 }
+
+test "each run counts its own whole repeats" {
+  frame = Frame.new(
+    [:fixed(12), :whole_repeats(16), loose("tail", 20), :whole_repeats(16), :fixed(12)],
+    rows,
+  )
+  layout = frame.fit_aimed(plain, [aim("tail", 62)])
+  expect layout.ornaments["tail"].x == 52
+  expect widths(layout) == [12, 13, 13, 14, 20, 16, 17, 16, 17, 16, 17, 17, 12]
+}
+
+fn crested() -> Frame {
+  Frame.new(
+    [:fixed(10), :stretch(5), loose("tail", 10), :stretch(5), crest, :whole_repeats(8), :fixed(10)],
+    rows,
+  )
+}
+
+test "a tail stays on its own side of a centered ornament, and leaves the other side alone" {
+  target = Rect { width: 201, height: 90 }
+  layout = crested().fit_aimed(target, [aim("tail", 150)])
+  expect start_and_tip(layout, "crest") == (90, 100) and start_and_tip(layout, "tail") == (80, 85)
+
+  from_crest: List<Int> = [20, 8, 8, 8, 8, 8, 8, 8, 8, 8, 9, 10]
+  expect widths(layout).last_items(12) == from_crest
+  expect widths(crested().fit(target)).last_items(12) == from_crest
+}
+
+test "the odd unit beside a centered ornament counts toward repeats only on an aimed side" {
+  frame = Frame.new(
+    [
+      :stretch(1),
+      loose("a", 2),
+      :stretch(1),
+      crest,
+      :whole_repeats(10),
+      loose("b", 2),
+      :whole_repeats(10),
+    ],
+    rows,
+  )
+  target = Rect { width: 83, height: 90 }
+  expect widths(frame.fit_aimed(target, [aim("a", 1)])) == [2, 29, 20, 15, 2, 15]
+  expect widths(frame.fit_aimed(target, [aim("b", 67)])).last_items(6) == [20, 7, 8, 2, 7, 8]
+}
+
+test "a tail can cross the middle once the centered ornament is dropped" {
+  seal: Band = :ornament(Ornament { name: "seal", length: 4, presence: :dropped_below(201) })
+  frame = Frame.new([:stretch(1), loose("tail", 10), :stretch(1), seal, :stretch(1)], rows)
+  expect frame.fit_aimed(plain, [aim("tail", 150)]).tips["tail"] == 150
+}
+
+fn pair(middle: [Band] = [:stretch(5)]) -> Frame {
+  var columns: List<Band> = [:fixed(10), :stretch(5), loose("a", 10)]
+  columns.extend(middle)
+  Frame.new(columns + [loose("b", 10), :stretch(5), :fixed(10)], rows)
+}
+
+fn pair_tips(a: Int, b: Int) -> (Int, Int) {
+  aims = each([aim("a", a), aim("b", b)], [aim("b", b), aim("a", a)])
+  layout = pair().fit_aimed(plain, aims)
+  (layout.tips["a"], layout.tips["b"])
+}
+
+test "aimed ornaments are settled in the artwork's order, whatever order they're given in" {
+  expect pair_tips(40, 150) == (40, 150)
+  expect pair_tips(100, 90) == (100, 110)
+  expect pair_tips(500, 500) == (175, 185)
+}
+
+test "a row is aimed by y, and its aim is ignored once it's dropped" {
+  aims = [aim("pointer", -7, 120)]
+  layout = tooltip().fit_aimed(Rect { y: 100, width: 50, height: 60 }, aims)
+  expect heights(layout) == [6, 10, 9, 29, 6] and layout.tips["pointer"] == 120
+
+  short = tooltip().fit_aimed(Rect { y: 100, width: 50, height: 39 }, aims)
+  expect short.dropped == ["pointer"] and short.tips.is_empty()
+  expect heights(short) == [6, 13, 14, 6]
+}
+
+test "an aim that makes no sense is refused at any size" {
+  target = Rect { width: each(-1, 0, 30, 400), height: 90 }
+  expect bubble().fit_aimed(target, [aim("tale", 5)]) fails AimError.unknown_ornament("tale")
+  expect bubble()
+    .fit_aimed(target, [aim("tail", 5), aim("tail", each(5, 6))]) fails AimError.aimed_twice("tail")
+  expect crested().fit_aimed(target, [aim("crest", 5)]) fails AimError.centered("crest")
+
+  cornered = Frame.new([:fixed(10), loose("a", 10), :stretch(5), :fixed(10)], rows)
+  expect cornered.fit_aimed(target, [aim("a", 5)]) fails AimError.cannot_slide("a")
+  expect pair([]).fit_aimed(target, [aim("b", 5), aim("a", 5)]) fails AimError.cannot_slide("a")
+}
+
+test "either of two ornaments that touch can be aimed alone, and pushes the other along" {
+  expect pair([]).fit_aimed(plain, [aim("a", 40)]).tips == Map.of_pairs([("a", 40), ("b", 50)])
+  expect pair([]).fit_aimed(plain, [aim("b", 40)]).tips == Map.of_pairs([("a", 30), ("b", 40)])
+}
+
+test "sliding is judged with every ornament present" {
+  seal: Band = :ornament(Ornament { name: "seal", length: 4, presence: :dropped_below(999) })
+  frame = Frame.new(rows, [
+    :stretch(1),
+    seal,
+    loose("tail", 10, each(:required, :dropped_below(999))),
+    :stretch(1),
+  ])
+  expect frame.fit_aimed(plain, [aim("seal", 0)]) fails AimError.centered("seal")
+  expect frame.fit_aimed(plain, [aim("tail", 0)]) fails AimError.cannot_slide("tail")
+}
+
+test "a target that isn't a rectangle is refused, even with good aims" {
+  expect bubble()
+    .fit_aimed(Rect { width: -1, height: 5 }, [aim("tail", 0)]) fails FitError.negative_size
+}
+
+fn aim_message(error: AimError) -> Text { "{error}" }
+
+test aim_message {
+  :unknown_ornament("tale") => "no ornament is named tale"
+  :aimed_twice("tail")      => "tail is aimed twice"
+  :centered("crest")        => "crest can't be aimed, since it's centered"
+  :cannot_slide("tail")     => "tail needs a band that stretches or repeats on each side to slide"
 }
