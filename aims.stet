@@ -12,6 +12,12 @@ pub fn Frame.fit_aimed(self, target: Rect, aims: [Aim]) -> Layout fails AimError
   @lay_out(target, @checked_points(aims))
 }
 
+// Is like `surround`, but aims the ornaments as `fit_aimed` does.
+pub fn Frame.surround_aimed(self, content: Rect, aims: [Aim]) -> Layout fails AimError | FitError {
+  points = @checked_points(aims)
+  @lay_out(@bounds_around(content), points)
+}
+
 // The aims' points, by their ornaments' names.
 fn Frame.checked_points(self, aims: [Aim]) -> Map<Text, Point> fails AimError {
   var points = Map<Text, Point>()

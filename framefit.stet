@@ -216,11 +216,15 @@ pub fn Frame.surround(self, content: Rect) -> Layout fails FitError {
       and @rows.is_shortest_around(content.height, result.bounds.height)
   }
 
+  @fit(@bounds_around(content))
+}
+
+fn Frame.bounds_around(self, content: Rect) -> Rect fails FitError {
   if content.width < 0 or content.height < 0 { fail FitError.negative_size }
 
   across = @columns.around(horizontal(content)) else fail FitError.out_of_range
   down = @rows.around(vertical(content)) else fail FitError.out_of_range
-  @fit(rect_of(across, down))
+  rect_of(across, down)
 }
 
 fn horizontal(rect: Rect) -> Extent {

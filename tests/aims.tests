@@ -105,6 +105,14 @@ test "a tail stops at the corners, however far away its aim is" {
   expect each(lowest.content, highest.content) == Rect { x: 112, y: 12, width: 376, height: 48 }
 }
 
+test "a frame around content can be aimed, and stays where it was" {
+  content = Rect { x: 200, y: 50, width: 100, height: 20 }
+  layout = bubble().surround_aimed(content, [aim("tail", 250, 200)])
+  expect layout.bounds == Rect { x: 188, y: 38, width: 124, height: 62 }
+  expect layout.bounds == bubble().surround(content).bounds
+  expect widths(layout) == [12, 46, 20, 34, 12] and layout.tips["tail"] == 250
+}
+
 test "an aimed tip shrinks with the corners" {
   low = Rect { width: 100, height: 21 }
   layout = bubble().fit_aimed(low, [aim("tail", 60)])
@@ -225,6 +233,14 @@ test "sliding is judged with every ornament present" {
 test "a target that isn't a rectangle is refused, even with good aims" {
   expect bubble()
     .fit_aimed(Rect { width: -1, height: 5 }, [aim("tail", 0)]) fails FitError.negative_size
+}
+
+test "surrounding refuses the same aims, before it looks at the content" {
+  content = Rect { width: each(-1, 10, Int.max_value()), height: 5 }
+  expect bubble().surround_aimed(content, [aim("tale", 0)]) fails AimError.unknown_ornament("tale")
+  expect bubble().surround_aimed(Rect { width: Int.max_value(), height: 5 }, [
+    aim("tail", 0),
+  ]) fails FitError.out_of_range
 }
 
 fn aim_message(error: AimError) -> Text { "{error}" }
