@@ -1,6 +1,6 @@
 // Generates valid markup, and reads it the way that README.md describes.
 
-import framefit { Band, Ornament, Presence }
+import framefit { Aim, Band, Ornament, Point, Presence }
 
 pub type Short = Int where 1 <= it <= 12
 pub type Side = Int where 0 <= it <= 90
@@ -88,4 +88,63 @@ pub fn threshold(band: Band) -> Int? {
   } else {
     none
   }
+}
+
+// Whether all of these ornaments may be aimed at once. Cutting the bands at them and at any
+// centered ornament has to leave a flexible band in every run.
+pub fn can_aim(bands: [Band], names: [Text]) -> Bool {
+  if bands.any(band => is_centered(band) and is_among(band, names)) { return false }
+  bands
+    .split_where(band => is_centered(band) or is_among(band, names))
+    .all(run => not run.all(is_fixed))
+}
+
+fn is_among(band: Band, names: [Text]) -> Bool {
+  band is :ornament(ornament) and names.has(ornament.name)
+}
+
+// An ornament with a flexible band after it, which `Markup` seldom has more than one of.
+pub data Slider { length: Short, need: Need, after: Flexible }
+pub type Sliders = List<Slider> where it.size <= 3
+
+// Markup with room to slide. It has sliders after its first flexible band, and after its last.
+pub data Roomy { markup: Markup, early: Sliders, late: Sliders }
+
+pub fn Roomy.bands(self, prefix: Str, unit: Int = 1) -> List<Band> {
+  bands = @markup.bands(prefix, unit)
+  first = (bands.find_where(band => not is_fixed(band)) else never) + 1
+  last = (bands.find_last_where(band => not is_fixed(band)) else never) + 1
+  var roomy: List<Band> = copy bands[..first]
+  add_sliders(edit roomy, @early, "{prefix} early", unit)
+  roomy.extend(bands[first..last])
+  add_sliders(edit roomy, @late, "{prefix} late", unit)
+  roomy.extend(bands[last..])
+  roomy
+}
+
+fn add_sliders(edit bands: List<Band>, sliders: [Slider], prefix: Str, unit: Int) {
+  for at, slider in sliders {
+    bands.push(Mark.ornament(slider.length, slider.need).band("{prefix}{at}", unit))
+    bands.push(Mark.flexible(slider.after).band("", unit))
+  }
+}
+
+// Picks an ornament by its number, and says where to aim it.
+pub data Wish { ornament: u8, x: i8, y: i8 }
+
+// The wishes as aims, leaving out each one that would be refused.
+pub fn valid_aims(columns: [Band], rows: [Band], wishes: [Wish], unit: Int = 1) -> List<Aim> {
+  ornaments = ornaments_in(columns + rows)
+  var aims = List<Aim>()
+  if ornaments.is_empty() { return aims }
+  for wish in wishes {
+    name = ornaments[wish.ornament % ornaments.size].name
+    if aims.any(aim => aim.ornament == name) { continue }
+    names = aims.map(aim => copy aim.ornament) + [name]
+    if can_aim(columns, names) and can_aim(rows, names) {
+      aims.push(Aim { ornament: name, point: Point { x: wish.x * unit, y: wish.y * unit } })
+    }
+  }
+
+  aims
 }

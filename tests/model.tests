@@ -1,10 +1,11 @@
-// A slow, plain version of `fit`, written from README.md and NOTES.md. It shares only
-// `Band.length` with the package, which has to give exactly the same pieces, content area,
+// A slow, plain version of `fit` and `fit_aimed`, written from README.md and NOTES.md. It shares
+// only `Band.length` with the package, which has to give exactly the same pieces, content area,
 // ornaments and tips.
 
-import framefit { Band, Frame, Insets, Ornament, Piece, Point, Rect }
+import framefit { Aim, Band, Frame, Insets, Ornament, Piece, Point, Rect }
 import ./markup {
-  Markup, Short, Side, is_centered, is_fixed, is_optional, ornaments_in, room_needed, threshold,
+  Markup, Roomy, Short, Side, Wish, is_centered, is_fixed, is_optional, ornaments_in, room_needed,
+  threshold, valid_aims,
 }
 
 data Fraction { top: Int, bottom: Int }
@@ -69,16 +70,50 @@ fn run_shares(run: [Band], room: Int, count: Int, factor: Fraction) -> List<Shar
   lengths.map(length => Share { length, count })
 }
 
-fn shares_of(shown: [Band], room: Int, factor: Fraction) -> List<Share> {
-  center = shown.find_where(is_centered)
-    else return run_shares(shown, room, repeat_count(shown, room, factor), factor)
+fn fixed_room(bands: [Band], factor: Fraction) -> Int {
+  bands.filter(is_fixed).sum(band => factor.times(band.length()))
+}
+
+// Where each aimed ornament would like to start, by its name. It's measured from the target's edge.
+type Starts = Map<Text, i128>
+
+fn wanted(band: Band, starts: Starts) -> i128? {
+  if band is :ornament(ornament) { starts.get(ornament.name) } else { none }
+}
+
+// The shares of a side that begins at `edge`. It settles the first aimed ornament, and then treats
+// all that follows as a side of its own.
+fn side_shares(
+  side: [Band],
+  edge: Int,
+  room: Int,
+  counted: Int,
+  factor: Fraction,
+  starts: Starts,
+) -> List<Share> {
+  at = side.find_where(band => wanted(band, starts) is not none)
+    else return run_shares(side, room, repeat_count(side, counted, factor), factor)
+
+  run = side[..at]
+  ideal = (wanted(side[at], starts) else never) - edge
+  before = Int(min(max(ideal, fixed_room(run, factor)), room - fixed_room(side[at..], factor)))
+  length = factor.times(side[at].length())
+  rest = room - before - length
+  var shares = run_shares(run, before, repeat_count(run, before, factor), factor)
+  shares.push(Share { length, count: 1 })
+  shares + side_shares(side[at + 1..], edge + before + length, rest, rest, factor, starts)
+}
+
+fn shares_of(shown: [Band], room: Int, factor: Fraction, starts: Starts) -> List<Share> {
+  center =
+    shown.find_where(is_centered) else return side_shares(shown, 0, room, room, factor, starts)
 
   middle = factor.times(shown[center].length())
   half = (room - middle) / 2
   (left, right) = (shown[..center], shown[center + 1..])
-  var shares = run_shares(left, half, repeat_count(left, half, factor), factor)
+  var shares = side_shares(left, 0, half, half, factor, starts)
   shares.push(Share { length: middle, count: 1 })
-  shares + run_shares(right, room - middle - half, repeat_count(right, half, factor), factor)
+  shares + side_shares(right, half + middle, room - middle - half, half, factor, starts)
 }
 
 // The source length and the drawn length of each copy of a band.
@@ -115,8 +150,8 @@ data Placed {
   dropped: List<Text> = [],
 }
 
-fn place(bands: [Band], room: Int, factor: Fraction) -> Placed {
-  var shares = shares_of(bands.filter(band => is_shown(band, bands, room)), room, factor)
+fn place(bands: [Band], room: Int, factor: Fraction, starts: Starts) -> Placed {
+  var shares = shares_of(bands.filter(band => is_shown(band, bands, room)), room, factor, starts)
   var placed = Placed {}, start = 0
   for index, band in bands {
     if band is :ornament(ornament) {
@@ -235,16 +270,25 @@ fn compare(
   origin: Point,
   target: Rect,
   marked: Map<Text, Int> = Map(),
+  aims: [Aim] = [],
 ) {
   factor = factor_for(columns, rows, target)
-  across = place(columns, target.width, factor)
-  down = place(rows, target.height, factor)
+  var starts = Starts()
+  for ornament in ornaments_in(columns + rows) {
+    aim = aims.first_where(aim => aim.ornament == ornament.name) else continue
+    is_column = columns.has(:ornament(ornament))
+    from_edge = if is_column { i128(aim.point.x) - target.x } else { i128(aim.point.y) - target.y }
+    starts[ornament.name] = from_edge - tip_offset(ornament, marked, factor)
+  }
+
+  across = place(columns, target.width, factor, starts)
+  down = place(rows, target.height, factor, starts)
   pieces = pieces_of(across, down, origin, target)
 
   var frame = Frame.new(columns, rows, padding, origin)
   for name, distance in marked { frame = frame.with_tip(name, distance) }
 
-  layout = frame.fit(target)
+  layout = if aims.is_empty() { frame.fit(target) } else { frame.fit_aimed(target, aims) }
   expect layout.pieces() == pieces
   expect layout.piece_count() == pieces.size
   expect layout.ornaments == ornaments_of(across, down, target)
@@ -340,4 +384,66 @@ test "tips that were marked land where the model's do" (
   (columns, rows) = (across.bands("column"), down.bands("row"))
   target = Rect { x: corner.0, y: corner.1, width, height }
   compare(columns, rows, none, Point {}, target, tips_for(columns + rows, twelfths))
+}
+
+type Wide = Int where 0 <= it <= 200
+
+test "an aimed layout is exactly the model's" (
+  across: Roomy,
+  down: Roomy,
+  twelfths: List<u8>,
+  wishes: List<Wish>,
+  sides: [Inset; 4]?,
+  corner: (i8, i8),
+  width: Wide,
+  height: Wide,
+) {
+  (columns, rows) = (across.bands("column"), down.bands("row"))
+  target = Rect { x: corner.0 / 2 - 64, y: corner.1 / 2 - 64, width, height }
+  marked = tips_for(columns + rows, twelfths)
+  compare(
+    columns,
+    rows,
+    insets_of(sides),
+    Point {},
+    target,
+    marked,
+    valid_aims(columns, rows, wishes),
+  )
+}
+
+test "it's the model's as one aim sweeps across the frame, and the others stay" (
+  across: Roomy,
+  wishes: List<Wish>,
+  width: Side,
+  height: Short,
+) {
+  columns = across.bands("column")
+  var aims = valid_aims(columns, [:stretch(1)], wishes)
+  if aims.is_empty() { return }
+  for x in -1..=width + 1 {
+    aims[0].point.x = x
+    compare(columns, [:fixed(7), :stretch(1)], none, Point {}, Rect { width, height }, aims: aims)
+  }
+}
+
+test "an aimed layout is the model's at the far ends of an Int" (
+  across: Roomy,
+  down: Roomy,
+  twelfths: List<u8>,
+  wishes: List<Wish>,
+  less: Side,
+  divisors: (Short, Short),
+) {
+  unit = Int.max_value() / 280  // No roomy markup is longer than 276 units.
+  (columns, rows) = (across.bands("column", unit), down.bands("row", unit))
+  target = Rect {
+    x: less,
+    y: Int.min_value(),
+    width: Int.max_value() / divisors.0 - less,
+    height: Int.max_value() / divisors.1,
+  }
+
+  aims = valid_aims(columns, rows, wishes, Int.max_value() / 128)
+  compare(columns, rows, none, Point {}, target, tips_for(columns + rows, twelfths), aims)
 }
