@@ -1,9 +1,10 @@
 // Tries the rules in NOTES.md on generated frames. It sees only what a user would, and works out
 // what to expect from the markup alone.
 
-import framefit { Band, Frame, Insets, Layout, Ornament, Piece, Point, Rect }
+import framefit { Aim, AimError, Band, Frame, Insets, Layout, Ornament, Piece, Point, Rect }
 import ./markup {
-  Half, Markup, Short, Side, is_centered, is_fixed, is_optional, room_needed, threshold,
+  Half, Markup, Roomy, Short, Side, Wish, can_aim, is_centered, is_fixed, is_optional, ornaments_in,
+  room_needed, threshold, valid_aims,
 }
 
 fn is_dropped(band: Band, layout: Layout) -> Bool {
@@ -55,8 +56,9 @@ fn check_axis(bands: [Band], parts: [Part], room: Int, layout: Layout, expected:
   }
 }
 
-fn check_layout(columns: [Band], rows: [Band], target: Rect) {
-  layout = Frame.new(columns, rows).fit(target)
+fn check_layout(columns: [Band], rows: [Band], target: Rect, aims: [Aim] = []) {
+  frame = Frame.new(columns, rows)
+  layout = if aims.is_empty() { frame.fit(target) } else { frame.fit_aimed(target, aims) }
   pieces = layout.pieces()
   expect layout.piece_count() == pieces.size
   expect contains(target, layout.content)
@@ -286,4 +288,105 @@ test "tiny motifs can fill the largest target" (across: Markup, down: Markup, he
   layout =
     frame.fit(Rect { width: Int.max_value(), height: each(Int(height) + 1, Int.max_value()) })
   expect contains(layout.bounds, layout.content) and layout.piece_count() >= 1
+}
+
+test "every band of an aimed frame is drawn as it was marked" (
+  across: Roomy,
+  down: Roomy,
+  wishes: List<Wish>,
+  width: u8,
+  height: u8,
+) {
+  (columns, rows) = (across.bands("column"), down.bands("row"))
+  check_layout(
+    columns,
+    rows,
+    Rect { x: -99, y: -70, width, height },
+    valid_aims(columns, rows, wishes),
+  )
+}
+
+test "aiming changes no bounds, content, size or dropping" (
+  across: Roomy,
+  down: Roomy,
+  wishes: List<Wish>,
+  width: Side,
+  height: Side,
+) {
+  (columns, rows) = (across.bands("column"), down.bands("row"))
+  frame = Frame.new(columns, rows)
+  aims = valid_aims(columns, rows, wishes)
+  area = Rect { width, height }
+  (aimed, plain) = if each(true, false) {
+    (frame.fit_aimed(area, aims), frame.fit(area))
+  } else {
+    (frame.surround_aimed(area, aims), frame.surround(area))
+  }
+
+  expect aimed.bounds == plain.bounds and aimed.content == plain.content
+  expect aimed.dropped == plain.dropped and aimed.tips.keys() == plain.ornaments.keys()
+  expect aimed.ornaments.map((_, shown) => (shown.width, shown.height))
+    == plain.ornaments.map((_, shown) => (shown.width, shown.height))
+}
+
+test "a tip is on its aim, unless no other aim could bring it nearer" (
+  across: Roomy,
+  wishes: List<Wish>,
+  width: Side,
+) {
+  columns = across.bands("column")
+  frame = Frame.new(columns, [:stretch(1)])
+  target = Rect { width, height: 1 }
+  aims = valid_aims(columns, [:stretch(1)], wishes)
+  tips = frame.fit_aimed(target, aims).tips
+  for at, aim in aims {
+    tip = tips.get(aim.ornament) else continue
+    var others = copy aims
+    for x in 0..=width {
+      others[at].point.x = x
+      other = frame.fit_aimed(target, others).tips[aim.ornament]
+      expect (tip - aim.point.x).abs() <= (other - aim.point.x).abs()
+    }
+  }
+}
+
+// A panic fails this test too.
+test "any ornaments can be aimed anywhere, if they can all slide" (
+  across: Roomy,
+  down: Markup,
+  choices: List<Point?>,
+  width: Side,
+  height: Side,
+) {
+  (columns, rows) = (across.bands("column"), down.bands("row"))
+  var aims = List<Aim>()
+  for at, ornament in ornaments_in(columns + rows).first_items(choices.size) {
+    if choices[at] is some(point) { aims.push(Aim { ornament: ornament.name, point }) }
+  }
+
+  names = aims.map(aim => copy aim.ornament)
+  var is_refused = false
+  check_layout(columns, rows, Rect { width, height }, aims) catch AimError(error) {
+    expect error is :centered(name) | :cannot_slide(name) and names.has(name)
+    is_refused = true
+  }
+
+  expect is_refused == not (can_aim(columns, names) and can_aim(rows, names))
+}
+
+// Work that grew with the square of the tips or the aims would run past a test's limit.
+test "a great many tips and aims are cheap" {
+  count = 100_000
+  var columns: List<Band> = [:stretch(1)]
+  for at in 0..count {
+    columns.push(:ornament(Ornament { name: "{at}", length: 2, is_centered: false }))
+    columns.push(:stretch(1))
+  }
+
+  var frame = Frame.new(columns, [:stretch(1)])
+  for at in 0..count { frame = frame.with_tip("{at}", 0) }
+
+  aims = List.filled_by(count, at => Aim { ornament: "{at}", point: Point { x: 5 * at } })
+  layout = frame.fit_aimed(Rect { width: 9 * count, height: 1 }, aims)
+  expect aims.all(aim => layout.tips[aim.ornament] == aim.point.x)
 }
