@@ -85,6 +85,52 @@ the flexible bands, so its time can grow with the square of their number (10 ms 
 | `each_piece(visit)`, `piece_count()` | Visit or count the pieces without keeping them. The list takes 80 bytes a piece, so count first if a stranger chooses the size. |
 | `bounds`, `content` | The whole frame, and the area for content. |
 | `ornaments`, `dropped` | Where each ornament went, by its name, and the names of those that were left out. |
+| `tips` | Where the tip of each ornament that wasn't dropped has landed, by its name: an x for a column, and a y for a row. |
+
+## Aiming an ornament
+An ornament that isn't centered drifts with the slack, unless you aim it. `fit_aimed` and
+`surround_aimed` take any number of aims, so each layout of one frame can point somewhere else.
+
+```stet
+import you/framefit { Aim, Frame, Ornament, Point, Rect }
+
+fn main() {
+  tail = Ornament { name: "tail", length: 20, is_centered: false }
+  bubble = Frame.new(
+    columns: [:fixed(12), :stretch(10), :ornament(tail), :stretch(50), :fixed(12)],
+    rows: [:fixed(12), :stretch(10), :fixed(30)],
+  ).with_tip("tail", 4)
+
+  text = Rect { x: 200, y: 50, width: 100, height: 20 }
+  speaker = Point { x: 250, y: 200 }
+  layout = bubble.surround_aimed(text, [Aim { ornament: "tail", point: speaker }])
+  Console.print("the tip is at x {layout.tips["tail"]}")  // 250
+}
+```
+
+    ╭──────────────────────╮     ╭──────────────────────╮
+    │ The tail follows me. │     │ The tail follows me. │
+    ╰───╮ ╭────────────────╯     ╰───────────────────╮ ╭╯
+        │/                                           │/
+        @                                                        @
+
+A *tip* is a distance from the start of the ornament's band in the artwork, from 0 to its length. By
+default it's half the length, and it shrinks with the corners, both rounded down. `with_tip` makes a
+frame with another, and fails with a `TipError` if the distance is out of range or the name is unknown.
+
+A column uses its aim's x, and a row its y. The point is in the target's coordinates, and may be
+anywhere. The ornament slides until its tip is on the aim, or as near as it can get:
+- Flexible bands give way, down to nothing. Fixed bands and ornaments keep their order and lengths.
+- A centered ornament stays where it is, so an aimed one stays on its own side of it.
+- Aimed ornaments are settled in the artwork's order, whatever order you give them in. Each gets as
+  near as those before it allow, leaving only the room that the fixed parts after it need.
+- They divide the bands into runs, each of which counts its own whole repeats and shares its own slack.
+- An aim doesn't save an optional ornament. If that's dropped, its aim is ignored.
+
+Besides a `FitError`, both calls can fail with an `AimError`, which names the ornament and doesn't depend
+on the size. They refuse a name that's unknown or aimed twice, a centered ornament, and one that can't
+slide. To slide, it needs a flexible band on each side, before the nearest end of the artwork, centered
+ornament or other aimed ornament, even an optional one.
 
 ## What's proved
 These hold for every frame and size, whether the layout comes from `fit` or from `surround`. The

@@ -1,6 +1,6 @@
 // Draws frames in the terminal. The artwork is text, and each character stands in for a pixel.
 
-import framefit { Band, Frame, Insets, Layout, Ornament, Rect }
+import framefit { Aim, Band, Frame, Insets, Layout, Ornament, Point, Rect }
 
 type Picture = List<List<Char>>
 
@@ -17,7 +17,7 @@ fn bubble() -> Frame {
     columns: [:fixed(1), :stretch(1), :ornament(tail), :stretch(4), :fixed(1)],
     rows: [:fixed(1), :stretch(1), :fixed(2)],
     padding: Insets { left: 2, top: 1, right: 2, bottom: 2 },
-  )
+  ).with_tip("tail", 0)
 }
 
 const certificate_art = """
@@ -78,9 +78,10 @@ fn print(picture: Picture) {
   }
 }
 
-fn print_around(text: Str, art: Str, frame: Frame) {
+fn print_around(text: Str, art: Str, frame: Frame, aims: [Aim] = []) -> ignorable Layout {
   lines = picture_of(text)
-  layout = frame.surround(Rect { width: lines.first()?.size else 0, height: lines.size })
+  layout =
+    frame.surround_aimed(Rect { width: lines.first()?.size else 0, height: lines.size }, aims)
 
   // The text is at (0, 0), so the frame begins above and to the left of that.
   var picture = draw(art, layout)
@@ -89,11 +90,20 @@ fn print_around(text: Str, art: Str, frame: Frame) {
   }
 
   print(picture)
+  layout
+}
+
+// Prints a bubble whose tail points at a speaker, who stands this far from the start of the text.
+fn print_speech(text: Str, speaker_x: Int) {
+  aim = Aim { ornament: "tail", point: Point { x: speaker_x } }
+  layout = print_around(text, bubble_art, bubble(), [aim])
+  Console.print(" ".repeat(speaker_x - layout.bounds.x) + "@")
 }
 
 fn main() {
   print_around("Hi!", bubble_art, bubble())
   print_around("Drawn once,\nand needed at every size.", bubble_art, bubble())
+  for speaker_x in [2, 15, 30] { print_speech("The tail follows me.", speaker_x) }
   for (width, height) in [(53, 10), (31, 7), (20, 5)] {
     print(draw(certificate_art, certificate().fit(Rect { width, height })))
   }

@@ -10,6 +10,21 @@ const expected = """
   │ and needed at every size. │
   ╰────╮ ╭────────────────────╯
        │/
+  ╭──────────────────────╮
+  │ The tail follows me. │
+  ╰───╮ ╭────────────────╯
+      │/
+      @
+  ╭──────────────────────╮
+  │ The tail follows me. │
+  ╰────────────────╮ ╭───╯
+                   │/
+                   @
+  ╭──────────────────────╮
+  │ The tail follows me. │
+  ╰───────────────────╮ ╭╯
+                      │/
+                                  @
   ╔═╗                     ╭─◆─╮                     ╔═╗
   ╚═╬═══<>══<>══<>══<>════╯   ╰═══<>══<>══<>══<>════╬═╝
     ║                                               ║
@@ -34,7 +49,7 @@ const expected = """
   ╚═╝              ╚═╝
   """
 
-test "the demo draws two bubbles and three certificates" {
+test "the demo draws two bubbles, three aimed ones and three certificates" {
   var stdout = FakeStdout.new()
   code = with Console = edit stdout, Log = FakeLog.new() { main() }
   expect code == 0
