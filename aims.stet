@@ -20,13 +20,21 @@ pub fn Frame.surround_aimed(self, content: Rect, aims: [Aim]) -> Layout fails Ai
 
 // The aims' points, by their ornaments' names.
 fn Frame.checked_points(self, aims: [Aim]) -> Map<Text, Point> fails AimError {
+  claim never panics
+  claim succeeds == @accepts(aims)
+  claim if succeeds { @lets_slide(result) and are_points_of(result, aims) }
+
   var points = Map<Text, Point>()
-  for aim in aims {
+  for at, aim in aims {
+    invariant are_points_of(points, aims[..at]) and @knows_once(aims[..at])
+
     if not @tips.has(aim.ornament) { fail AimError.unknown_ornament(aim.ornament) }
     if points.has(aim.ornament) { fail AimError.aimed_twice(aim.ornament) }
     points[aim.ornament] = aim.point
   }
 
+  proof same_bands_are_aimed(@columns.bands, points, aims)
+  proof same_bands_are_aimed(@rows.bands, points, aims)
   check_sliding(@columns.bands, points)
   check_sliding(@rows.bands, points)
   points
@@ -34,21 +42,31 @@ fn Frame.checked_points(self, aims: [Aim]) -> Map<Text, Point> fails AimError {
 
 // Dropping ornaments only takes obstacles away, so what passes here can slide at every size.
 fn check_sliding(bands: [Band], points: Map<Text, Point>) fails AimError {
+  claim never panics
+  claim succeeds == can_all_slide(bands, having_points(bands, points))
+
   for at, band in bands {
+    invariant every done in 0..at {
+      if having_points(bands, points)[done] { can_slide(bands, having_points(bands, points), done) }
+    }
+
     :ornament(ornament) = band else continue
     if not points.has(ornament.name) { continue }
     if ornament.is_centered { fail AimError.centered(ornament.name) }
 
-    // Each search ends at the next aimed ornament, so together they read a band at most twice.
-    before = bands[..at].last_where(other => not is_pushed_along(other, points))
-    after = bands[at + 1..].first_where(other => not is_pushed_along(other, points))
-    if not (before is some(left)
-        and kind_of(left).is_flexible
-        and after is some(right)
-        and kind_of(right).is_flexible) {
-      fail AimError.cannot_slide(ornament.name)
-    }
+    if not has_room_to_slide(bands, at, points) { fail AimError.cannot_slide(ornament.name) }
   }
+}
+
+fn has_room_to_slide(bands: [Band], at: Size, points: Map<Text, Point>) -> Bool {
+  proved require at < bands.size and bands[at] is :ornament(_) and not bands[at].is_centered()
+  claim never panics
+  claim result == can_slide(bands, having_points(bands, points), at)
+
+  // Each search ends by the next aimed ornament, so all of them read a band at most twice.
+  before = bands[..at].find_last_where(band => not is_pushed_along(band, points)) else return false
+  after = bands[at + 1..].find_where(band => not is_pushed_along(band, points)) else return false
+  kind_of(bands[before]).is_flexible and kind_of(bands[at + 1 + after]).is_flexible
 }
 
 // Whether a band just moves when an aimed ornament slides against it, and neither gives way nor
@@ -65,8 +83,18 @@ fn Frame.goals(
   points: Map<Text, Point>,
   scale: Scale,
 ) -> Goals {
+  proved require are_on_ornaments(@tips, bands)
+  claim never panics
+  claim every at, band in bands { @is_goal_for(result.get(at), band, direction, points, scale) }
+
   var goals = Goals()
   for at, band in bands {
+    invariant every done in 0..at {
+      @is_goal_for(goals.get(done), bands[done], direction, points, scale)
+    }
+
+    invariant every key, _ in goals { key < at }
+
     :ornament(ornament) = band else continue
     point = points.get(ornament.name) else continue
     goals[at] = i128(coordinate(point, direction)) - @tip_offset(ornament.name, scale)
@@ -80,4 +108,26 @@ fn coordinate(point: Point, direction: Direction) -> Int {
     :columns => point.x
     :rows => point.y
   }
+}
+
+// Whether these aims name different ornaments, all of which can slide.
+spec fn Frame.accepts(self, aims: [Aim]) -> Bool {
+  @knows_once(aims)
+    and can_all_slide(@columns.bands, having_aims(@columns.bands, aims))
+    and can_all_slide(@rows.bands, having_aims(@rows.bands, aims))
+}
+
+spec fn Frame.knows_once(self, aims: [Aim]) -> Bool {
+  every at, aim in aims {
+    (@columns.has_ornament(aim.ornament) or @rows.has_ornament(aim.ornament))
+      and every earlier in 0..at { aims[earlier].ornament != aim.ornament }
+  }
+}
+
+spec fn is_aimed(band: Band, aims: [Aim]) -> Bool {
+  any aim in aims { band.is_named(aim.ornament) }
+}
+
+spec fn having_aims(bands: [Band], aims: [Aim]) -> [Bool] {
+  bands.map(band => is_aimed(band, aims))
 }

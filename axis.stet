@@ -3,14 +3,17 @@
 part content, proofs/axis
 
 import ./band {
-  Band, Slice, can_be_located, can_stay_centered, describe_all, fixed_total, has_flexible,
-  has_one_center_at_most, is_valid_markup, kind_of, room_needed, threshold_of, total_length,
+  Band, Slice, can_all_slide, can_be_located, can_slide, can_stay_centered, describe_all,
+  fixed_total, has_flexible, has_flexible_within, has_one_center_at_most, is_valid_markup, kind_of,
+  room_needed, threshold_of, total_length,
 }
 import ./errors { Direction, FrameError }
 import ./lengths { Length, Scale, full_size, is_centered }
 import ./padding { Extent, Padding }
 import ./run { fixed_length, fixed_sum, shrunk_length, shrunk_sum, shrunk_sum_is_scaled }
-import ./side { Goals, place_side }
+import ./side {
+  Goals, are_nearest, divides, grows_within, has_room_at, have_room_to_slide, place_side,
+}
 import ./span { Span, are_in_line, covers_exactly, follow_bands }
 
 pub type Axis {
@@ -197,6 +200,7 @@ fn Axis.has_room(self, cutoff: Int, length: Length) -> Bool {
 pub fn Axis.place(self, start: Int, length: Length, scale: Scale, goals: Goals) -> List<Span> {
   proved require start + length <= Int.max_value()
   proved require @min_length * scale.numerator <= length * scale.denominator
+  proved require can_all_slide(@bands, @having_goals(goals))
   claim never panics
   claim covers_exactly(result, start, length)
   claim are_in_line(result, start, length) and follow_bands(result)
@@ -216,8 +220,11 @@ pub fn Axis.place(self, start: Int, length: Length, scale: Scale, goals: Goals) 
   }
 
   claim every name: Text { @is_among(name, result) == @shows_ornament(name, length) }
+  claim are_nearest(result, goals)
 
-  place_slices(@shown(length), start, length, scale, goals)
+  shown = @shown(length)
+  proof shown_can_slide(self, shown, goals)
+  place_slices(shown, start, length, scale, goals)
 }
 
 fn place_slices(
@@ -229,6 +236,7 @@ fn place_slices(
 ) -> List<Span> {
   proved require can_fill(slices) and start + length <= Int.max_value()
   proved require exact_need(slices) * scale.numerator <= length * scale.denominator
+  proved require have_room_to_slide(slices, goals)
   claim never panics
   claim covers_exactly(result, start, length) and are_in_line(result, start, length)
   claim result.size == slices.size
@@ -237,9 +245,12 @@ fn place_slices(
     is_centered(result[at].start, result[at].length, start, length)
   }
 
+  claim are_nearest(result, goals)
+
   proof each_run_fits(slices, length, scale)
   center = find_center(slices) else return place_side(slices, start, length, length, scale, goals)
 
+  proof sides_can_slide(slices, center, goals)
   middle = scale.apply(slices[center].length)
   before = (length - middle) / 2
   after = length - middle - before
@@ -247,16 +258,17 @@ fn place_slices(
   // Without aims, both sides count their repeats from `before`, so that an odd unit never gives one
   // side of a symmetric frame a motif more than the other.
   var spans = place_side(slices[..center], start, before, before, scale, goals)
-  spans.push(Span {
+  ornament = Span {
     slice: slices[center],
     start: start + before,
     length: middle,
     tiling: :copies(1),
-  })
+  }
 
-  spans.append(
-    place_side(slices[center + 1..], start + before + middle, after, before, scale, goals)
-  )
+  far_side = place_side(slices[center + 1..], start + before + middle, after, before, scale, goals)
+  proof sides_stay_nearest(spans, ornament, far_side, goals)
+  spans.push(ornament)
+  spans.append(far_side)
   spans
 }
 
@@ -287,4 +299,25 @@ pub spec fn Axis.is_among(self, name: Str, spans: [Span]) -> Bool {
 
 pub spec fn Axis.has_padding(self, before: Int, after: Int) -> Bool {
   @padding is some(given) and given.before == before and given.after == after
+}
+
+// For each band, whether it has a goal.
+pub spec fn Axis.having_goals(self, goals: Goals) -> [Bool] {
+  range_list(0, @bands.size).map(at => goals.has(at))
+}
+
+// Whether these are spans of this axis's bands, in their order, and drawn at this scale.
+pub spec fn Axis.is_placed(self, spans: [Span], scale: Scale) -> Bool {
+  follow_bands(spans) and every span in spans {
+    span.slice.describes(@bands, @origin) and span.keeps_scale(scale)
+  }
+}
+
+// Whether each band that a target of this length shows has a span.
+pub spec fn Axis.places_all(self, spans: [Span], length: Int) -> Bool {
+  every at, band in @bands {
+    if band.is_shown(@bands, length) {
+      any span in spans { span.slice.band == at }
+    }
+  }
 }

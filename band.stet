@@ -184,3 +184,29 @@ pub spec fn can_stay_centered(bands: [Band]) -> Bool {
     if band.is_centered() { has_flexible(bands[..at]) and has_flexible(bands[at + 1..]) }
   }
 }
+
+// Whether the bands that are marked in `aimed` may all be aimed at once. Each has to be an ornament
+// that isn't centered, with a flexible band between it and whatever could stop it.
+pub spec fn can_all_slide(bands: [Band], aimed: [Bool]) -> Bool {
+  aimed.size == bands.size and every at in 0..bands.size {
+    if aimed[at] { can_slide(bands, aimed, at) }
+  }
+}
+
+pub spec fn can_slide(bands: [Band], aimed: [Bool], at: Int) -> Bool {
+  require 0 <= at < bands.size and aimed.size == bands.size
+
+  bands[at] is :ornament(_)
+    and not bands[at].is_centered()
+    and has_flexible_within(bands, 0, at)
+    and has_flexible_within(bands, at + 1, bands.size)
+    and every other, stop in bands {
+      if other != at and (stop.is_centered() or aimed[other]) {
+        has_flexible_within(bands, min(at, other) + 1, max(at, other))
+      }
+    }
+}
+
+pub spec fn has_flexible_within(bands: [Band], from: Int, to: Int) -> Bool {
+  any at, band in bands { from <= at < to and not band.is_fixed() }
+}

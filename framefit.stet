@@ -5,15 +5,17 @@
 
 pub module
 
-part tips, aims, proved, proofs/frame
+part tips, aims, proved, proofs/frame, proofs/aims
 
 import ./axis { Axis }
-import ./band { has_distinct_names, is_valid_markup, kind_of, room_needed }
+import ./band {
+  can_all_slide, can_slide, has_distinct_names, is_valid_markup, kind_of, room_needed,
+}
 import ./errors
 import ./geometry
 import ./lengths { Length, Scale, full_size, is_centered, once_within }
 import ./padding { Extent }
-import ./side { Goals }
+import ./side { Goals, are_nearest, can_give_way, divides }
 import ./span {
   Span, Strip, all_strips, are_in_line, covers_exactly, each_strip, follow_bands, spans_over,
   strips_of, strips_over,
@@ -76,6 +78,12 @@ pub fn Frame.new(
         and result.rows.has_padding(insets.top, insets.bottom)
     } else {
       result.columns.padding is none and result.rows.padding is none
+    }
+  }
+
+  claim if succeeds {
+    every band in columns + rows {
+      if band is :ornament(ornament) { result.tip_distance(ornament.name) == ornament.length / 2 }
     }
   }
 
@@ -154,13 +162,28 @@ pub fn Frame.fit(self, target: Rect) -> Layout fails FitError {
 
 // `points` holds the aims, which have been checked, by their ornaments' names.
 fn Frame.lay_out(self, target: Rect, points: Map<Text, Point>) -> Layout fails FitError {
+  proved require @lets_slide(points)
+  claim never panics
+  claim if succeeds {
+    @columns.places_all(result.columns, target.width)
+      and @rows.places_all(result.rows, target.height)
+  }
+
+  claim if succeeds {
+    @columns.is_placed(result.columns, @scale_for(target))
+      and @rows.is_placed(result.rows, @scale_for(target))
+  }
+
   if target.width < 0 or target.height < 0 { fail FitError.negative_size }
   if not target.is_in_range() { fail FitError.out_of_range }
 
   scale = @scale_for(target)
-  columns =
-    @columns.place(target.x, target.width, scale, @goals(@columns.bands, :columns, points, scale))
-  rows = @rows.place(target.y, target.height, scale, @goals(@rows.bands, :rows, points, scale))
+  across = @goals(@columns.bands, :columns, points, scale)
+  down = @goals(@rows.bands, :rows, points, scale)
+  proof same_bands_have_goals(self, @columns, across, :columns, points, scale)
+  proof same_bands_have_goals(self, @rows, down, :rows, points, scale)
+  columns = @columns.place(target.x, target.width, scale, across)
+  rows = @rows.place(target.y, target.height, scale, down)
   ornaments = @ornament_areas(target, columns, rows)
   tips = @tip_positions(columns, rows, scale)
   dropped = @tips.filter_map((name, _) => if ornaments.has(name) { none } else { copy name })

@@ -1,8 +1,10 @@
 // Slides the aimed ornaments along an axis, or along one side of a centered ornament.
 
+part proofs/side
+
 import ./band { Slice, total_length }
 import ./lengths { Length, Scale }
-import ./run { place_run, shrunk_length, shrunk_sum }
+import ./run { place_run, shrunk_length, shrunk_sum, shrunk_sum_is_scaled }
 import ./span { Span, are_in_line, covers_exactly }
 
 // Where each aimed ornament would have to start for its tip to be on its aim, by its band's index.
@@ -20,26 +22,52 @@ pub fn place_side(
   scale: Scale,
   goals: Goals,
 ) -> List<Span> {
+  proved require total_length(slices) <= Int.max_value() and start + room <= Int.max_value()
+  proved require shrunk_sum(slices, scale) <= counted_room <= room
+  proved require grows_within(slices, 0, slices.size) and have_room_to_slide(slices, goals)
+  claim never panics
+  claim covers_exactly(result, start, room) and are_in_line(result, start, room)
+  claim result.size == slices.size
+  claim every at, span in result { span.slice == slices[at] and span.keeps_scale(scale) }
+  claim are_nearest(result, goals)
+
   if not slices.any(slice => goals.has(slice.band)) {
     return place_run(slices, start, room, counted_room, scale)
   }
 
   var spans = List<Span>(), first = 0, next = start, slack = room - shrunk_length(slices, scale)
   for at, slice in slices {
+    invariant 0 <= first <= at and spans.size == first and start <= next and slack >= 0
+    invariant next + shrunk_sum(slices[first..], scale) + slack == start + room
+    invariant first == 0 or goals.has(slices[first - 1].band)
+    invariant every between in first..at { not goals.has(slices[between].band) }
+    invariant covers_exactly(spans, start, next - start) and are_in_line(spans, start, next - start)
+    invariant every done, span in spans { span.slice == slices[done] and span.keeps_scale(scale) }
+    invariant are_nearest(spans, goals) and (slack == 0 or none_fall_short(spans, goals))
+
     goal = goals.get(slice.band) else continue
+    proof split_at_aimed(slices, first, at, scale, goals)
     needed = shrunk_length(slices[first..at], scale)
     taken = nearest_slack(goal, next + needed, slack)
-    spans.append(place_run(slices[first..at], next, needed + taken, needed + taken, scale))
-
+    run = place_run(slices[first..at], next, needed + taken, needed + taken, scale)
     length = scale.apply(slice.length)
-    spans.push(Span { slice, start: next + needed + taken, length, tiling: :copies(1) })
+    ornament = Span { slice, start: next + needed + taken, length, tiling: :copies(1) }
+    proof flexible_within_slack(run, slices[first..at], next, needed + taken, scale)
+    proof run_keeps_nearest(spans, run, goals)
+    proof ornament_keeps_nearest(spans, run, ornament, goals)
+    spans.append(run)
+    spans.push(ornament)
     first = at + 1
     next += needed + taken + length
     slack -= taken
   }
 
   rest = start + room - next
-  spans.append(place_run(slices[first..], next, rest, rest, scale))
+  proof last_run_grows(slices, first, scale, goals)
+  last_run = place_run(slices[first..], next, rest, rest, scale)
+  proof flexible_within_slack(last_run, slices[first..], next, rest, scale)
+  proof run_keeps_nearest(spans, last_run, goals)
+  spans.append(last_run)
   spans
 }
 
@@ -48,3 +76,51 @@ fn nearest_slack(goal: i128, earliest: Int, slack: Length) -> Length {
   if goal <= earliest { return 0 }
   if goal >= i128(earliest) + slack { slack } else { Length(goal - earliest) }
 }
+
+// Whether a run ends at this slice.
+pub spec fn divides(slice: Slice, goals: Goals) -> Bool {
+  slice.kind is :centered or goals.has(slice.band)
+}
+
+pub spec fn grows_within(slices: [Slice], from: Int, to: Int) -> Bool {
+  any at, slice in slices { from <= at < to and slice.kind.is_flexible }
+}
+
+// Whether each aimed slice is fixed, and has a flexible one in the runs on both of its sides.
+pub spec fn have_room_to_slide(slices: [Slice], goals: Goals) -> Bool {
+  every at, slice in slices {
+    if goals.has(slice.band) { has_room_at(slices, goals, at) }
+  }
+}
+
+pub spec fn has_room_at(slices: [Slice], goals: Goals, at: Int) -> Bool {
+  require 0 <= at < slices.size
+
+  slices[at].kind is :fixed
+    and grows_within(slices, 0, at)
+    and grows_within(slices, at + 1, slices.size)
+    and every other, stop in slices {
+      if other != at and divides(stop, goals) {
+        grows_within(slices, min(at, other) + 1, max(at, other))
+      }
+    }
+}
+
+// Whether each aimed span misses its goal only where no flexible span could give way any further.
+pub spec fn are_nearest(spans: [Span], goals: Goals) -> Bool {
+  every at, span in spans {
+    every other, giver in spans {
+      if goals.get(span.slice.band) is some(goal) and can_give_way(giver) {
+        if other < at and span.start > goal {
+          any between in other + 1..at { divides(spans[between].slice, goals) }
+        } else if other > at and span.start < goal {
+          any between in at + 1..other { spans[between].slice.kind is :centered }
+        } else {
+          true
+        }
+      }
+    }
+  }
+}
+
+pub spec fn can_give_way(span: Span) -> Bool { span.slice.kind.is_flexible and span.length > 0 }

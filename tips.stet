@@ -8,6 +8,7 @@ data Tip { distance: Length, ornament_length: Length } where distance <= ornamen
 // Every ornament's tip begins in its middle. This also finds any name that's used twice.
 fn default_tips(bands: [Band]) -> Map<Text, Tip> {
   proved require every band in bands { band.length() >= 0 }
+  claim never panics
   claim succeeds == has_distinct_names(bands)
   claim if succeeds {
     every name: Text {
@@ -15,11 +16,18 @@ fn default_tips(bands: [Band]) -> Map<Text, Tip> {
     }
   }
 
+  claim if succeeds { are_on_ornaments(result, bands) }
+  claim if succeeds {
+    every _, tip in result { tip.distance == tip.ornament_length / 2 }
+  }
+
   var tips = Map<Text, Tip>()
   for at, band in bands {
     invariant every name: Text {
       tips.has(name) == any earlier in 0..at { bands[earlier].is_named(name) }
     }
+
+    invariant are_on_ornaments(tips, bands[..at])
 
     :ornament(ornament) = band else continue
     if tips.has(ornament.name) { fail FrameError.duplicate_name(ornament.name) }
@@ -32,6 +40,24 @@ fn default_tips(bands: [Band]) -> Map<Text, Tip> {
 // Makes the same frame, but with an ornament's tip at this distance from the start of its band in
 // the artwork. It can be from 0 to the ornament's length, and by default it's half of that.
 pub fn Frame.with_tip(take self, name: Str, distance: Int) -> Frame fails TipError {
+  spec frame = old self
+
+  claim never panics
+  claim succeeds == (any band in frame.columns.bands + frame.rows.bands {
+    band.is_named(name) and 0 <= distance <= band.length()
+  })
+
+  claim if succeeds {
+    identical(result.columns, frame.columns) and identical(result.rows, frame.rows)
+  }
+
+  claim if succeeds { result.tip_distance(name) == distance }
+  claim if succeeds {
+    every other: Text {
+      other == name or result.tip_distance(other) == frame.tip_distance(other)
+    }
+  }
+
   edit tip = @tips.get(name) else fail TipError.unknown_ornament(name)
   if not (0 <= distance <= tip.ornament_length) { fail TipError.outside_ornament(name) }
   tip.distance = distance
@@ -42,6 +68,33 @@ pub fn Frame.with_tip(take self, name: Str, distance: Int) -> Frame fails TipErr
 fn Frame.tip_offset(self, name: Str, scale: Scale) -> Length { scale.apply(@tips[name].distance) }
 
 fn Frame.tip_positions(self, columns: [Span], rows: [Span], scale: Scale) -> Map<Text, Int> {
+  proved require @columns.is_placed(columns, scale) and @rows.is_placed(rows, scale)
+  claim never panics
+  claim every name: Text {
+    result.has(name) == (@columns.is_among(name, columns) or @rows.is_among(name, rows))
+  }
+
+  claim every name, position in result {
+    (any span in columns {
+      @columns.names(span, name) and position == @tip_on(name, span.start, scale)
+    })
+      or (any span in rows {
+        @rows.names(span, name) and position == @tip_on(name, span.start, scale)
+      })
+  }
+
+  claim every name: Text {
+    @lists_tips(result, name, @columns, columns, scale)
+      and @lists_tips(result, name, @rows, rows, scale)
+  } by {
+    // No other span could have written a position under this name.
+    one_span_for_a_name(@columns, columns, name)
+    one_span_for_a_name(@rows, rows, name)
+    prove not (@columns.is_among(name, columns) and @rows.is_among(name, rows))
+  }
+
+  proof tips_are_within_spans(self, @columns, columns, scale)
+  proof tips_are_within_spans(self, @rows, rows, scale)
   var positions = Map<Text, Int>()
   for span in columns {
     name = @columns.ornament_name(span) else continue
@@ -62,4 +115,12 @@ spec fn are_on_ornaments(tips: Map<Text, Tip>, bands: [Band]) -> Bool {
       tips.get(ornament.name) is some(tip) and tip.ornament_length == ornament.length
     }
   }
+}
+
+// Returns none unless there's an ornament with this name.
+spec fn Frame.tip_distance(self, name: Str) -> Int? { (try @tips.get(name)).distance }
+
+// Where an ornament's tip is, if the ornament is drawn from `start`.
+spec fn Frame.tip_on(self, name: Str, start: Int, scale: Scale) -> Int {
+  start + (@tip_distance(name) else 0) * scale.numerator / scale.denominator
 }

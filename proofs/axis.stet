@@ -255,3 +255,67 @@ proof fn padding_never_falls(axis: Axis, content: Int, length: Int) {
     longer_draws_more(axis, axis.bands[last + 1..], length, longer)  // The other end.
   }
 }
+
+spec fn Axis.keeps_flexible(self, shown: [Slice]) -> Bool {
+  are_in_band_order(shown)
+    and (every slice in shown { slice.describes(@bands, @origin) })
+    and every at, band in @bands {
+      if not band.is_fixed() {
+        any slice in shown { slice.band == at }
+      }
+    }
+}
+
+// A flexible band is never dropped, so it's still between the same neighbors. `low` and `high` are
+// positions among the shown slices, or just outside them.
+proof fn still_grows_between(axis: Axis, shown: [Slice], low: Int, high: Int) {
+  spec from = if low < 0 { 0 } else { shown[low].band + 1 }
+  spec to = if high == shown.size { axis.bands.size } else { shown[high].band }
+
+  require -1 <= low < high <= shown.size, axis.keeps_flexible(shown)
+
+  claim if has_flexible_within(axis.bands, from, to) { grows_within(shown, low + 1, high) }
+}
+
+proof fn shown_can_slide(axis: Axis, shown: [Slice], goals: Goals) {
+  require can_all_slide(axis.bands, axis.having_goals(goals)), axis.keeps_flexible(shown)
+  claim have_room_to_slide(shown, goals)
+
+  prove every at, slice in shown {
+    if goals.has(slice.band) { has_room_at(shown, goals, at) }
+  } by {
+    one_can_slide(axis, shown, axis.having_goals(goals), goals, at)
+  }
+}
+
+proof fn one_can_slide(axis: Axis, shown: [Slice], aimed: [Bool], goals: Goals, at: Int) {
+  require 0 <= at < shown.size, axis.keeps_flexible(shown), aimed.size == axis.bands.size
+  require every slice in shown { aimed[slice.band] == goals.has(slice.band) }
+  require can_slide(axis.bands, aimed, shown[at].band)
+  claim has_room_at(shown, goals, at)
+
+  still_grows_between(axis, shown, -1, at)
+  still_grows_between(axis, shown, at, shown.size)
+  prove every other, stop in shown {
+    if other != at and divides(stop, goals) {
+      grows_within(shown, min(at, other) + 1, max(at, other))
+    }
+  } by {
+    still_grows_between(axis, shown, min(at, other), max(at, other))
+    cases other < at
+  }
+}
+
+proof fn sides_can_slide(slices: [Slice], center: Int, goals: Goals) {
+  require 0 <= center < slices.size, slices[center].kind is :centered
+  require have_room_to_slide(slices, goals)
+  claim have_room_to_slide(slices[..center], goals)
+  claim have_room_to_slide(slices[center + 1..], goals)
+  claim not goals.has(slices[center].band)
+}
+
+proof fn sides_stay_nearest(near: [Span], center: Span, far: [Span], goals: Goals) {
+  require are_nearest(near, goals), are_nearest(far, goals)
+  require center.slice.kind is :centered, not goals.has(center.slice.band)
+  claim are_nearest(near + [center] + far, goals)
+}

@@ -186,3 +186,37 @@ fn visited_by_loops(layout: Layout) -> List<Piece> {
 
   pieces
 }
+
+proof fn shorter_shrinks_shorter(shorter: Length, longer: Length, scale: Scale) {
+  require shorter <= longer
+  claim scale.apply(shorter) <= longer * scale.numerator / scale.denominator
+}
+
+proof fn tips_are_within_spans(frame: Frame, axis: Axis, spans: [Span], scale: Scale) {
+  require are_on_ornaments(frame.tips, axis.bands), axis.is_placed(spans, scale)
+  claim every span in spans {
+    if axis.bands[span.slice.band] is :ornament(ornament) {
+      frame.tips.get(ornament.name) is some(tip) and scale.apply(tip.distance) <= span.length
+    }
+  } by {
+    if axis.bands[span.slice.band] is :ornament(marked)
+        and frame.tips.get(marked.name) is some(tip) {
+      shorter_shrinks_shorter(tip.distance, tip.ornament_length, scale)
+    }
+  }
+}
+
+spec fn Frame.lists_tips(
+  self,
+  tips: Map<Text, Int>,
+  name: Text,
+  axis: Axis,
+  spans: [Span],
+  scale: Scale,
+) -> Bool {
+  every span in spans {
+    if axis.names(span, name) {
+      tips.get(name) is some(tip) and tip == @tip_on(name, span.start, scale)
+    }
+  }
+}
