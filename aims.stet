@@ -9,11 +9,38 @@ pub data Aim { ornament: Text, point: Point }
 // Is like `fit`, but slides each aimed ornament until its tip is on its aim, or as near as it can
 // get. The ornaments are settled in the artwork's order, whatever the order of `aims`.
 pub fn Frame.fit_aimed(self, target: Rect, aims: [Aim]) -> Layout fails AimError | FitError {
+  claim never panics
+  claim if not @accepts(aims) { fails AimError }
+  claim if @accepts(aims) {
+    if target.width < 0 or target.height < 0 or not target.is_in_range() {
+      fails FitError
+    } else {
+      succeeds
+    }
+  }
+
+  claim if succeeds { result.bounds == target and @lists_ornaments(result) }
+
   @lay_out(target, @checked_points(aims))
 }
 
 // Is like `surround`, but aims the ornaments as `fit_aimed` does.
 pub fn Frame.surround_aimed(self, content: Rect, aims: [Aim]) -> Layout fails AimError | FitError {
+  claim never panics
+  claim if not @accepts(aims) { fails AimError }
+  claim if @accepts(aims) {
+    if @columns.can_surround(content.x, content.width)
+        and @rows.can_surround(content.y, content.height) {
+      succeeds
+    } else {
+      fails FitError
+    }
+  }
+
+  claim if succeeds {
+    identical(result, @fit_aimed(@surround(content).bounds, aims))
+  }
+
   points = @checked_points(aims)
   @lay_out(@bounds_around(content), points)
 }
@@ -23,6 +50,7 @@ fn Frame.checked_points(self, aims: [Aim]) -> Map<Text, Point> fails AimError {
   claim never panics
   claim succeeds == @accepts(aims)
   claim if succeeds { @lets_slide(result) and are_points_of(result, aims) }
+  claim if aims.is_empty() { succeeds and identical(result, Map<Text, Point>()) }
 
   var points = Map<Text, Point>()
   for at, aim in aims {

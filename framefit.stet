@@ -164,6 +164,28 @@ pub fn Frame.fit(self, target: Rect) -> Layout fails FitError {
 fn Frame.lay_out(self, target: Rect, points: Map<Text, Point>) -> Layout fails FitError {
   proved require @lets_slide(points)
   claim never panics
+  claim if succeeds { result.bounds == target and @lists_ornaments(result) } by {
+    shown_or_dropped(self, target.width, target.height)
+  }
+
+  claim if succeeds {
+    every name: Text {
+      not (result.ornaments.has(name) and result.dropped.has(name))
+    }
+  }
+
+  claim if succeeds {
+    every name: Text {
+      lists_columns(result.ornaments, name, @columns, result.columns, target)
+        and lists_rows(result.ornaments, name, @rows, result.rows, target)
+    }
+  }
+
+  claim if succeeds {
+    keeps_center(result.columns, target.x, target.width)
+      and keeps_center(result.rows, target.y, target.height)
+  }
+
   claim if succeeds {
     @columns.places_all(result.columns, target.width)
       and @rows.places_all(result.rows, target.height)
@@ -187,12 +209,27 @@ fn Frame.lay_out(self, target: Rect, points: Map<Text, Point>) -> Layout fails F
   ornaments = @ornament_areas(target, columns, rows)
   tips = @tip_positions(columns, rows, scale)
   dropped = @tips.filter_map((name, _) => if ornaments.has(name) { none } else { copy name })
+  prove every name: Text {
+    dropped.has(name) == (@tips.has(name) and not ornaments.has(name))
+  }
+
   content = rect_of(
     @columns.padding_at(target.width, scale).inside(horizontal(target)),
     @rows.padding_at(target.height, scale).inside(vertical(target)),
   )
 
   Layout { bounds: target, content, ornaments, tips, dropped, columns, rows }
+}
+
+// Whether the layout lists just the ornaments that a frame of its size shows, and those it drops.
+spec fn Frame.lists_ornaments(self, layout: Layout) -> Bool {
+  (width, height) = (layout.bounds.width, layout.bounds.height)
+  every name: Text {
+    layout.ornaments.has(name)
+        == (@columns.shows_ornament(name, width) or @rows.shows_ornament(name, height))
+      and layout.dropped.has(name)
+        == (@columns.drops_ornament(name, width) or @rows.drops_ornament(name, height))
+  }
 }
 
 // Both axes use the one scale, so that the corners keep their shape as they shrink.

@@ -2,8 +2,14 @@
 
 part of framefit
 
+// `fit` is `fit_aimed` without any aims, so every law here holds for it too.
+pub proof fn fitting_is_aiming_nothing(frame: Frame, target: Rect) {
+  require frame.fit(target) returns _
+  claim identical(frame.fit_aimed(target, []), frame.fit(target))
+}
+
 // This function is only here for its claims.
-fn pieces_for(frame: Frame, target: Rect) -> List<Piece> {
+fn pieces_for(frame: Frame, target: Rect, aims: [Aim]) -> List<Piece> {
   spec scale = frame.scale_for(target)
   spec across = frame.columns
   spec down = frame.rows
@@ -55,7 +61,7 @@ fn pieces_for(frame: Frame, target: Rect) -> List<Piece> {
     full_size_is_unscaled(down, scale)
   }
 
-  frame.fit(target).pieces()
+  frame.fit_aimed(target, aims).pieces()
 }
 
 // The source begins where its band does, and is the whole band unless that's marked `:repeat`.
@@ -91,10 +97,10 @@ spec fn is_centered_if_marked(strip: Strip, axis: Axis, start: Int, length: Int)
 }
 
 // Rule 5, without reference to how ornaments are ranked.
-pub proof fn required_ornaments_stay(frame: Frame, target: Rect, ornament: Ornament) {
+pub proof fn required_ornaments_stay(frame: Frame, target: Rect, aims: [Aim], ornament: Ornament) {
   require ornament.presence is :required
   require frame.columns.bands.has(:ornament(ornament)) or frame.rows.bands.has(:ornament(ornament))
-  claim if frame.fit(target) returns layout {
+  claim if frame.fit_aimed(target, aims) returns layout {
     layout.ornaments.has(ornament.name) and not layout.dropped.has(ornament.name)
   }
 }
@@ -111,11 +117,11 @@ spec fn is_in_order(first: Strip, second: Strip) -> Bool {
 }
 
 // A corner, or any other crossing of two fixed bands or ornaments, is drawn.
-pub proof fn corners_are_drawn(frame: Frame, target: Rect, column: Size, row: Size) {
-  spec layout = frame.fit(target)
+pub proof fn corners_are_drawn(frame: Frame, target: Rect, aims: [Aim], column: Size, row: Size) {
+  spec layout = frame.fit_aimed(target, aims)
   spec scale = frame.scale_for(target)
 
-  require frame.fit(target) returns _, layout.pieces() returns _
+  require frame.fit_aimed(target, aims) returns _, layout.pieces() returns _
   require is_visible(frame.columns, column, target.width, scale)
   require is_visible(frame.rows, row, target.height, scale)
 
@@ -127,10 +133,16 @@ pub proof fn corners_are_drawn(frame: Frame, target: Rect, column: Size, row: Si
 }
 
 // A fixed column is drawn all the way from the top of the frame to the bottom.
-pub proof fn fixed_columns_are_drawn(frame: Frame, target: Rect, column: Size, y: Int) {
-  spec layout = frame.fit(target)
+pub proof fn fixed_columns_are_drawn(
+  frame: Frame,
+  target: Rect,
+  aims: [Aim],
+  column: Size,
+  y: Int,
+) {
+  spec layout = frame.fit_aimed(target, aims)
 
-  require frame.fit(target) returns _, layout.pieces() returns _
+  require frame.fit_aimed(target, aims) returns _, layout.pieces() returns _
   require target.y <= y < target.y + target.height
   require is_visible(frame.columns, column, target.width, frame.scale_for(target))
 
@@ -142,10 +154,10 @@ pub proof fn fixed_columns_are_drawn(frame: Frame, target: Rect, column: Size, y
   crossing_is_drawn(layout, across, span_over(layout.rows, y), across.start, y)
 }
 
-pub proof fn fixed_rows_are_drawn(frame: Frame, target: Rect, row: Size, x: Int) {
-  spec layout = frame.fit(target)
+pub proof fn fixed_rows_are_drawn(frame: Frame, target: Rect, aims: [Aim], row: Size, x: Int) {
+  spec layout = frame.fit_aimed(target, aims)
 
-  require frame.fit(target) returns _, layout.pieces() returns _
+  require frame.fit_aimed(target, aims) returns _, layout.pieces() returns _
   require target.x <= x < target.x + target.width
   require is_visible(frame.rows, row, target.height, frame.scale_for(target))
 
@@ -166,11 +178,17 @@ spec fn is_visible(axis: Axis, index: Int, length: Int, scale: Scale) -> Bool {
 }
 
 // The area that's listed for an ornament is where its pieces are, and a dropped one has none.
-pub proof fn ornaments_are_where_listed(frame: Frame, target: Rect, piece: Piece, name: Text) {
-  spec layout = frame.fit(target)
+pub proof fn ornaments_are_where_listed(
+  frame: Frame,
+  target: Rect,
+  aims: [Aim],
+  piece: Piece,
+  name: Text,
+) {
+  spec layout = frame.fit_aimed(target, aims)
   spec area = piece.destination
 
-  require frame.fit(target) returns _, layout.pieces() returns _
+  require frame.fit_aimed(target, aims) returns _, layout.pieces() returns _
   require layout.pieces().has(piece)
 
   claim if frame.columns.bands.get(piece.column) is some(marked) and marked.is_named(name) {
@@ -195,11 +213,17 @@ pub proof fn ornaments_are_where_listed(frame: Frame, target: Rect, piece: Piece
 }
 
 // Only the last copy of a `:repeat` is cut.
-pub proof fn earlier_copies_are_whole(frame: Frame, target: Rect, first: Piece, second: Piece) {
-  spec layout = frame.fit(target)
+pub proof fn earlier_copies_are_whole(
+  frame: Frame,
+  target: Rect,
+  aims: [Aim],
+  first: Piece,
+  second: Piece,
+) {
+  spec layout = frame.fit_aimed(target, aims)
   spec scale = frame.scale_for(target)
 
-  require frame.fit(target) returns _, layout.pieces() returns _
+  require frame.fit_aimed(target, aims) returns _, layout.pieces() returns _
   require layout.pieces().has(first) and layout.pieces().has(second)
 
   claim is_whole_if_followed(column_of(first), column_of(second), frame.columns, scale)

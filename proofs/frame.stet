@@ -220,3 +220,18 @@ spec fn Frame.lists_tips(
     }
   }
 }
+
+spec fn keeps_center(spans: [Span], start: Int, length: Int) -> Bool {
+  every span in spans {
+    if span.slice.kind is :centered { is_centered(span.start, span.length, start, length) }
+  }
+}
+
+proof fn shown_or_dropped(frame: Frame, width: Int, height: Int) {
+  claim every name: Text {
+    (frame.columns.drops_ornament(name, width) or frame.rows.drops_ornament(name, height))
+      == (frame.tips.has(name)
+        and not (frame.columns.shows_ornament(name, width)
+          or frame.rows.shows_ornament(name, height)))
+  }
+}
