@@ -313,11 +313,9 @@ pub spec fn Axis.is_placed(self, spans: [Span], scale: Scale) -> Bool {
   }
 }
 
-// Whether each band that a target of this length shows has a span.
+// Whether just the bands that a target of this length shows have spans.
 pub spec fn Axis.places_all(self, spans: [Span], length: Int) -> Bool {
   every at, band in @bands {
-    if band.is_shown(@bands, length) {
-      any span in spans { span.slice.band == at }
-    }
+    band.is_shown(@bands, length) == any span in spans { span.slice.band == at }
   }
 }

@@ -175,10 +175,12 @@ fn Frame.lay_out(self, target: Rect, points: Map<Text, Point>) -> Layout fails F
   }
 
   claim if succeeds {
-    every name: Text {
-      lists_columns(result.ornaments, name, @columns, result.columns, target)
-        and lists_rows(result.ornaments, name, @rows, result.rows, target)
-    }
+    every name: Text { @lists(result, name, @scale_for(target)) }
+  }
+
+  claim if succeeds {
+    @slides(@columns, :columns, result.columns, points, @scale_for(target))
+      and @slides(@rows, :rows, result.rows, points, @scale_for(target))
   }
 
   claim if succeeds {
@@ -206,6 +208,8 @@ fn Frame.lay_out(self, target: Rect, points: Map<Text, Point>) -> Layout fails F
   proof same_bands_have_goals(self, @rows, down, :rows, points, scale)
   columns = @columns.place(target.x, target.width, scale, across)
   rows = @rows.place(target.y, target.height, scale, down)
+  proof goals_are_aims(self, @columns, :columns, columns, across, points, scale)
+  proof goals_are_aims(self, @rows, :rows, rows, down, points, scale)
   ornaments = @ornament_areas(target, columns, rows)
   tips = @tip_positions(columns, rows, scale)
   dropped = @tips.filter_map((name, _) => if ornaments.has(name) { none } else { copy name })

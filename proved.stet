@@ -264,3 +264,123 @@ fn visited(layout: Layout) -> List<Piece> {
   layout.each_piece(piece => pieces.push(piece))
   pieces
 }
+
+// Rule 8. The corners' sizes follow from `pieces_for`, whose scale doesn't depend on the aims.
+pub proof fn aiming_only_slides(frame: Frame, target: Rect, aims: [Aim], name: Text) {
+  spec aimed = frame.fit_aimed(target, aims)
+  spec plain = frame.fit(target)
+
+  require frame.fit_aimed(target, aims) returns _, frame.fit(target) returns _
+
+  claim aimed.bounds == plain.bounds and aimed.content == plain.content
+  claim aimed.dropped.has(name) == plain.dropped.has(name)
+  claim aimed.ornaments.has(name) == plain.ornaments.has(name)
+  claim if aimed.ornaments.get(name) is some(moved) and plain.ornaments.get(name) is some(area) {
+    moved.width == area.width and moved.height == area.height
+  }
+
+  areas_are_scaled(frame, aimed, frame.scale_for(target), name)
+  areas_are_scaled(frame, plain, frame.scale_for(target), name)
+}
+
+// Just the ornaments that are shown have tips. Each is the marked distance, once that has shrunk,
+// into the area where its ornament is drawn.
+pub proof fn tips_are_where_drawn(frame: Frame, target: Rect, aims: [Aim], name: Text) {
+  spec layout = frame.fit_aimed(target, aims)
+  spec scale = frame.scale_for(target)
+
+  require frame.fit_aimed(target, aims) returns _
+
+  claim layout.tips.has(name) == layout.ornaments.has(name)
+  claim if layout.tips.get(name) is some(tip) and layout.ornaments.get(name) is some(area) {
+    if frame.columns.has_ornament(name) {
+      tip == frame.tip_on(name, area.x, scale) and area.x <= tip <= area.x + area.width
+    } else {
+      tip == frame.tip_on(name, area.y, scale) and area.y <= tip <= area.y + area.height
+    }
+  }
+
+  tips_are_in_areas(frame, layout, scale, name)
+}
+
+// Rule 7. If a tip misses its aim, then no flexible band that could have given way has a piece.
+pub proof fn tips_are_nearest(frame: Frame, target: Rect, aims: [Aim], aim: Aim, piece: Piece) {
+  spec layout = frame.fit_aimed(target, aims)
+  spec scale = frame.scale_for(target)
+  spec points = frame.checked_points(aims)
+
+  require frame.fit_aimed(target, aims) returns _, layout.pieces() returns _
+  require aims.has(aim), layout.pieces().has(piece), layout.tips.has(aim.ornament)
+
+  claim could_not_help(
+    frame.columns.bands,
+    target.width,
+    aims,
+    aim.ornament,
+    layout.tips[aim.ornament] - aim.point.x,
+    piece.column,
+  )
+  claim could_not_help(
+    frame.rows.bands,
+    target.height,
+    aims,
+    aim.ornament,
+    layout.tips[aim.ornament] - aim.point.y,
+    piece.row,
+  )
+
+  strip_could_not_help(
+    frame,
+    frame.columns,
+    :columns,
+    layout.columns,
+    layout.tips,
+    target.width,
+    scale,
+    aims,
+    points,
+    aim,
+    column_of(piece),
+  )
+  strip_could_not_help(
+    frame,
+    frame.rows,
+    :rows,
+    layout.rows,
+    layout.tips,
+    target.height,
+    scale,
+    aims,
+    points,
+    aim,
+    row_of(piece),
+  )
+}
+
+// Whether shortening the band at `other` couldn't bring the named ornament's tip any nearer, when
+// it's `miss` past its aim. A centered ornament never moves, and nor does an earlier aimed one.
+spec fn could_not_help(
+  bands: [Band],
+  length: Int,
+  aims: [Aim],
+  name: Str,
+  miss: Int,
+  other: Int,
+) -> Bool {
+  giver = bands.get(other) else return false
+  giver.is_fixed() or every at, band in bands {
+    if band.is_named(name) and miss > 0 and other < at {
+      any between, stop in bands {
+        other < between < at
+          and stop.is_shown(bands, length)
+          and (stop.is_centered() or is_aimed(stop, aims))
+      }
+    } else if band.is_named(name) and miss < 0 and other > at {
+      any between, stop in bands {
+        at < between < other and stop.is_shown(bands, length) and stop.is_centered()
+      }
+    } else {
+      true
+    }
+  }
+}

@@ -55,3 +55,141 @@ proof fn same_bands_have_goals(
 
   claim axis.having_goals(goals) == having_points(axis.bands, points)
 }
+
+// How far a span's tip is past its aim. It's 0 for one that isn't aimed.
+spec fn Frame.miss(
+  self,
+  band: Band,
+  start: Int,
+  direction: Direction,
+  points: Map<Text, Point>,
+  scale: Scale,
+) -> Int {
+  :ornament(ornament) = band else return 0
+  point = points.get(ornament.name) else return 0
+  @tip_on(ornament.name, start, scale) - coordinate(point, direction)
+}
+
+// This is `are_nearest`, in terms of the points and the tips.
+spec fn Frame.slides(
+  self,
+  axis: Axis,
+  direction: Direction,
+  spans: [Span],
+  points: Map<Text, Point>,
+  scale: Scale,
+) -> Bool {
+  every span in spans {
+    every giver in spans {
+      if axis.bands.get(span.slice.band) is some(band) and can_give_way(giver) {
+        is_held(
+          axis,
+          spans,
+          points,
+          span.slice.band,
+          giver.slice.band,
+          @miss(band, span.start, direction, points, scale),
+        )
+      }
+    }
+  }
+}
+
+spec fn is_held(
+  axis: Axis,
+  spans: [Span],
+  points: Map<Text, Point>,
+  at: Int,
+  other: Int,
+  miss: Int,
+) -> Bool {
+  if miss > 0 and other < at {
+    any stop in spans {
+      other < stop.slice.band < at
+        and axis.bands.get(stop.slice.band) is some(band)
+        and (band.is_centered() or has_point(band, points))
+    }
+  } else if miss < 0 and other > at {
+    any stop in spans {
+      at < stop.slice.band < other
+        and axis.bands.get(stop.slice.band) is some(band)
+        and band.is_centered()
+    }
+  } else {
+    true
+  }
+}
+
+proof fn goals_are_aims(
+  frame: Frame,
+  axis: Axis,
+  direction: Direction,
+  spans: [Span],
+  goals: Goals,
+  points: Map<Text, Point>,
+  scale: Scale,
+) {
+  require axis.is_placed(spans, scale), are_nearest(spans, goals)
+  require every at, band in axis.bands {
+    frame.is_goal_for(goals.get(at), band, direction, points, scale)
+  }
+
+  claim frame.slides(axis, direction, spans, points, scale)
+
+  prove every span in spans {
+    goals.has(span.slice.band) == has_point(axis.bands[span.slice.band], points)
+      and frame.miss(axis.bands[span.slice.band], span.start, direction, points, scale)
+        == span.start - (goals.get(span.slice.band) else span.start)
+  }
+}
+
+proof fn strip_could_not_help(
+  frame: Frame,
+  axis: Axis,
+  direction: Direction,
+  spans: [Span],
+  tips: Map<Text, Int>,
+  length: Int,
+  scale: Scale,
+  aims: [Aim],
+  points: Map<Text, Point>,
+  aim: Aim,
+  strip: Strip,
+) {
+  require axis.is_placed(spans, scale), axis.places_all(spans, length)
+  require frame.slides(axis, direction, spans, points, scale),
+    are_points_of(points, aims),
+    aims.has(aim)
+  require frame.lists_tips(tips, aim.ornament, axis, spans, scale), tips.has(aim.ornament)
+  require not axis.drops_ornament(aim.ornament, length)
+  require any span in spans { strip.is_from(span) }
+  claim could_not_help(
+    axis.bands,
+    length,
+    aims,
+    aim.ornament,
+    tips[aim.ornament] - coordinate(aim.point, direction),
+    strip.band,
+  )
+
+  prove every at, band in axis.bands {
+    if band.is_named(aim.ornament) and not axis.bands[strip.band].is_fixed() {
+      is_held(
+        axis,
+        spans,
+        points,
+        at,
+        strip.band,
+        tips[aim.ornament] - coordinate(aim.point, direction),
+      )
+    }
+  } by {
+    span = span_for(spans, at)
+    giver = spans.first_where(each => strip.is_from(each)) else never
+    prove can_give_way(giver) and giver.slice.band == strip.band
+    prove frame.miss(band, span.start, direction, points, scale)
+      == tips[aim.ornament] - coordinate(aim.point, direction)
+  }
+
+  prove every band in axis.bands { has_point(band, points) == is_aimed(band, aims) }
+}

@@ -235,3 +235,46 @@ proof fn shown_or_dropped(frame: Frame, width: Int, height: Int) {
           or frame.rows.shows_ornament(name, height)))
   }
 }
+
+// Whether what the layout lists under this name is what its spans say.
+spec fn Frame.lists(self, layout: Layout, name: Text, scale: Scale) -> Bool {
+  is_placed = @columns.is_among(name, layout.columns) or @rows.is_among(name, layout.rows)
+  layout.ornaments.has(name) == is_placed
+    and layout.tips.has(name) == is_placed
+    and lists_columns(layout.ornaments, name, @columns, layout.columns, layout.bounds)
+    and lists_rows(layout.ornaments, name, @rows, layout.rows, layout.bounds)
+    and @lists_tips(layout.tips, name, @columns, layout.columns, scale)
+    and @lists_tips(layout.tips, name, @rows, layout.rows, scale)
+}
+
+proof fn areas_are_scaled(frame: Frame, layout: Layout, scale: Scale, name: Text) {
+  require frame.lists(layout, name, scale)
+  require frame.columns.is_placed(layout.columns, scale), frame.rows.is_placed(layout.rows, scale)
+  claim if layout.ornaments.get(name) is some(area) {
+    frame.tips.get(name) is some(tip)
+      and if frame.columns.has_ornament(name) {
+        area.width == tip.ornament_length * scale.numerator / scale.denominator
+          and area.height == layout.bounds.height
+      } else {
+        area.height == tip.ornament_length * scale.numerator / scale.denominator
+          and area.width == layout.bounds.width
+      }
+  }
+}
+
+proof fn tips_are_in_areas(frame: Frame, layout: Layout, scale: Scale, name: Text) {
+  require frame.lists(layout, name, scale)
+  require frame.columns.is_placed(layout.columns, scale), frame.rows.is_placed(layout.rows, scale)
+  claim if layout.tips.get(name) is some(tip) and layout.ornaments.get(name) is some(area) {
+    if frame.columns.has_ornament(name) {
+      tip == frame.tip_on(name, area.x, scale) and area.x <= tip <= area.x + area.width
+    } else {
+      tip == frame.tip_on(name, area.y, scale) and area.y <= tip <= area.y + area.height
+    }
+  }
+
+  areas_are_scaled(frame, layout, scale, name)
+  if frame.tips.get(name) is some(marked) {
+    shorter_shrinks_shorter(marked.distance, marked.ornament_length, scale)
+  }
+}
