@@ -74,10 +74,6 @@ fn check_sliding(bands: [Band], points: Map<Text, Point>) fails AimError {
   claim succeeds == can_all_slide(bands, having_points(bands, points))
 
   for at, band in bands {
-    invariant every done in 0..at {
-      if having_points(bands, points)[done] { can_slide(bands, having_points(bands, points), done) }
-    }
-
     :ornament(ornament) = band else continue
     if not points.has(ornament.name) { continue }
     if ornament.is_centered { fail AimError.centered(ornament.name) }

@@ -164,9 +164,7 @@ pub fn Frame.fit(self, target: Rect) -> Layout fails FitError {
 fn Frame.lay_out(self, target: Rect, points: Map<Text, Point>) -> Layout fails FitError {
   proved require @lets_slide(points)
   claim never panics
-  claim if succeeds { result.bounds == target and @lists_ornaments(result) } by {
-    shown_or_dropped(self, target.width, target.height)
-  }
+  claim if succeeds { result.bounds == target and @lists_ornaments(result) }
 
   claim if succeeds {
     every name: Text {
@@ -400,7 +398,6 @@ pub fn Layout.pieces(self) -> List<Piece> {
   rows = strips_of(@rows)
   var pieces = List<Piece>()
   for at, row in rows {
-    invariant pieces == grid(columns, rows[..at])
     invariant every x: Int, y: Int {
       pieces_over(pieces, x, y)
         == if strips_over(columns, x) == 1 { strips_over(rows[..at], y) } else { 0 }

@@ -47,7 +47,7 @@ fn pieces_for(frame: Frame, target: Rect, aims: [Aim]) -> List<Piece> {
   } by {
     // Each source is within its band.
     bands_are_in_the_artwork(across)
-    bands_are_in_the_artwork(down)
+    bands_are_in_the_artwork(down)  // So is each row.
   }
 
   // In a frame that hasn't shrunk, a `:repeat` is never distorted, even where it's cut.
@@ -58,7 +58,7 @@ fn pieces_for(frame: Frame, target: Rect, aims: [Aim]) -> List<Piece> {
   } by {
     // At full size, the pitch is the motif's own length.
     full_size_is_unscaled(across, scale)
-    full_size_is_unscaled(down, scale)
+    full_size_is_unscaled(down, scale)  // The rows too.
   }
 
   frame.fit_aimed(target, aims).pieces()

@@ -66,6 +66,8 @@ pub fn place_side(
   proof last_run_grows(slices, first, scale, goals)
   last_run = place_run(slices[first..], next, rest, rest, scale)
   proof flexible_within_slack(last_run, slices[first..], next, rest, scale)
+
+  // If an ornament fell short of its goal, it left no slack for this run.
   proof run_keeps_nearest(spans, last_run, goals)
   spans.append(last_run)
   spans

@@ -27,8 +27,6 @@ fn default_tips(bands: [Band]) -> Map<Text, Tip> {
       tips.has(name) == any earlier in 0..at { bands[earlier].is_named(name) }
     }
 
-    invariant are_on_ornaments(tips, bands[..at])
-
     :ornament(ornament) = band else continue
     if tips.has(ornament.name) { fail FrameError.duplicate_name(ornament.name) }
     tips[ornament.name] = Tip { distance: ornament.length / 2, ornament_length: ornament.length }

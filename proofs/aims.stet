@@ -183,12 +183,6 @@ proof fn strip_could_not_help(
         tips[aim.ornament] - coordinate(aim.point, direction),
       )
     }
-  } by {
-    span = span_for(spans, at)
-    giver = spans.first_where(each => strip.is_from(each)) else never
-    prove can_give_way(giver) and giver.slice.band == strip.band
-    prove frame.miss(band, span.start, direction, points, scale)
-      == tips[aim.ornament] - coordinate(aim.point, direction)
   }
 
   prove every band in axis.bands { has_point(band, points) == is_aimed(band, aims) }

@@ -86,7 +86,6 @@ proof fn fewer_need_less(bands: [Band], low: Int?, high: Int) {
   require every band in bands { band.length() >= 0 }
   claim 0 <= room_needed(bands, low) <= room_needed(bands, high)
 
-  fewer_total_less(bands, low, high)
   if bands.find_where(band => band.is_centered() and band.survives(high)) is some(center) {
     // Neither side grows. If the center goes too, the sides add up to at most twice the longer one.
     fewer_total_less(bands[..center], low, high)
@@ -251,7 +250,7 @@ proof fn padding_never_falls(axis: Axis, content: Int, length: Int) {
   } by {
     first = axis.bands.find_where(band => not band.is_fixed()) else never
     last = axis.bands.find_last_where(band => not band.is_fixed()) else never
-    longer_draws_more(axis, axis.bands[..first], length, longer)
+    longer_draws_more(axis, axis.bands[..first], length, longer)     // One end.
     longer_draws_more(axis, axis.bands[last + 1..], length, longer)  // The other end.
   }
 }
@@ -294,15 +293,12 @@ proof fn one_can_slide(axis: Axis, shown: [Slice], aimed: [Bool], goals: Goals, 
   require can_slide(axis.bands, aimed, shown[at].band)
   claim has_room_at(shown, goals, at)
 
-  still_grows_between(axis, shown, -1, at)
-  still_grows_between(axis, shown, at, shown.size)
   prove every other, stop in shown {
     if other != at and divides(stop, goals) {
       grows_within(shown, min(at, other) + 1, max(at, other))
     }
   } by {
     still_grows_between(axis, shown, min(at, other), max(at, other))
-    cases other < at
   }
 }
 

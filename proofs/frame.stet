@@ -198,11 +198,6 @@ proof fn tips_are_within_spans(frame: Frame, axis: Axis, spans: [Span], scale: S
     if axis.bands[span.slice.band] is :ornament(ornament) {
       frame.tips.get(ornament.name) is some(tip) and scale.apply(tip.distance) <= span.length
     }
-  } by {
-    if axis.bands[span.slice.band] is :ornament(marked)
-        and frame.tips.get(marked.name) is some(tip) {
-      shorter_shrinks_shorter(tip.distance, tip.ornament_length, scale)
-    }
   }
 }
 
@@ -224,15 +219,6 @@ spec fn Frame.lists_tips(
 spec fn keeps_center(spans: [Span], start: Int, length: Int) -> Bool {
   every span in spans {
     if span.slice.kind is :centered { is_centered(span.start, span.length, start, length) }
-  }
-}
-
-proof fn shown_or_dropped(frame: Frame, width: Int, height: Int) {
-  claim every name: Text {
-    (frame.columns.drops_ornament(name, width) or frame.rows.drops_ornament(name, height))
-      == (frame.tips.has(name)
-        and not (frame.columns.shows_ornament(name, width)
-          or frame.rows.shows_ornament(name, height)))
   }
 }
 

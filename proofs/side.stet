@@ -20,10 +20,6 @@ proof fn split_at_aimed(slices: [Slice], first: Int, at: Int, scale: Scale, goal
       + scale.apply(slices[at].length)
       + shrunk_sum(slices[at + 1..], scale)
   claim shrunk_sum(slices[at + 1..], scale) >= 0
-
-  prove grows_within(slices, first, at)
-
-  shrunk_sum_is_scaled(slices[at + 1..], scale)
 }
 
 proof fn last_run_grows(slices: [Slice], first: Int, scale: Scale, goals: Goals) {
@@ -32,10 +28,6 @@ proof fn last_run_grows(slices: [Slice], first: Int, scale: Scale, goals: Goals)
   claim any slice in slices[first..] { slice.kind.is_flexible }
   claim total_length(slices[first..]) <= total_length(slices)
   claim shrunk_sum(slices[first..], scale) >= 0
-
-  prove grows_within(slices, first, slices.size)
-
-  shrunk_sum_is_scaled(slices[first..], scale)
 }
 
 proof fn flexible_within_slack(
