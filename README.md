@@ -133,8 +133,8 @@ slide. To slide, it needs a flexible band on each side, before the nearest end o
 ornament or other aimed ornament, even an optional one.
 
 ## What's proved
-These hold for every frame and size, whether the layout comes from `fit` or from `surround`. The
-claims are in framefit.stet and proved.stet.
+These hold for every frame and size, whether the layout comes from `fit` or from `surround`, and with
+any aims. The claims are in framefit.stet, tips.stet, aims.stet and proved.stet.
 
 **The pieces**
 - Every point of the target is in exactly one piece, and no piece reaches outside it.
@@ -158,6 +158,17 @@ claims are in framefit.stet and proved.stet.
 - A centered ornament's pieces have the same room on both sides, to within one unit.
 - `ornaments` has just those that weren't dropped, and each area is where that ornament's pieces are.
 
+**Tips and aims**
+- A tip's distance is half its ornament's length, until `with_tip` sets it. That changes nothing else.
+- `tips` has just the ornaments that weren't dropped. Each tip is its distance, shrunk with the corners,
+  from the start of its ornament's area, and is never beyond the end.
+- If a tip is past its aim, no flexible band is drawn between it and the edge, or the nearest centered
+  or aimed ornament before it. If it falls short, none is drawn between it and the edge, or a centered
+  ornament after it. So a tip is on its aim whenever it can reach it, and otherwise as near as it can get.
+- Aiming doesn't change `bounds`, `content`, which ornaments are dropped, or the size of a corner or of
+  an ornament's area. With no aims, `fit_aimed` is `fit`. `surround_aimed` is `fit_aimed` on the bounds
+  that `surround` chooses.
+
 **The content**
 - The content area is inside the frame. It's what your padding leaves, once that has shrunk with the
   corners, and it's empty if the padding doesn't fit. The default padding is the total of the bands
@@ -171,19 +182,24 @@ claims are in framefit.stet and proved.stet.
   flexible band; a second centered ornament on one axis; a name that's used twice; negative padding;
   and measurements that don't fit in an Int.
 - `fit` and `surround` refuse just a negative size, or a frame whose size or edges don't fit in an Int.
-- Those three calls, `pieces()` and `piece_count()` never panic, and nor does collecting the pieces by
+- `with_tip` refuses just an unknown name, or a distance that isn't from 0 to the ornament's length.
+- `fit_aimed` and `surround_aimed` give an `AimError` for just the aims listed above, at any size.
+  Otherwise they refuse just what `fit` and `surround` do.
+- Those six calls, `pieces()` and `piece_count()` never panic, and nor does collecting the pieces by
   `each_piece`. They can still run out of memory.
 
 ## What's only tested
 - How many whole repeats there are and how long each is, how the flexible bands share the slack, and
-  that a `:stretch` is drawn once.
+  that a `:stretch` is drawn once. That includes the runs beside an aimed ornament, where the ornaments
+  that aren't aimed drift to, and that a side with no aimed ornament showing is as it is without aims.
 - Just where an empty area lies, whether it's the content's or that of an ornament that has shrunk to
   nothing.
 - That `pieces()` runs from left to right and then from top to bottom, and the order of `dropped`.
-- Which error a refusal gives, and that `each_piece` stops at the first call that fails.
+- Which error a refusal gives and which ornament it names, and that `each_piece` stops at the first call that fails.
 - That the default content area begins and ends just where the pieces beside it do, and that
   `Insets.all` sets all four sides.
-- That a great many bands don't make `Frame.new`, `fit` or reading the pieces slow.
+- That a great many bands, tips or aims don't make building a frame, fitting it or reading the pieces slow.
 
-tests/model.tests covers the first three. It's a plain version of `fit` that shares only `Band.length`
-with the package, and the two have to agree exactly on generated frames, up to the limits of an Int.
+tests/model.tests covers the first three. It's a plain version of `fit` and `fit_aimed` that shares only
+`Band.length` with the package, and the two have to agree exactly on generated frames, up to the limits
+of an Int.
