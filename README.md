@@ -159,7 +159,8 @@ any aims. The claims are in framefit.stet, tips.stet, aims.stet and proved.stet.
 - `ornaments` has just those that weren't dropped, and each area is where that ornament's pieces are.
 
 **Tips and aims**
-- A tip's distance is half its ornament's length, until `with_tip` sets it. That changes nothing else.
+- A tip's distance is half its ornament's length, until `with_tip` sets it. That changes no band, and no
+  other tip.
 - `tips` has just the ornaments that weren't dropped. Each tip is its distance, shrunk with the corners,
   from the start of its ornament's area, and is never beyond the end.
 - If a tip is past its aim, no flexible band is drawn between it and the edge, or the nearest centered
