@@ -112,6 +112,7 @@ fn Frame.goals(
   claim every at, band in bands { @is_goal_for(result.get(at), band, direction, points, scale) }
 
   var goals = Goals()
+  if points.is_empty() { return goals }
   for at, band in bands {
     invariant every done in 0..at {
       @is_goal_for(goals.get(done), bands[done], direction, points, scale)

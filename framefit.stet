@@ -335,6 +335,7 @@ fn Frame.ornament_areas(self, target: Rect, columns: [Span], rows: [Span]) -> Ma
   }
 
   var areas = Map<Text, Rect>()
+  if @tips.is_empty() { return areas }
   for span in columns {
     name = @columns.ornament_name(span) else continue
     areas[name] = Rect { ..target, x: span.start, width: span.length }

@@ -31,7 +31,7 @@ pub fn place_side(
   claim every at, span in result { span.slice == slices[at] and span.keeps_scale(scale) }
   claim are_nearest(result, goals)
 
-  if not slices.any(slice => goals.has(slice.band)) {
+  if goals.is_empty() or not slices.any(slice => goals.has(slice.band)) {
     return place_run(slices, start, room, counted_room, scale)
   }
 

@@ -94,6 +94,7 @@ fn Frame.tip_positions(self, columns: [Span], rows: [Span], scale: Scale) -> Map
   proof tips_are_within_spans(self, @columns, columns, scale)
   proof tips_are_within_spans(self, @rows, rows, scale)
   var positions = Map<Text, Int>()
+  if @tips.is_empty() { return positions }
   for span in columns {
     name = @columns.ornament_name(span) else continue
     positions[name] = span.start + @tip_offset(name, scale)
