@@ -1,7 +1,10 @@
 # Notes
 
 ## Open questions
-None.
+- What should happen if the frame is wider or taller than the page? The ticket doesn't say, and no move
+  brings it in. For now it's refused, with the size that the frame needs. Letting it hang over would
+  break rule 9, and squeezing it onto the page would take my content's room (rule 6) or shrink the
+  corners, which surrounding never does.
 
 ## Rules that must always hold
 1. The pieces cover my target exactly, with no seam, no overlap and nothing outside it.
@@ -15,6 +18,9 @@ None.
    for aiming allow. The tip that I'm told of is where it's drawn.
 8. Aiming never changes the frame's bounds, its content area, the size of a corner or an ornament, or
    what's dropped. Rules 1 to 6 hold of an aimed layout too.
+9. A frame that I'm given for a page is inside that page, and has moved no further than that takes.
+   My content moves just as far, and my aims don't move.
+10. Its layout is the one that I'd get by fitting the frame to those bounds, with the same aims.
 
 ## Other rules
 - Centering wins over the corners' size. Around a centered ornament, the fixed parts "fit" only when
@@ -58,3 +64,6 @@ None.
 - The aim of a dropped ornament is ignored, and divides nothing.
 - An aim is refused if its name is unknown or aimed twice, or its ornament is centered or can't slide.
   That's judged with every ornament present, and before the size is looked at.
+- With a page, the aims are judged first, then the content, then the page itself, and last whether the
+  frame fits on it. So aims and content give the same error as without a page, even if that's bad too.
+- Content whose frame would have an edge out of range is refused, even if the move would bring it in.
