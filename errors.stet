@@ -72,3 +72,12 @@ AimError is Shown {
     }
   }
 }
+
+// The frame around some content is wider or taller than the page, so no move could bring it in.
+pub data PageTooSmall { needed_width: Int, needed_height: Int }
+
+PageTooSmall is Shown {
+  fn text(self) -> Text {
+    "the frame needs a page of at least {@needed_width} by {@needed_height}"
+  }
+}

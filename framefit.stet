@@ -5,7 +5,7 @@
 
 pub module
 
-part tips, aims, proved, proofs/frame, proofs/aims
+part tips, aims, page, proved, proofs/frame, proofs/aims
 
 import ./axis { Axis }
 import ./band {
@@ -28,6 +28,7 @@ pub type FitError = errors.FitError
 pub type FrameError = errors.FrameError
 pub type Insets = geometry.Insets
 pub type Ornament = band.Ornament
+pub type PageTooSmall = errors.PageTooSmall
 pub type Point = geometry.Point
 pub type Presence = band.Presence
 pub type Rect = geometry.Rect
@@ -196,8 +197,7 @@ fn Frame.lay_out(self, target: Rect, points: Map<Text, Point>) -> Layout fails F
       and @rows.is_placed(result.rows, @scale_for(target))
   }
 
-  if target.width < 0 or target.height < 0 { fail FitError.negative_size }
-  if not target.is_in_range() { fail FitError.out_of_range }
+  check_area(target)
 
   scale = @scale_for(target)
   across = @goals(@columns.bands, :columns, points, scale)
@@ -221,6 +221,12 @@ fn Frame.lay_out(self, target: Rect, points: Map<Text, Point>) -> Layout fails F
   )
 
   Layout { bounds: target, content, ornaments, tips, dropped, columns, rows }
+}
+
+// Refuses a target or a page that isn't a rectangle.
+fn check_area(area: Rect) fails FitError {
+  if area.width < 0 or area.height < 0 { fail FitError.negative_size }
+  if not area.is_in_range() { fail FitError.out_of_range }
 }
 
 // Whether the layout lists just the ornaments that a frame of its size shows, and those it drops.

@@ -1,0 +1,124 @@
+// Examples of keeping a frame on a page, as a user sees them.
+
+import framefit {
+  Aim, AimError, Band, FitError, Frame, Insets, Ornament, PageTooSmall, Point, Rect,
+}
+
+const lowest = Int.min_value()
+const highest = Int.max_value()
+const page = Rect { width: 320, height: 240 }
+const text = Rect { x: 200, y: 50, width: 100, height: 20 }
+
+fn bubble() -> Frame {
+  tail = Ornament { name: "tail", length: 20, is_centered: false }
+  Frame.new(
+    [:fixed(12), :stretch(10), :ornament(tail), :stretch(50), :fixed(12)],
+    [:fixed(12), :stretch(10), :fixed(30)],
+  ).with_tip("tail", 4)
+}
+
+fn aim(ornament: Str, x: Int, y: Int) -> Aim { Aim { ornament, point: Point { x, y } } }
+
+test "a frame that's inside the page stays where it is, even if it touches every edge" {
+  bounds = Rect { x: 188, y: 38, width: 124, height: 62 }
+  aims = [aim("tail", 250, 200)]
+  placed = bubble().surround_within(text, each(page, bounds), aims)
+  expect placed.layout.bounds == bounds and placed.layout.tips["tail"] == 250
+  expect placed.content == text
+  expect placed.layout.pieces() == bubble().surround_aimed(text, aims).pieces()
+}
+
+test "a frame that hangs over moves in with its content, and its tail slides back to the aim" {
+  placed = bubble().surround_within(Rect { ..text, x: 250 }, page, [aim("tail", 280, 200)])
+  expect placed.layout.bounds == Rect { x: 196, y: 38, width: 124, height: 62 }
+  expect placed.content == Rect { x: 208, y: 50, width: 100, height: 20 }
+
+  top = placed.layout.pieces().filter(piece => piece.row == 0)
+  expect top.map(piece => piece.destination.width) == [12, 68, 20, 12, 12]
+  expect placed.layout.tips["tail"] == 280
+}
+
+test "an aim may be off the page" {
+  placed = bubble().surround_within(Rect { ..text, x: 250 }, page, [aim("tail", 400, 200)])
+  expect placed.layout.bounds == Rect { x: 196, y: 38, width: 124, height: 62 }
+  expect placed.layout.tips["tail"] == 292
+}
+
+test "a frame moves across and down, and a tail that isn't aimed goes with it" {
+  placed = bubble().surround_within(Rect { ..text, x: 2, y: 5 }, page)
+  expect placed.layout.bounds == Rect { width: 124, height: 62 }
+  expect placed.content == Rect { x: 12, y: 12, width: 100, height: 20 }
+  expect placed.layout.tips["tail"] == 29
+}
+
+test "small content keeps its size, and its place in the content area" {
+  placed = bubble().surround_within(Rect { x: 315, y: 230, width: 4, height: 6 }, page)
+  expect placed.layout.bounds == Rect { x: 276, y: 192, width: 44, height: 48 }
+  expect placed.layout.content == Rect { x: 288, y: 204, width: 20, height: 6 }
+  expect placed.content == Rect { x: 296, y: 204, width: 4, height: 6 }
+}
+
+test "content that's far off the page comes in, and the frame drops what it would have" {
+  crest: Band = :ornament(Ornament { name: "crest", length: 40, presence: :optional })
+  frame = Frame.new(
+    [:fixed(24), :whole_repeats(16), crest, :whole_repeats(16), :fixed(24)],
+    [:fixed(24), :stretch(16), :fixed(24)],
+    Insets.all(30),
+  )
+
+  label = Rect { x: 1000, y: -1000, width: 20, height: 12 }
+  placed = frame.surround_within(label, Rect { x: -100, y: -100, width: 200, height: 200 })
+  expect placed.layout.bounds == Rect { x: 20, y: -100, width: 80, height: 72 }
+  expect placed.content == Rect { x: 50, y: -70, width: 20, height: 12 }
+  expect placed.layout.dropped == ["crest"] and frame.surround(label).dropped == ["crest"]
+}
+
+test "a frame can move further than an Int can count" {
+  far_text = Rect { ..text, x: lowest + 12, y: highest - 50 }
+  far_page = Rect { ..page, x: highest - 320, y: lowest }
+  placed = bubble().surround_within(far_text, far_page, [aim("tail", lowest, 0)])
+  expect placed.layout.bounds == Rect { x: highest - 320, y: lowest + 178, width: 124, height: 62 }
+  expect placed.content == Rect { ..text, x: highest - 308, y: lowest + 190 }
+  expect placed.layout.tips["tail"] == highest - 304
+}
+
+test "a page is refused as a target is" {
+  negative = each(Rect { ..page, width: -1 }, Rect { ..page, height: -1 })
+  expect bubble().surround_within(text, negative) fails FitError.negative_size
+
+  too_far = each(Rect { ..page, x: highest }, Rect { ..page, y: highest - 239 })
+  expect bubble().surround_within(text, too_far) fails FitError.out_of_range
+}
+
+test "aims and content are refused as they are with no page, whatever the page is" {
+  any_page =
+    each(page, Rect { ..page, width: -1 }, Rect { ..page, x: highest }, Rect { ..page, width: 0 })
+
+  negative = Rect { ..text, height: -1 }
+  too_far = Rect { ..text, x: lowest }
+  expect bubble().surround_within(negative, any_page) fails FitError.negative_size
+  expect bubble().surround_within(too_far, any_page) fails FitError.out_of_range
+
+  content = each(text, negative, too_far)
+  aims = [aim("tale", 250, 200)]
+  expect bubble().surround_within(content, any_page, aims) fails AimError.unknown_ornament("tale")
+}
+
+test "a frame that's wider or taller than the page is refused" {
+  small =
+    each(Rect { ..page, width: 123 }, Rect { ..page, height: 61 }, Rect { width: 0, height: 0 })
+  expect bubble().surround_within(text, small) fails PageTooSmall {
+    needed_width: 124,
+    needed_height: 62,
+  }
+}
+
+expect "{PageTooSmall { needed_width: 124, needed_height: 62 }}"
+  == "the frame needs a page of at least 124 by 62"
+
+test "an empty frame fits on an empty page" {
+  spot = Rect { x: 7, y: -7, width: 0, height: 0 }
+  frame = Frame.new([:stretch(1)], [:stretch(1)])
+  placed = frame.surround_within(Rect { width: 0, height: 0 }, spot)
+  expect placed.layout.bounds == spot and placed.content == spot
+}
