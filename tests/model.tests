@@ -1,8 +1,8 @@
 // A slow, plain version of `fit` and `fit_aimed`, written from README.md and NOTES.md. It shares
 // only `Band.length` with the package, which has to give exactly the same pieces, content area,
-// ornaments and tips.
+// ornaments and tips. It also has a plain version of moving a frame onto a page.
 
-import framefit { Aim, Band, Frame, Insets, Ornament, Piece, Point, Rect }
+import framefit { Aim, Band, Frame, Insets, Ornament, PageTooSmall, Piece, Point, Rect }
 import ./markup {
   Markup, Roomy, Short, Side, Wish, is_centered, is_fixed, is_optional, ornaments_in, room_needed,
   threshold, valid_aims,
@@ -446,4 +446,60 @@ test "an aimed layout is the model's at the far ends of an Int" (
 
   aims = valid_aims(columns, rows, wishes, Int.max_value() / 128)
   compare(columns, rows, none, Point {}, target, tips_for(columns + rows, twelfths), aims)
+}
+
+// The shortest move that brings a stretch inside another, found by trying each in turn.
+fn least_move(inner: Stretch, outer: Stretch) -> Int? {
+  for distance in 0..=(inner.start - outer.start).abs() + outer.length {
+    for move in [-distance, distance] {
+      start = inner.start + move
+      if outer.start <= start and start + inner.length <= outer.start + outer.length { return move }
+    }
+  }
+
+  none
+}
+
+fn horizontal(rect: Rect) -> Stretch { Stretch { start: rect.x, length: rect.width } }
+
+fn vertical(rect: Rect) -> Stretch { Stretch { start: rect.y, length: rect.height } }
+
+fn moved(rect: Rect, x: Int, y: Int) -> Rect { Rect { ..rect, x: rect.x + x, y: rect.y + y } }
+
+test "a frame on a page makes the model's move, and is fitted there with the same aims" (
+  across: Roomy,
+  down: Roomy,
+  wishes: List<Wish>,
+  sides: [Inset; 4]?,
+  size: (Side, Side),
+  corner: (i8, i8),
+  spare: (Side, Side),
+) {
+  (columns, rows) = (across.bands("column"), down.bands("row"))
+  frame = Frame.new(columns, rows, insets_of(sides))
+  aims = valid_aims(columns, rows, wishes)
+  content = Rect { x: corner.0, y: corner.1, width: size.0, height: size.1 }
+  unmoved = frame.surround(content).bounds
+  page = Rect {
+    x: -60,
+    y: -40,
+    width: each(max(unmoved.width - 1, 0), unmoved.width + spare.0),
+    height: each(max(unmoved.height - 1, 0), unmoved.height + spare.1),
+  }
+
+  (some(x), some(y)) = (
+    least_move(horizontal(unmoved), horizontal(page)),
+    least_move(vertical(unmoved), vertical(page)),
+  ) else {
+    expect frame.surround_within(content, page, aims) fails PageTooSmall { .. }
+    return
+  }
+
+  placed = frame.surround_within(content, page, aims)
+  expect placed.content == moved(content, x, y)
+
+  (layout, fitted) = (placed.layout, frame.fit_aimed(moved(unmoved, x, y), aims))
+  expect layout.bounds == fitted.bounds and layout.content == fitted.content
+  expect layout.pieces() == fitted.pieces() and layout.tips == fitted.tips
+  expect layout.ornaments == fitted.ornaments and layout.dropped == fitted.dropped
 }

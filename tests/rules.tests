@@ -1,7 +1,9 @@
 // Tries the rules in NOTES.md on generated frames. It sees only what a user would, and works out
 // what to expect from the markup alone.
 
-import framefit { Aim, AimError, Band, Frame, Insets, Layout, Ornament, Piece, Point, Rect }
+import framefit {
+  Aim, AimError, Band, FitError, Frame, Insets, Layout, Ornament, Piece, Point, Rect,
+}
 import ./markup {
   Half, Markup, Roomy, Short, Side, Wish, can_aim, is_centered, is_fixed, is_optional, ornaments_in,
   room_needed, threshold, valid_aims,
@@ -389,4 +391,36 @@ test "a great many tips and aims are cheap" {
   aims = List.filled_by(count, at => Aim { ornament: "{at}", point: Point { x: 5 * at } })
   layout = frame.fit_aimed(Rect { width: 9 * count, height: 1 }, aims)
   expect aims.all(aim => layout.tips[aim.ornament] == aim.point.x)
+}
+
+// A panic fails this test too.
+test "any content is either refused as it is with no page, or brought onto a page anywhere" (
+  across: Markup,
+  down: Markup,
+  content: Rect,
+  corner: Point,
+  spare: (Side, Side),
+) {
+  frame = Frame.new(across.bands("column"), down.bands("row"))
+  unmoved = frame.surround(content) catch error {
+    _ = frame.surround_within(content, frame.artwork()) catch FitError(with_page) {
+      expect with_page == error
+      return
+    }
+
+    panic("the content was only refused with no page")
+  }
+
+  width = unmoved.bounds.width.saturating_add(spare.0)
+  height = unmoved.bounds.height.saturating_add(spare.1)
+  page = Rect {
+    x: min(corner.x, Int.max_value() - width),
+    y: min(corner.y, Int.max_value() - height),
+    width,
+    height,
+  }
+
+  placed = frame.surround_within(content, page)
+  expect contains(page, placed.layout.bounds) and contains(placed.layout.content, placed.content)
+  expect placed.content.width == content.width and placed.content.height == content.height
 }
