@@ -132,6 +132,49 @@ on the size. They refuse a name that's unknown or aimed twice, a centered orname
 slide. To slide, it needs a flexible band on each side, before the nearest end of the artwork, centered
 ornament or other aimed ornament, even an optional one.
 
+## Keeping a frame on the page
+`surround_within(content, page)` surrounds content, and then moves the frame the least distance that
+brings it inside the page, across and down separately. It may touch the page's edges. The page is a
+rectangle in the content's coordinates, such as a panel or the screen. Any aims go last.
+
+```stet
+import you/framefit { Aim, Frame, Ornament, Point, Rect }
+
+fn main() {
+  tail = Ornament { name: "tail", length: 20, is_centered: false }
+  bubble = Frame.new(
+    columns: [:fixed(12), :stretch(10), :ornament(tail), :stretch(50), :fixed(12)],
+    rows: [:fixed(12), :stretch(10), :fixed(30)],
+  ).with_tip("tail", 4)
+
+  // Around this text, the bubble would hang 42 over the page's right edge.
+  page = Rect { width: 320, height: 240 }
+  text = Rect { x: 250, y: 50, width: 100, height: 20 }
+  speaker = Point { x: 280, y: 200 }
+  placed = bubble.surround_within(text, page, [Aim { ornament: "tail", point: speaker }])
+  Console.print("the frame begins at x {placed.layout.bounds.x}")  // 196
+  Console.print("the text now begins at x {placed.content.x}")  // 208
+  Console.print("the tip is at x {placed.layout.tips["tail"]}")  // 280
+}
+```
+
+    With no page, it's cut off.        With one, it moves in.
+    ┊          ╭─────────────────┊     ┊    ╭──────────────────────╮┊
+    ┊          │ Keep me on the p┊     ┊    │ Keep me on the page. │┊
+    ┊          ╰────────╮ ╭──────┊     ┊    ╰──────────────╮ ╭─────╯┊
+    ┊                   │/       ┊     ┊                   │/       ┊
+    ┊                   @        ┊     ┊                   @        ┊
+
+It returns a `Placement`. Draw the frame from its `layout`, and your content in its `content`, which is
+the rectangle that you gave, moved just as far as the frame was. `layout.content` is still the whole
+content area, which may be larger. Aims don't move, and may be off the page, so a tail slides back toward
+its speaker.
+
+Aims and content are refused as they are with no page. After that, a page fails with a `FitError` if its
+size is negative or an edge wouldn't fit in an Int. **A frame that's wider or taller than the page is
+refused,** and never squeezed. That's a `PageTooSmall`, with the frame's size as `needed_width` and
+`needed_height`, so you can wrap or shorten the content and try again.
+
 ## What's proved
 These hold for every frame and size, whether the layout comes from `fit` or from `surround`, and with
 any aims. The claims are in framefit.stet, tips.stet, aims.stet and proved.stet.
