@@ -15,6 +15,37 @@ pub data Placement {
 // is refused.
 pub fn Frame.surround_within(self, content: Rect, page: Rect, aims: [Aim] = []) -> Placement
     fails AimError | FitError | PageTooSmall {
+  spec is_surroundable = @columns.can_surround(content.x, content.width)
+    and @rows.can_surround(content.y, content.height)
+
+  claim never panics
+  claim if not @accepts(aims) {
+    fails AimError
+  } else if not is_surroundable or page.width < 0 or page.height < 0 or not page.is_in_range() {
+    fails FitError
+  } else if @surround(content).bounds.width > page.width
+      or @surround(content).bounds.height > page.height {
+    fails PageTooSmall
+  } else {
+    succeeds
+  }
+
+  claim if succeeds { page.encloses(result.layout.bounds) }
+  claim if succeeds {
+    identical(result.layout, @fit_aimed(result.layout.bounds, aims))
+  }
+
+  claim if succeeds {
+    is_least_move(@surround(content).bounds, result.layout.bounds, page)
+  }
+
+  claim if succeeds {
+    moves_along(content, result.content, @surround(content).bounds, result.layout.bounds)
+  }
+
+  // Coming onto the page never costs the content any of its room.
+  claim if succeeds { result.layout.content.encloses(result.content) }
+
   points = @checked_points(aims)
   unmoved = @bounds_around(content)
   bounds = moved_within(unmoved, page)
@@ -36,4 +67,21 @@ fn moved_within(bounds: Rect, page: Rect) -> Rect fails FitError | PageTooSmall 
     x: bounds.x.clamp(page.x, page.x + page.width - bounds.width),
     y: bounds.y.clamp(page.y, page.y + page.height - bounds.height),
   }
+}
+
+// Whether `to` is `from` moved, and no place on the page is nearer, either across or down.
+spec fn is_least_move(from: Rect, to: Rect, page: Rect) -> Bool {
+  to.width == from.width and to.height == from.height and every x: Int, y: Int {
+    if page.encloses(Rect { ..from, x, y }) {
+      (to.x - from.x).abs() <= (x - from.x).abs() and (to.y - from.y).abs() <= (y - from.y).abs()
+    }
+  }
+}
+
+// Whether content keeps its size, and moves just as far as its frame does.
+spec fn moves_along(from: Rect, to: Rect, frame_from: Rect, frame_to: Rect) -> Bool {
+  to.width == from.width
+    and to.height == from.height
+    and to.x - from.x == frame_to.x - frame_from.x
+    and to.y - from.y == frame_to.y - frame_from.y
 }

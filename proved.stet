@@ -384,3 +384,15 @@ spec fn could_not_help(
     }
   }
 }
+
+// A page changes nothing about a frame that's inside it already.
+pub proof fn frames_inside_stay(frame: Frame, content: Rect, page: Rect, aims: [Aim]) {
+  spec unmoved = frame.surround_aimed(content, aims)
+
+  require frame.surround_aimed(content, aims) returns _
+  require page.is_in_range(), page.encloses(unmoved.bounds)
+
+  claim if frame.surround_within(content, page, aims) returns placed {
+    identical(placed.layout, unmoved) and placed.content == content
+  }
+}
