@@ -177,7 +177,7 @@ refused,** and never squeezed. That's a `PageTooSmall`, with the frame's size as
 
 ## What's proved
 These hold for every frame and size, whether the layout comes from `fit` or from `surround`, and with
-any aims. The claims are in framefit.stet, tips.stet, aims.stet and proved.stet.
+any aims or page. The claims are in framefit.stet, tips.stet, aims.stet, page.stet and proved.stet.
 
 **The pieces**
 - Every point of the target is in exactly one piece, and no piece reaches outside it.
@@ -221,6 +221,13 @@ any aims. The claims are in framefit.stet, tips.stet, aims.stet and proved.stet.
   or else the minimum size, with the spare room split evenly. No smaller frame with full-size corners
   has room for the content and its padding.
 
+**Pages**
+- A frame from `surround_within` is inside the page, and is the size that `surround` makes it. No place
+  on the page is nearer to where `surround` puts it, either across or down.
+- Its layout is what `fit_aimed` gives for those bounds and the same aims. If the frame from
+  `surround_aimed` is inside the page already, you get that very layout.
+- Your content keeps its size, moves just as far as the frame, and is inside the content area.
+
 **Refusals and panics**
 - `Frame.new` refuses just these: a band whose length is negative, or 0 unless it's `:fixed`; a missing
   flexible band; a second centered ornament on one axis; a name that's used twice; negative padding;
@@ -229,7 +236,10 @@ any aims. The claims are in framefit.stet, tips.stet, aims.stet and proved.stet.
 - `with_tip` refuses just an unknown name, or a distance that isn't from 0 to the ornament's length.
 - `fit_aimed` and `surround_aimed` give an `AimError` for just the aims listed above, at any size.
   Otherwise they refuse just what `fit` and `surround` do.
-- Those six calls, `pieces()` and `piece_count()` never panic, and nor does collecting the pieces by
+- `surround_within` gives an `AimError` or a `FitError` wherever `surround_aimed` does. Otherwise it
+  refuses just a page that `fit` would refuse as a target, with a `FitError`, and then one that's narrower
+  or shorter than the frame, with a `PageTooSmall`.
+- Those seven calls, `pieces()` and `piece_count()` never panic, and nor does collecting the pieces by
   `each_piece`. They can still run out of memory.
 
 ## What's only tested
@@ -239,7 +249,8 @@ any aims. The claims are in framefit.stet, tips.stet, aims.stet and proved.stet.
 - Just where an empty area lies, whether it's the content's or that of an ornament that has shrunk to
   nothing.
 - That `pieces()` runs from left to right and then from top to bottom, and the order of `dropped`.
-- Which error a refusal gives and which ornament it names, and that `each_piece` stops at the first call that fails.
+- Which case of its error a refusal gives, which ornament it names, and the size in a `PageTooSmall`.
+- That `each_piece` stops at the first call that fails.
 - That the default content area begins and ends just where the pieces beside it do, and that
   `Insets.all` sets all four sides.
 - That a great many bands, tips or aims don't make building a frame, fitting it or reading the pieces slow.
