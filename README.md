@@ -177,7 +177,7 @@ refused,** and never squeezed. That's a `PageTooSmall`, with the frame's size as
 
 ## What's proved
 These hold for every frame and size, whether the layout comes from `fit` or from `surround`, and with
-any aims or page. The claims are in framefit.stet, tips.stet, aims.stet, page.stet and proved.stet.
+any aims. The claims are in framefit.stet, tips.stet, aims.stet, page.stet and proved.stet.
 
 **The pieces**
 - Every point of the target is in exactly one piece, and no piece reaches outside it.
@@ -224,8 +224,8 @@ any aims or page. The claims are in framefit.stet, tips.stet, aims.stet, page.st
 **Pages**
 - A frame from `surround_within` is inside the page, and is the size that `surround` makes it. No place
   on the page is nearer to where `surround` puts it, either across or down.
-- Its layout is what `fit_aimed` gives for those bounds and the same aims. If the frame from
-  `surround_aimed` is inside the page already, you get that very layout.
+- Its layout is what `fit_aimed` gives for those bounds and the same aims, so all that's proved of
+  that holds on a page. If the frame from `surround_aimed` is inside already, you get that very layout.
 - Your content keeps its size, moves just as far as the frame, and is inside the content area.
 
 **Refusals and panics**
