@@ -185,8 +185,8 @@ any aims. The claims are in framefit.stet, tips.stet, aims.stet, page.stet and p
   source is inside `frame.artwork()`.
 - A piece shows all of the band that it comes from, unless that's a `:repeat`. So whole repeats never
   end in part of a motif.
-- Only the last copy of a `:repeat` is cut, and it shows the same fraction of the motif as it's drawn
-  with, rounded up. Unless the frame has shrunk, a copy is exactly as long as its source.
+- Only the last copy of a `:repeat` is cut, and its source is cut in the same proportion, rounded up.
+  Unless the frame has shrunk, each copy of a `:repeat` is exactly as long as its source.
 - `piece_count()` is the size of `pieces()`. Collecting what `each_piece` visits gives that same list,
   so all of this holds for it too.
 
@@ -196,8 +196,10 @@ any aims. The claims are in framefit.stet, tips.stet, aims.stet, page.stet and p
 - In a target that's at least that large, fixed bands and ornaments have their full length. Otherwise
   they're all scaled by one factor, and rounded down. It's the largest at which that minimum fits.
 - Every fixed band, and every ornament that isn't dropped, is drawn from one edge of the frame to the
-  other, and so is every corner where two of them cross, unless it's less than one unit long by then.
-- Ornaments are dropped exactly as described above, and `dropped` names them. A required one never is.
+  other, and so is every corner where two of them cross, unless it has shrunk to nothing.
+- Optional ornaments are dropped as "Marking the artwork" says, and `dropped` names them. That's judged
+  at full size, by the width for a column and by the height for a row. So a frame that has shrunk may
+  drop one that would have fitted at the smaller scale. A required ornament is never dropped.
 - A centered ornament's pieces have the same room on both sides, to within one unit.
 - `ornaments` has just those that weren't dropped, and each area is where that ornament's pieces are.
 
@@ -206,9 +208,9 @@ any aims. The claims are in framefit.stet, tips.stet, aims.stet, page.stet and p
   other tip.
 - `tips` has just the ornaments that weren't dropped. Each tip is its distance, shrunk with the corners,
   from the start of its ornament's area, and is never beyond the end.
-- If a tip is past its aim, no flexible band is drawn between it and the edge, or the nearest centered
-  or aimed ornament before it. If it falls short, none is drawn between it and the edge, or a centered
-  ornament after it. So a tip is on its aim whenever it can reach it, and otherwise as near as it can get.
+- An aimed tip is on its aim whenever it can reach it, and otherwise as near as it can get. It misses only
+  when no flexible band is left between it and what stops it: the frame's edge, a centered ornament, or
+  an aimed ornament that comes earlier in the artwork.
 - Aiming doesn't change `bounds`, `content`, which ornaments are dropped, or the size of a corner or of
   an ornament's area. With no aims, `fit_aimed` is `fit`. `surround_aimed` is `fit_aimed` on the bounds
   that `surround` chooses.
@@ -217,15 +219,15 @@ any aims. The claims are in framefit.stet, tips.stet, aims.stet, page.stet and p
 - The content area is inside the frame. It's what your padding leaves, once that has shrunk with the
   corners, and it's empty if the padding doesn't fit. The default padding is the total of the bands
   outside the first and last flexible ones, each shrunk by itself, without any that were dropped.
-- After `surround`, it includes the content that was given. The frame is the content plus the padding,
-  or else the minimum size, with the spare room split evenly. No smaller frame with full-size corners
-  has room for the content and its padding.
+- After `surround`, the content area includes the content that you gave. The frame is the content plus
+  the padding. If that's below the minimum size, it's the minimum, with the spare room split evenly. No
+  smaller frame with full-size corners has room for the content and its padding.
 
 **Pages**
 - A frame from `surround_within` is inside the page, and is the size that `surround` makes it. No place
   on the page is nearer to where `surround` puts it, either across or down.
-- Its layout is what `fit_aimed` gives for those bounds and the same aims, so all that's proved of
-  that holds on a page. If the frame from `surround_aimed` is inside already, you get that very layout.
+- Its layout is what `fit_aimed` gives for those bounds and the same aims, so the rules for a fitted frame
+  hold on a page too. If the frame from `surround_aimed` is inside already, you get that very layout.
 - Your content keeps its size, moves just as far as the frame, and is inside the content area.
 
 **Refusals and panics**
@@ -234,8 +236,8 @@ any aims. The claims are in framefit.stet, tips.stet, aims.stet, page.stet and p
   and measurements that don't fit in an Int.
 - `fit` and `surround` refuse just a negative size, or a frame whose size or edges don't fit in an Int.
 - `with_tip` refuses just an unknown name, or a distance that isn't from 0 to the ornament's length.
-- `fit_aimed` and `surround_aimed` give an `AimError` for just the aims listed above, at any size.
-  Otherwise they refuse just what `fit` and `surround` do.
+- `fit_aimed` and `surround_aimed` give an `AimError` in just the cases under "Aiming an ornament", at
+  any size. Otherwise they refuse just what `fit` and `surround` do.
 - `surround_within` gives an `AimError` or a `FitError` wherever `surround_aimed` does. Otherwise it
   refuses just a page that `fit` would refuse as a target, with a `FitError`, and then one that's narrower
   or shorter than the frame, with a `PageTooSmall`.
