@@ -1,5 +1,65 @@
 # Reviews
 
+## 2027-01-07, of f44d6ed: one bug
+### The bug: a program that adds the package and lays out a frame can't be released
+**Input.** Beside a fresh clone of this repository, in a folder named pkg:
+
+    stet new app tool && cd app
+    stet add ../pkg you/framefit
+
+Empty src/ and test/, save the README's first program as src/main.stet, and run `stet release`.
+
+**The right answer** is a release. SPEC.md asks for "a package that other programs import", and these are
+the README's own instructions and example. The program has no claim and no `must` line of its own.
+
+**What happened.** `stet prove`, `stet prove --thorough` and `stet release` all fail, inside the package:
+
+    deps/you.framefit/axis.stet:178: not proved: no proof was found. The search reached its limit where the function ends at line 188.
+      It couldn't prove `result == @shown_among(@slices, length)`.
+    ...
+    release: FAILED: the claim at deps/you.framefit/axis.stet:178 isn't proved.
+
+So do the README's other two programs, and one that just fits a plain nine-slice button. It happened in
+every new project that fitted or surrounded anything, and on every retry. A program that only calls
+`Frame.new` and `min_width` is released. `stet build` works, and the answers are right.
+
+Nothing here shows it: `stet release` passes in this repository, and `stet prove deps` passes in the
+caller, whose release then still fails. So the claim is true, and the toolchain may have a part in this.
+
+### What else was tried
+The last review compared answers with a model. This one used none, and installed the package by `stet add`.
+All of these passed.
+- 100,000 generated frames, 39,000 of them aimed, each compared with itself after one change: swapping the
+  axes, moving the target and the origin, adding empty bands, deleting the dropped ornaments from the
+  markup, aiming at the tips that it reported, and widening by a unit. 3,000 were also run as JavaScript.
+- Known answers: surrounding a fitted frame's content gives that frame back, if the same ornaments are
+  dropped (82,000). With nothing centered or dropped, a target with each flexible band k times over has
+  no scaled motif (16,000).
+- Drawing the demo's two pictures at every size up to 80 by 20, and around empty text.
+- `each_piece` on 100 million pieces (0.7 s), inside itself, and stopped twice in the largest target.
+- One frame in 2,000 tasks, a million bubbles on a page (1.7 s), and a million ornaments with different
+  thresholds between flexible bands (1.2 s).
+
+### For the owner to decide
+These are in addition to the last review's five. Frames have no padding, and their rows are fixed 12,
+stretch 10, fixed 12, except for the ticket's bubble.
+1. **A program that says `must not panic` can't call `Frame.new`,** even apart from the bug. Its release is
+   refused for "an unproved guard at deps/you.framefit/axis.stet:69". I saw no panic, and `Frame.new` is
+   proved to have none, but a reader of the README would expect to be able to rely on that.
+2. **A border that's one unit thick vanishes as soon as the frame shrinks at all.** With the columns fixed 1,
+   stretch 10, fixed 1, a target of 200 by 24 has both sides and four corners. At 200 by 23 it has none.
+3. **An ornament can be dropped in favor of one that's dropped too.** Between corners of 10, take a tail of 6
+   that's dropped below 40 and an `:optional` banner of 100, neither centered. From 40 to 119 wide, both
+   are dropped, though the tail has reached its threshold and would fit.
+4. **Aiming can part whole repeats from the `:stretch` that kept them unscaled.** Take the columns fixed 12,
+   whole repeats 16, a tail of 20, whole repeats 16, stretch 1, fixed 12, in a target 200 wide. With no aim,
+   every motif is 16. Aimed at x 45, the one before the tail is 23, and at x 23 it's 1.
+5. **A bubble that moves onto the page can cover its speaker.** Surround 100, -20, 100, 20 with the ticket's
+   bubble and page, aimed at (150, 30), which is just where the tail ends. The content moves to
+   100, 12, 100, 20, on top of the aim.
+6. **A page that's out of range is blamed on the frame.** The ticket's page at the highest x is refused
+   with "the frame's edges wouldn't fit in an Int", though the frame's do.
+
 ## 2027-01-07, of 7984a29: no bug found
 All of this was tried from a separate program that imports the package.
 - 200,000 generated calls of all five ways to lay out a frame, compared with a new model in Python, whose
