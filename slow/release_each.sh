@@ -1,0 +1,15 @@
+#!/bin/sh
+# Releases each of README.md's programs, and each call by itself, in a new project. A release proves
+# only what its program reaches, so one of these could fail while test/release_every_call.sh passes.
+# Run it from the package's folder, after changing a claim or a proof.
+set -eu
+
+for number in $(seq "$(grep -c '^```stet$' README.md)"); do
+  echo "== README.md's program $number"
+  test/support/readme_program.sh "$number" | test/support/release.sh
+done
+
+for call in $(cut -d ' ' -f 1 test/support/calls.txt | uniq); do
+  echo "== $call"
+  test/support/calling_program.sh "$call" | test/support/release.sh
+done
