@@ -182,6 +182,9 @@ fn Axis.shown(self, length: Length) -> List<Slice> {
   passed = @thresholds.partition_point(threshold => @has_room(threshold, length))
   cutoff = @thresholds[..passed].last()
   proof cutoff_decides(self, passed, length)
+
+  // A user's release proves this function without proofs/found, and gives up without this step.
+  proof kept_are_shown(self, @slices, cutoff, length)
   proof kept_in_order(@slices, cutoff)
   proof kept_slices_need(@slices, @bands, @origin, cutoff)
   proof kept_slices_fill(self, cutoff)

@@ -174,6 +174,19 @@ spec fn Axis.shown_among(self, slices: [Slice], length: Int) -> [Slice] {
   slices.filter(slice => @bands.get(slice.band) is some(band) and band.is_shown(@bands, length))
 }
 
+proof fn kept_are_shown(axis: Axis, slices: [Slice], cutoff: Int?, length: Int) {
+  require every slice in slices {
+    axis.bands.get(slice.band) is some(band)
+      and is_kept(slice, cutoff) == band.is_shown(axis.bands, length)
+  }
+
+  claim kept(slices, cutoff) == axis.shown_among(slices, length)
+
+  if slices.size > 0 {
+    kept_are_shown(axis, slices[..slices.size - 1], cutoff, length)
+  }
+}
+
 proof fn shown_fixed_total(axis: Axis, from: Int, to: Int, length: Int, scale: Scale) {
   require 0 <= from <= to <= axis.bands.size
   require every at in from..to { axis.bands[at].is_fixed() }
