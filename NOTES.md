@@ -21,6 +21,7 @@
 9. A frame that I'm given for a page is inside that page, and has moved no further than that takes.
    My content moves just as far, and my aims don't move.
 10. Its layout is the one that I'd get by fitting the frame to those bounds, with the same aims.
+11. On an axis that's at least its minimum, none of my fixed bands or shown ornaments shrinks to nothing.
 
 ## Other rules
 - Centering wins over the corners' size. Around a centered ornament, the fixed parts "fit" only when

@@ -177,6 +177,35 @@ spec fn is_visible(axis: Axis, index: Int, length: Int, scale: Scale) -> Bool {
     and marked.length() * scale.numerator / scale.denominator >= 1
 }
 
+// Rule 11, without reference to the scale. However short the other axis is, a fixed band or a shown
+// ornament has a piece if its own axis is at least its minimum.
+pub proof fn no_band_vanishes(frame: Frame, target: Rect, aims: [Aim], index: Size) {
+  spec layout = frame.fit_aimed(target, aims)
+
+  require frame.fit_aimed(target, aims) returns _, layout.pieces() returns _
+  require target.width >= 1, target.height >= 1
+
+  claim if has_to_show(frame.columns, index, target.width) {
+    any piece in layout.pieces() { piece.column == index }
+  } by {
+    fixed_columns_are_drawn(frame, target, aims, index, target.y)
+  }
+
+  claim if has_to_show(frame.rows, index, target.height) {
+    any piece in layout.pieces() { piece.row == index }
+  } by {
+    fixed_rows_are_drawn(frame, target, aims, index, target.x)
+  }
+}
+
+spec fn has_to_show(axis: Axis, index: Int, length: Int) -> Bool {
+  marked = axis.bands.get(index) else return false
+  length >= room_needed(axis.bands, none)
+    and marked.is_fixed()
+    and marked.is_shown(axis.bands, length)
+    and marked.length() >= 1
+}
+
 // The area that's listed for an ornament is where its pieces are, and a dropped one has none.
 pub proof fn ornaments_are_where_listed(
   frame: Frame,

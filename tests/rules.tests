@@ -254,6 +254,42 @@ test "the default content area is all that the outer fixed bands' pieces leave" 
   }
 }
 
+test "at its minimum or above, an axis loses no band, padding or tip's distance" (
+  markup: Markup,
+  sides: (Short, Short),
+  spare: Side,
+  other: Short,
+) {
+  bands = markup.bands("band")
+  squeezed: List<Band> = [:fixed(13), :stretch(1)]
+  is_across = each(true, false)
+  length = room_needed(bands.filter(band => not is_optional(band))) + each(0, Int(spare))
+  layout = if is_across {
+    Frame.new(bands, squeezed, Insets { left: sides.0, right: sides.1 })
+      .fit(Rect { width: length, height: other })
+  } else {
+    Frame.new(squeezed, bands, Insets { top: sides.0, bottom: sides.1 })
+      .fit(Rect { width: other, height: length })
+  }
+
+  drawn = layout.pieces().map(piece => if is_across { piece.column } else { piece.row })
+  for index, band in bands {
+    if not is_fixed(band) or is_dropped(band, layout) { continue }
+    expect drawn.has(index)
+
+    :ornament(ornament) = band else continue
+    (start, _) = ends_of(layout.ornaments[ornament.name], is_across)
+    expect (layout.tips[ornament.name] > start) == (ornament.length / 2 > 0)
+  }
+
+  (first, last) = ends_of(layout.content, is_across)
+  expect first == last or (0 < first and last < length)
+}
+
+fn ends_of(area: Rect, is_across: Bool) -> (Int, Int) {
+  if is_across { (area.x, area.x + area.width) } else { (area.y, area.y + area.height) }
+}
+
 fn total_width(pieces: [Piece]) -> Int { pieces.sum(piece => piece.destination.width) }
 
 test "with the default padding, no narrower frame has room for the content" (
