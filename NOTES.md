@@ -37,14 +37,16 @@
 - Beside a `:stretch` or a `:repeat`, that count is lowered until the motifs fit unscaled, and may
   be 0. Otherwise any slack at all shows at least one motif, however squeezed.
 - Motifs shrink along with the corners, but never below one unit.
-- Lengths are rounded down as they shrink, so equal corners stay equal. The few units that this
-  leaves over go to the flexible bands.
+- Each length is rounded by itself as it shrinks, so equal corners on an axis stay equal. The few units
+  that this leaves over go to the flexible bands.
+- An axis that's at least its minimum keeps a unit of each length even if the other has no room at all.
+  Such a frame has no pieces, but its ornaments' areas, its tips and its content area show those units.
 - If a centered ornament leaves an odd number of units, the extra one goes to the right or below.
   Both sides count their whole repeats from the shorter side's room, unless a side shows an aimed
   ornament. Then each of that side's runs counts from its own room.
 - Nothing is drawn thinner than one unit. So a band of whole repeats shows fewer than its count if
-  it's shorter than that, and a corner or an ornament that shrinks to nothing has no piece. Such an
-  ornament isn't dropped: its area is just empty.
+  it's shorter than that. On an axis that's below its minimum, a corner or an ornament that shrinks to
+  nothing has no piece. Such an ornament isn't dropped: its area is just empty.
 - The edges between shares of slack, and between whole repeats, are rounded down. The source of a
   `:repeat`'s cut copy is rounded up.
 - Only the target's width decides which columns are dropped, and only its height which rows. They're
@@ -56,8 +58,8 @@
   outside its flexible bands.
 - If a frame's minimum size is more than its content needs, `surround` splits the spare room evenly.
 - A tip is from 0 to its ornament's length, and by default half of that, rounded down. That distance
-  then shrinks with the corners, rounded down. Every ornament that isn't dropped has a tip, even if it
-  has shrunk to nothing.
+  then shrinks, and is rounded, as the corners are. Every ornament that isn't dropped has a tip, even if
+  it has shrunk to nothing.
 - An aimed ornament slides as far as the flexible bands can give way, on its own side of a centered
   one. If the centered one is dropped, it has the whole axis.
 - Aimed ornaments are settled in the artwork's order. Each gets as near as those before it allow,

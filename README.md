@@ -67,7 +67,10 @@ With `:dropped_below(n)`, it's also dropped from a frame that's narrower than n 
 The highest n goes first, `:optional` counts as 0, and ornaments with the same n go together.
 
 Below `frame.min_width()` or `frame.min_height()`, the corners, ornaments, motifs and padding all
-shrink by one factor, on both axes.
+shrink by one factor, on both axes, and each is rounded down. But in a target that's at least the minimum
+width, nothing across that has a length shrinks below one unit: a fixed band, an ornament that's shown,
+padding or a tip's distance. The same goes for the rows, at the minimum height. So a button that's too low
+keeps its thin sides. **On an axis that's below its own minimum, a thin band can still vanish.**
 
 `padding` is measured from the outer edges. Without it, the content runs from the first flexible band
 to the last, so it gains the room of a dropped ornament that lay outside them. For artwork on a sprite
@@ -115,7 +118,7 @@ fn main() {
         @                                                        @
 
 A *tip* is a distance from the start of the ornament's band in the artwork, from 0 to its length. By
-default it's half the length, and it shrinks with the corners, both rounded down. `with_tip` makes a
+default it's half the length, rounded down, and it shrinks as the corners do. `with_tip` makes a
 frame with another, and fails with a `TipError` if the distance is out of range or the name is unknown.
 
 A column uses its aim's x, and a row its y. The point is in the target's coordinates, and may be
@@ -195,6 +198,8 @@ any aims. The claims are in framefit.stet, tips.stet, aims.stet, page.stet and p
   required centered ornament, the longer side counts twice, in place of the shorter.
 - In a target that's at least that large, fixed bands and ornaments have their full length. Otherwise
   they're all scaled by one factor, and rounded down. It's the largest at which that minimum fits.
+- On an axis that's at least its minimum, that rounding stops at one unit, though 0 stays 0. So every fixed
+  band there that has a length, and every ornament that's shown, has a piece, unless the target is empty.
 - Every fixed band, and every ornament that isn't dropped, is drawn from one edge of the frame to the
   other, and so is every corner where two of them cross, unless it has shrunk to nothing.
 - Optional ornaments are dropped as "Marking the artwork" says, and `dropped` names them. That's judged

@@ -1,4 +1,4 @@
-// A frame's columns, or its rows. The two are laid out separately, and share only a scale.
+// A frame's columns, or its rows. The two are laid out separately, and share only a factor.
 
 part content, proofs/axis
 
@@ -202,7 +202,7 @@ fn Axis.has_room(self, cutoff: Int, length: Length) -> Bool {
 
 pub fn Axis.place(self, start: Int, length: Length, scale: Scale, goals: Goals) -> List<Span> {
   proved require start + length <= Int.max_value()
-  proved require @min_length * scale.numerator <= length * scale.denominator
+  proved require scale.fits(@min_length, length)
   proved require can_all_slide(@bands, @having_goals(goals))
   claim never panics
   claim covers_exactly(result, start, length)
@@ -238,7 +238,7 @@ fn place_slices(
   goals: Goals,
 ) -> List<Span> {
   proved require can_fill(slices) and start + length <= Int.max_value()
-  proved require exact_need(slices) * scale.numerator <= length * scale.denominator
+  proved require scale.fits(exact_need(slices), length)
   proved require have_room_to_slide(slices, goals)
   claim never panics
   claim covers_exactly(result, start, length) and are_in_line(result, start, length)

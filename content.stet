@@ -72,13 +72,13 @@ fn Axis.length_around(self, content: Length) -> Length? {
 
 // The user's padding, or else the bands that are shown before the first flexible one.
 spec fn Axis.padding_before(self, length: Int, scale: Scale) -> Int {
-  if @padding is some(given) { return given.before * scale.numerator / scale.denominator }
+  if @padding is some(given) { return scale.shrunk(given.before) }
   first = @bands.find_where(band => not band.is_fixed()) else never
   @drawn_length(@bands[..first], length, scale)
 }
 
 spec fn Axis.padding_after(self, length: Int, scale: Scale) -> Int {
-  if @padding is some(given) { return given.after * scale.numerator / scale.denominator }
+  if @padding is some(given) { return scale.shrunk(given.after) }
   last = @bands.find_last_where(band => not band.is_fixed()) else never
   @drawn_length(@bands[last + 1..], length, scale)
 }
@@ -86,11 +86,7 @@ spec fn Axis.padding_after(self, length: Int, scale: Scale) -> Int {
 // What some of the fixed bands take up in a frame of this length.
 spec fn Axis.drawn_length(self, fixed: [Band], length: Int, scale: Scale) -> Int {
   fixed.sum(band => {
-    if band.is_shown(@bands, length) {
-      band.length() * scale.numerator / scale.denominator
-    } else {
-      0
-    }
+    if band.is_shown(@bands, length) { scale.shrunk(band.length()) } else { 0 }
   })
 }
 

@@ -7,7 +7,7 @@ pub module
 
 part tips, aims, page, proved, proofs/frame, proofs/aims
 
-import ./axis { Axis }
+import ./axis { Axis, full_size_pads_alike }
 import ./band {
   can_all_slide, can_slide, has_distinct_names, is_valid_markup, kind_of, room_needed,
 }
@@ -138,8 +138,8 @@ pub fn Frame.fit(self, target: Rect) -> Layout fails FitError {
   }
 
   claim if succeeds {
-    @columns.leaves(horizontal(target), horizontal(result.content), @scale_for(target))
-      and @rows.leaves(vertical(target), vertical(result.content), @scale_for(target))
+    @columns.leaves(horizontal(target), horizontal(result.content), @scales_for(target).across)
+      and @rows.leaves(vertical(target), vertical(result.content), @scales_for(target).down)
   }
 
   claim if succeeds {
@@ -168,18 +168,28 @@ fn Frame.lay_out(self, target: Rect, points: Map<Text, Point>) -> Layout fails F
   claim if succeeds { result.bounds == target and @lists_ornaments(result) }
 
   claim if succeeds {
+    @columns.leaves(horizontal(target), horizontal(result.content), @scales_for(target).across)
+      and @rows.leaves(vertical(target), vertical(result.content), @scales_for(target).down)
+  }
+
+  claim if succeeds and target.width >= @min_width() and target.height >= @min_height() {
+    @columns.leaves(horizontal(target), horizontal(result.content), full_size)
+      and @rows.leaves(vertical(target), vertical(result.content), full_size)
+  }
+
+  claim if succeeds {
     every name: Text {
       not (result.ornaments.has(name) and result.dropped.has(name))
     }
   }
 
   claim if succeeds {
-    every name: Text { @lists(result, name, @scale_for(target)) }
+    every name: Text { @lists(result, name, @scales_for(target)) }
   }
 
   claim if succeeds {
-    @slides(@columns, :columns, result.columns, points, @scale_for(target))
-      and @slides(@rows, :rows, result.rows, points, @scale_for(target))
+    @slides(@columns, :columns, result.columns, points, @scales_for(target).across)
+      and @slides(@rows, :rows, result.rows, points, @scales_for(target).down)
   }
 
   claim if succeeds {
@@ -193,31 +203,33 @@ fn Frame.lay_out(self, target: Rect, points: Map<Text, Point>) -> Layout fails F
   }
 
   claim if succeeds {
-    @columns.is_placed(result.columns, @scale_for(target))
-      and @rows.is_placed(result.rows, @scale_for(target))
+    @columns.is_placed(result.columns, @scales_for(target).across)
+      and @rows.is_placed(result.rows, @scales_for(target).down)
   }
 
   check_area(target)
 
-  scale = @scale_for(target)
-  across = @goals(@columns.bands, :columns, points, scale)
-  down = @goals(@rows.bands, :rows, points, scale)
-  proof same_bands_have_goals(self, @columns, across, :columns, points, scale)
-  proof same_bands_have_goals(self, @rows, down, :rows, points, scale)
-  columns = @columns.place(target.x, target.width, scale, across)
-  rows = @rows.place(target.y, target.height, scale, down)
-  proof goals_are_aims(self, @columns, :columns, columns, across, points, scale)
-  proof goals_are_aims(self, @rows, :rows, rows, down, points, scale)
+  scales = @scales_for(target)
+  across = @goals(@columns.bands, :columns, points, scales.across)
+  down = @goals(@rows.bands, :rows, points, scales.down)
+  proof same_bands_have_goals(self, @columns, across, :columns, points, scales.across)
+  proof same_bands_have_goals(self, @rows, down, :rows, points, scales.down)
+  columns = @columns.place(target.x, target.width, scales.across, across)
+  rows = @rows.place(target.y, target.height, scales.down, down)
+  proof goals_are_aims(self, @columns, :columns, columns, across, points, scales.across)
+  proof goals_are_aims(self, @rows, :rows, rows, down, points, scales.down)
   ornaments = @ornament_areas(target, columns, rows)
-  tips = @tip_positions(columns, rows, scale)
+  tips = @tip_positions(columns, rows, scales)
   dropped = @tips.filter_map((name, _) => if ornaments.has(name) { none } else { copy name })
   prove every name: Text {
     dropped.has(name) == (@tips.has(name) and not ornaments.has(name))
   }
 
+  proof full_size_pads_alike(@columns, target.width, scales.across)
+  proof full_size_pads_alike(@rows, target.height, scales.down)
   content = rect_of(
-    @columns.padding_at(target.width, scale).inside(horizontal(target)),
-    @rows.padding_at(target.height, scale).inside(vertical(target)),
+    @columns.padding_at(target.width, scales.across).inside(horizontal(target)),
+    @rows.padding_at(target.height, scales.down).inside(vertical(target)),
   )
 
   Layout { bounds: target, content, ornaments, tips, dropped, columns, rows }
@@ -240,8 +252,28 @@ spec fn Frame.lists_ornaments(self, layout: Layout) -> Bool {
   }
 }
 
-// Both axes use the one scale, so that the corners keep their shape as they shrink.
-fn Frame.scale_for(self, target: Rect) -> Scale {
+data Scales { across: Scale, down: Scale }
+
+// The axes differ only in their rounding. One that's at least its minimum has room for its fixed
+// parts at full size, so it can keep a unit of each.
+fn Frame.scales_for(self, target: Rect) -> Scales {
+  require target.width >= 0 and target.height >= 0
+
+  // The other claims all take their scales from here, so they'd share a slip in it.
+  claim result.across.keeps_a_unit == (target.width >= room_needed(@columns.bands, none))
+  claim result.down.keeps_a_unit == (target.height >= room_needed(@rows.bands, none))
+  claim Scale { ..result.across, keeps_a_unit: false } == @factor_for(target)
+  claim Scale { ..result.down, keeps_a_unit: false } == @factor_for(target)
+
+  factor = @factor_for(target)
+  Scales {
+    across: Scale { ..factor, keeps_a_unit: target.width >= @min_width() },
+    down: Scale { ..factor, keeps_a_unit: target.height >= @min_height() },
+  }
+}
+
+// Both axes use the one factor, so that the corners keep their shape as they shrink.
+fn Frame.factor_for(self, target: Rect) -> Scale {
   require target.width >= 0 and target.height >= 0
   spec spare_width = target.width * result.denominator - @min_width() * result.numerator
   spec spare_height = target.height * result.denominator - @min_height() * result.numerator

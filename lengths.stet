@@ -3,8 +3,13 @@
 pub type Length = Int where it >= 0
 pub type Positive = Int where it >= 1
 
-// A factor from 0 to 1, kept as an exact fraction.
-pub data Scale { numerator: Length, denominator: Positive } where numerator <= denominator
+// A factor from 0 to 1, kept as an exact fraction, and how to round what it shrinks.
+pub data Scale {
+  numerator: Length,
+  denominator: Positive,
+  // Whether a length stops at one unit, where rounding down would leave nothing of it.
+  keeps_a_unit: Bool = false,
+} where numerator <= denominator
 
 pub const full_size = Scale { numerator: 1, denominator: 1 }
 
@@ -19,7 +24,29 @@ pub fn Scale.smaller(self, other: Scale) -> Scale {
 }
 
 // Each length is rounded down by itself, so that equal corners are still equal after they shrink.
-pub fn Scale.apply(self, length: Length) -> Length { portion(length, @numerator, @denominator) }
+pub fn Scale.apply(self, length: Length) -> Length {
+  claim result == @shrunk(length)
+
+  rounded = portion(length, @numerator, @denominator)
+  if @keeps_a_unit and rounded == 0 { min(length, 1) } else { rounded }
+}
+
+// What a length becomes, in the exact arithmetic that claims use.
+pub spec fn Scale.shrunk(self, length: Int) -> Int {
+  opaque
+
+  claim if length >= 0 { 0 <= result <= length }
+  claim if @numerator == @denominator { result == length }
+
+  rounded = length * @numerator / @denominator
+  if @keeps_a_unit and length >= 1 { max(rounded, 1) } else { rounded }
+}
+
+// Whether lengths that add up to `needed` are sure to fit into `room` once each has shrunk. Those
+// that keep a unit may not shrink at all.
+pub spec fn Scale.fits(self, needed: Int, room: Int) -> Bool {
+  if @keeps_a_unit { needed <= room } else { needed * @numerator <= room * @denominator }
+}
 
 // `length * part / whole`, rounded down. The product may be too large for an Int.
 pub fn portion(length: Length, part: Length, whole: Positive) -> Length {

@@ -10,7 +10,7 @@ pub proof fn fitting_is_aiming_nothing(frame: Frame, target: Rect) {
 
 // This function is only here for its claims.
 fn pieces_for(frame: Frame, target: Rect, aims: [Aim]) -> List<Piece> {
-  spec scale = frame.scale_for(target)
+  spec scales = frame.scales_for(target)
   spec across = frame.columns
   spec down = frame.rows
 
@@ -22,8 +22,8 @@ fn pieces_for(frame: Frame, target: Rect, aims: [Aim]) -> List<Piece> {
 
   claim if succeeds {
     every piece in result {
-      is_scaled_if_fixed(column_of(piece), across, scale)
-        and is_scaled_if_fixed(row_of(piece), down, scale)
+      is_scaled_if_fixed(column_of(piece), across, scales.across)
+        and is_scaled_if_fixed(row_of(piece), down, scales.down)
     }
   }
 
@@ -36,8 +36,8 @@ fn pieces_for(frame: Frame, target: Rect, aims: [Aim]) -> List<Piece> {
 
   claim if succeeds {
     every piece in result {
-      is_cut_in_proportion(column_of(piece), across, scale)
-        and is_cut_in_proportion(row_of(piece), down, scale)
+      is_cut_in_proportion(column_of(piece), across, scales.across)
+        and is_cut_in_proportion(row_of(piece), down, scales.down)
     }
   }
 
@@ -57,8 +57,8 @@ fn pieces_for(frame: Frame, target: Rect, aims: [Aim]) -> List<Piece> {
     }
   } by {
     // At full size, the pitch is the motif's own length.
-    full_size_is_unscaled(across, scale)
-    full_size_is_unscaled(down, scale)  // The rows too.
+    full_size_is_unscaled(across, scales.across)
+    full_size_is_unscaled(down, scales.down)  // The rows too.
   }
 
   frame.fit_aimed(target, aims).pieces()
@@ -76,14 +76,13 @@ spec fn shows_its_band(strip: Strip, axis: Axis) -> Bool {
 
 spec fn is_scaled_if_fixed(strip: Strip, axis: Axis, scale: Scale) -> Bool {
   marked = axis.bands.get(strip.band) else return false
-  marked is not :fixed(_) | :ornament(_)
-    or strip.length == marked.length() * scale.numerator / scale.denominator
+  marked is not :fixed(_) | :ornament(_) or strip.length == scale.shrunk(marked.length())
 }
 
 spec fn is_cut_in_proportion(strip: Strip, axis: Axis, scale: Scale) -> Bool {
   marked = axis.bands.get(strip.band) else return false
   :repeat(motif) = marked else return true
-  strip.shows_in_proportion(motif, max(motif * scale.numerator / scale.denominator, 1))
+  strip.shows_in_proportion(motif, max(scale.shrunk(motif), 1))
 }
 
 spec fn is_unscaled_if_repeat(strip: Strip, axis: Axis) -> Bool {
@@ -119,11 +118,11 @@ spec fn is_in_order(first: Strip, second: Strip) -> Bool {
 // A corner, or any other crossing of two fixed bands or ornaments, is drawn.
 pub proof fn corners_are_drawn(frame: Frame, target: Rect, aims: [Aim], column: Size, row: Size) {
   spec layout = frame.fit_aimed(target, aims)
-  spec scale = frame.scale_for(target)
+  spec scales = frame.scales_for(target)
 
   require frame.fit_aimed(target, aims) returns _, layout.pieces() returns _
-  require is_visible(frame.columns, column, target.width, scale)
-  require is_visible(frame.rows, row, target.height, scale)
+  require is_visible(frame.columns, column, target.width, scales.across)
+  require is_visible(frame.rows, row, target.height, scales.down)
 
   claim any piece in layout.pieces() { piece.column == column and piece.row == row }
 
@@ -144,7 +143,7 @@ pub proof fn fixed_columns_are_drawn(
 
   require frame.fit_aimed(target, aims) returns _, layout.pieces() returns _
   require target.y <= y < target.y + target.height
-  require is_visible(frame.columns, column, target.width, frame.scale_for(target))
+  require is_visible(frame.columns, column, target.width, frame.scales_for(target).across)
 
   claim any piece in layout.pieces() {
     piece.column == column and piece.destination.holds(piece.destination.x, y)
@@ -159,7 +158,7 @@ pub proof fn fixed_rows_are_drawn(frame: Frame, target: Rect, aims: [Aim], row: 
 
   require frame.fit_aimed(target, aims) returns _, layout.pieces() returns _
   require target.x <= x < target.x + target.width
-  require is_visible(frame.rows, row, target.height, frame.scale_for(target))
+  require is_visible(frame.rows, row, target.height, frame.scales_for(target).down)
 
   claim any piece in layout.pieces() {
     piece.row == row and piece.destination.holds(x, piece.destination.y)
@@ -172,9 +171,7 @@ pub proof fn fixed_rows_are_drawn(frame: Frame, target: Rect, aims: [Aim], row: 
 // Whether this is a fixed band or an ornament that's neither dropped nor shrunk to under one unit.
 spec fn is_visible(axis: Axis, index: Int, length: Int, scale: Scale) -> Bool {
   marked = axis.bands.get(index) else return false
-  marked.is_fixed()
-    and marked.is_shown(axis.bands, length)
-    and marked.length() * scale.numerator / scale.denominator >= 1
+  marked.is_fixed() and marked.is_shown(axis.bands, length) and scale.shrunk(marked.length()) >= 1
 }
 
 // Rule 11, without reference to the scale. However short the other axis is, a fixed band or a shown
@@ -250,24 +247,29 @@ pub proof fn earlier_copies_are_whole(
   second: Piece,
 ) {
   spec layout = frame.fit_aimed(target, aims)
-  spec scale = frame.scale_for(target)
+  spec scales = frame.scales_for(target)
 
   require frame.fit_aimed(target, aims) returns _, layout.pieces() returns _
   require layout.pieces().has(first) and layout.pieces().has(second)
 
-  claim is_whole_if_followed(column_of(first), column_of(second), frame.columns, scale)
-  claim is_whole_if_followed(row_of(first), row_of(second), frame.rows, scale)
+  claim is_whole_if_followed(column_of(first), column_of(second), frame.columns, scales.across)
+  claim is_whole_if_followed(row_of(first), row_of(second), frame.rows, scales.down)
 
-  followed_strip_is_whole(column_of(first), column_of(second), layout.columns, frame.columns, scale)
-  followed_strip_is_whole(row_of(first), row_of(second), layout.rows, frame.rows, scale)
+  followed_strip_is_whole(
+    column_of(first),
+    column_of(second),
+    layout.columns,
+    frame.columns,
+    scales.across,
+  )
+  followed_strip_is_whole(row_of(first), row_of(second), layout.rows, frame.rows, scales.down)
 }
 
 spec fn is_whole_if_followed(strip: Strip, other: Strip, axis: Axis, scale: Scale) -> Bool {
   marked = axis.bands.get(strip.band) else return false
   :repeat(motif) = marked else return true
   if other.band != strip.band or other.start < strip.start + strip.length { return true }
-  strip.source_length == motif
-    and strip.length == max(motif * scale.numerator / scale.denominator, 1)
+  strip.source_length == motif and strip.length == max(scale.shrunk(motif), 1)
 }
 
 // `each_piece` visits just what `pieces()` lists, in that order, so every law here holds for it
@@ -294,7 +296,7 @@ fn visited(layout: Layout) -> List<Piece> {
   pieces
 }
 
-// Rule 8. The corners' sizes follow from `pieces_for`, whose scale doesn't depend on the aims.
+// Rule 8. The corners' sizes follow from `pieces_for`, whose scales don't depend on the aims.
 pub proof fn aiming_only_slides(frame: Frame, target: Rect, aims: [Aim], name: Text) {
   spec aimed = frame.fit_aimed(target, aims)
   spec plain = frame.fit(target)
@@ -308,34 +310,34 @@ pub proof fn aiming_only_slides(frame: Frame, target: Rect, aims: [Aim], name: T
     moved.width == area.width and moved.height == area.height
   }
 
-  areas_are_scaled(frame, aimed, frame.scale_for(target), name)
-  areas_are_scaled(frame, plain, frame.scale_for(target), name)
+  areas_are_scaled(frame, aimed, frame.scales_for(target), name)
+  areas_are_scaled(frame, plain, frame.scales_for(target), name)
 }
 
 // Just the ornaments that are shown have tips. Each is the marked distance, once that has shrunk,
 // into the area where its ornament is drawn.
 pub proof fn tips_are_where_drawn(frame: Frame, target: Rect, aims: [Aim], name: Text) {
   spec layout = frame.fit_aimed(target, aims)
-  spec scale = frame.scale_for(target)
+  spec scales = frame.scales_for(target)
 
   require frame.fit_aimed(target, aims) returns _
 
   claim layout.tips.has(name) == layout.ornaments.has(name)
   claim if layout.tips.get(name) is some(tip) and layout.ornaments.get(name) is some(area) {
     if frame.columns.has_ornament(name) {
-      tip == frame.tip_on(name, area.x, scale) and area.x <= tip <= area.x + area.width
+      tip == frame.tip_on(name, area.x, scales.across) and area.x <= tip <= area.x + area.width
     } else {
-      tip == frame.tip_on(name, area.y, scale) and area.y <= tip <= area.y + area.height
+      tip == frame.tip_on(name, area.y, scales.down) and area.y <= tip <= area.y + area.height
     }
   }
 
-  tips_are_in_areas(frame, layout, scale, name)
+  tips_are_in_areas(frame, layout, scales, name)
 }
 
 // Rule 7. If a tip misses its aim, then no flexible band that could have given way has a piece.
 pub proof fn tips_are_nearest(frame: Frame, target: Rect, aims: [Aim], aim: Aim, piece: Piece) {
   spec layout = frame.fit_aimed(target, aims)
-  spec scale = frame.scale_for(target)
+  spec scales = frame.scales_for(target)
   spec points = frame.checked_points(aims)
 
   require frame.fit_aimed(target, aims) returns _, layout.pieces() returns _
@@ -365,7 +367,7 @@ pub proof fn tips_are_nearest(frame: Frame, target: Rect, aims: [Aim], aim: Aim,
     layout.columns,
     layout.tips,
     target.width,
-    scale,
+    scales.across,
     aims,
     points,
     aim,
@@ -378,7 +380,7 @@ pub proof fn tips_are_nearest(frame: Frame, target: Rect, aims: [Aim], aim: Aim,
     layout.rows,
     layout.tips,
     target.height,
-    scale,
+    scales.down,
     aims,
     points,
     aim,

@@ -133,7 +133,7 @@ pub spec fn Strip.shows_in_proportion(self, motif: Int, pitch: Int) -> Bool {
 }
 
 pub spec fn Span.keeps_scale(self, scale: Scale) -> Bool {
-  shrunk = @slice.length * scale.numerator / scale.denominator
+  shrunk = scale.shrunk(@slice.length)
   if @slice.kind is :repeat { return @tiling is :pitch(pitch) and pitch == max(shrunk, 1) }
   @slice.kind.is_flexible or @length == shrunk
 }

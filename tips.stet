@@ -65,8 +65,8 @@ pub fn Frame.with_tip(take self, name: Str, distance: Int) -> Frame fails TipErr
 // How far into its ornament a tip is drawn.
 fn Frame.tip_offset(self, name: Str, scale: Scale) -> Length { scale.apply(@tips[name].distance) }
 
-fn Frame.tip_positions(self, columns: [Span], rows: [Span], scale: Scale) -> Map<Text, Int> {
-  proved require @columns.is_placed(columns, scale) and @rows.is_placed(rows, scale)
+fn Frame.tip_positions(self, columns: [Span], rows: [Span], scales: Scales) -> Map<Text, Int> {
+  proved require @columns.is_placed(columns, scales.across) and @rows.is_placed(rows, scales.down)
   claim never panics
   claim every name: Text {
     result.has(name) == (@columns.is_among(name, columns) or @rows.is_among(name, rows))
@@ -74,16 +74,16 @@ fn Frame.tip_positions(self, columns: [Span], rows: [Span], scale: Scale) -> Map
 
   claim every name, position in result {
     (any span in columns {
-      @columns.names(span, name) and position == @tip_on(name, span.start, scale)
+      @columns.names(span, name) and position == @tip_on(name, span.start, scales.across)
     })
       or (any span in rows {
-        @rows.names(span, name) and position == @tip_on(name, span.start, scale)
+        @rows.names(span, name) and position == @tip_on(name, span.start, scales.down)
       })
   }
 
   claim every name: Text {
-    @lists_tips(result, name, @columns, columns, scale)
-      and @lists_tips(result, name, @rows, rows, scale)
+    @lists_tips(result, name, @columns, columns, scales.across)
+      and @lists_tips(result, name, @rows, rows, scales.down)
   } by {
     // No other span could have written a position under this name.
     one_span_for_a_name(@columns, columns, name)
@@ -91,18 +91,18 @@ fn Frame.tip_positions(self, columns: [Span], rows: [Span], scale: Scale) -> Map
     prove not (@columns.is_among(name, columns) and @rows.is_among(name, rows))
   }
 
-  proof tips_are_within_spans(self, @columns, columns, scale)
-  proof tips_are_within_spans(self, @rows, rows, scale)
+  proof tips_are_within_spans(self, @columns, columns, scales.across)
+  proof tips_are_within_spans(self, @rows, rows, scales.down)
   var positions = Map<Text, Int>()
   if @tips.is_empty() { return positions }
   for span in columns {
     name = @columns.ornament_name(span) else continue
-    positions[name] = span.start + @tip_offset(name, scale)
+    positions[name] = span.start + @tip_offset(name, scales.across)
   }
 
   for span in rows {
     name = @rows.ornament_name(span) else continue
-    positions[name] = span.start + @tip_offset(name, scale)
+    positions[name] = span.start + @tip_offset(name, scales.down)
   }
 
   positions
@@ -121,5 +121,5 @@ spec fn Frame.tip_distance(self, name: Str) -> Int? { (try @tips.get(name)).dist
 
 // Where an ornament's tip is, if the ornament is drawn from `start`.
 spec fn Frame.tip_on(self, name: Str, start: Int, scale: Scale) -> Int {
-  start + (@tip_distance(name) else 0) * scale.numerator / scale.denominator
+  start + scale.shrunk(@tip_distance(name) else 0)
 }

@@ -153,7 +153,7 @@ proof fn kept_slices_fill(axis: Axis, cutoff: Int?) {
 }
 
 proof fn each_run_fits(slices: [Slice], length: Length, scale: Scale) {
-  require exact_need(slices) * scale.numerator <= length * scale.denominator
+  require scale.fits(exact_need(slices), length)
   claim if slices.find_where(slice => slice.kind is :centered) is some(center) {
     2 * max(shrunk_sum(slices[..center], scale), shrunk_sum(slices[center + 1..], scale))
         + scale.apply(slices[center].length)
@@ -245,6 +245,27 @@ proof fn borders_agree(axis: Axis, length: Int, scale: Scale) {
       axis.shown_among(axis.slices[last + 1..], length),
     )
     shown_fixed_total(axis, last + 1, axis.bands.size, length, scale)
+  }
+}
+
+proof fn full_size_draws_alike(axis: Axis, fixed: [Band], length: Int, scale: Scale) {
+  require scale.numerator == scale.denominator
+  claim axis.drawn_length(fixed, length, scale) == axis.drawn_length(fixed, length, full_size)
+
+  if fixed.size > 0 {
+    full_size_draws_alike(axis, fixed[..fixed.size - 1], length, scale)
+  }
+}
+
+pub proof fn full_size_pads_alike(axis: Axis, length: Int, scale: Scale) {
+  claim if scale.numerator == scale.denominator {
+    axis.padding_before(length, scale) == axis.padding_before(length, full_size)
+      and axis.padding_after(length, scale) == axis.padding_after(length, full_size)
+  } by {
+    first = axis.bands.find_where(band => not band.is_fixed()) else never
+    last = axis.bands.find_last_where(band => not band.is_fixed()) else never
+    full_size_draws_alike(axis, axis.bands[..first], length, scale)
+    full_size_draws_alike(axis, axis.bands[last + 1..], length, scale)
   }
 }
 

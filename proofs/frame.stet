@@ -189,7 +189,7 @@ fn visited_by_loops(layout: Layout) -> List<Piece> {
 
 proof fn shorter_shrinks_shorter(shorter: Length, longer: Length, scale: Scale) {
   require shorter <= longer
-  claim scale.apply(shorter) <= longer * scale.numerator / scale.denominator
+  claim scale.apply(shorter) <= scale.shrunk(longer)
 }
 
 proof fn tips_are_within_spans(frame: Frame, axis: Axis, spans: [Span], scale: Scale) {
@@ -197,6 +197,11 @@ proof fn tips_are_within_spans(frame: Frame, axis: Axis, spans: [Span], scale: S
   claim every span in spans {
     if axis.bands[span.slice.band] is :ornament(ornament) {
       frame.tips.get(ornament.name) is some(tip) and scale.apply(tip.distance) <= span.length
+    }
+  } by {
+    if axis.bands[span.slice.band] is :ornament(ornament)
+        and frame.tips.get(ornament.name) is some(tip) {
+      shorter_shrinks_shorter(tip.distance, tip.ornament_length, scale)
     }
   }
 }
@@ -223,44 +228,46 @@ spec fn keeps_center(spans: [Span], start: Int, length: Int) -> Bool {
 }
 
 // Whether what the layout lists under this name is what its spans say.
-spec fn Frame.lists(self, layout: Layout, name: Text, scale: Scale) -> Bool {
+spec fn Frame.lists(self, layout: Layout, name: Text, scales: Scales) -> Bool {
   is_placed = @columns.is_among(name, layout.columns) or @rows.is_among(name, layout.rows)
   layout.ornaments.has(name) == is_placed
     and layout.tips.has(name) == is_placed
     and lists_columns(layout.ornaments, name, @columns, layout.columns, layout.bounds)
     and lists_rows(layout.ornaments, name, @rows, layout.rows, layout.bounds)
-    and @lists_tips(layout.tips, name, @columns, layout.columns, scale)
-    and @lists_tips(layout.tips, name, @rows, layout.rows, scale)
+    and @lists_tips(layout.tips, name, @columns, layout.columns, scales.across)
+    and @lists_tips(layout.tips, name, @rows, layout.rows, scales.down)
 }
 
-proof fn areas_are_scaled(frame: Frame, layout: Layout, scale: Scale, name: Text) {
-  require frame.lists(layout, name, scale)
-  require frame.columns.is_placed(layout.columns, scale), frame.rows.is_placed(layout.rows, scale)
+proof fn areas_are_scaled(frame: Frame, layout: Layout, scales: Scales, name: Text) {
+  require frame.lists(layout, name, scales)
+  require frame.columns.is_placed(layout.columns, scales.across),
+    frame.rows.is_placed(layout.rows, scales.down)
   claim if layout.ornaments.get(name) is some(area) {
     frame.tips.get(name) is some(tip)
       and if frame.columns.has_ornament(name) {
-        area.width == tip.ornament_length * scale.numerator / scale.denominator
+        area.width == scales.across.shrunk(tip.ornament_length)
           and area.height == layout.bounds.height
       } else {
-        area.height == tip.ornament_length * scale.numerator / scale.denominator
-          and area.width == layout.bounds.width
+        area.height == scales.down.shrunk(tip.ornament_length) and area.width == layout.bounds.width
       }
   }
 }
 
-proof fn tips_are_in_areas(frame: Frame, layout: Layout, scale: Scale, name: Text) {
-  require frame.lists(layout, name, scale)
-  require frame.columns.is_placed(layout.columns, scale), frame.rows.is_placed(layout.rows, scale)
+proof fn tips_are_in_areas(frame: Frame, layout: Layout, scales: Scales, name: Text) {
+  require frame.lists(layout, name, scales)
+  require frame.columns.is_placed(layout.columns, scales.across),
+    frame.rows.is_placed(layout.rows, scales.down)
   claim if layout.tips.get(name) is some(tip) and layout.ornaments.get(name) is some(area) {
     if frame.columns.has_ornament(name) {
-      tip == frame.tip_on(name, area.x, scale) and area.x <= tip <= area.x + area.width
+      tip == frame.tip_on(name, area.x, scales.across) and area.x <= tip <= area.x + area.width
     } else {
-      tip == frame.tip_on(name, area.y, scale) and area.y <= tip <= area.y + area.height
+      tip == frame.tip_on(name, area.y, scales.down) and area.y <= tip <= area.y + area.height
     }
   }
 
-  areas_are_scaled(frame, layout, scale, name)
+  areas_are_scaled(frame, layout, scales, name)
   if frame.tips.get(name) is some(marked) {
-    shorter_shrinks_shorter(marked.distance, marked.ornament_length, scale)
+    shorter_shrinks_shorter(marked.distance, marked.ornament_length, scales.across)
+    shorter_shrinks_shorter(marked.distance, marked.ornament_length, scales.down)
   }
 }

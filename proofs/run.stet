@@ -3,8 +3,9 @@
 part of run
 
 pub proof fn shrunk_sum_is_scaled(slices: [Slice], scale: Scale) {
-  claim 0 <= shrunk_sum(slices, scale) <= total_length(slices)
-  claim shrunk_sum(slices, scale) * scale.denominator <= fixed_sum(slices) * scale.numerator
+  claim 0 <= shrunk_sum(slices, scale) <= fixed_sum(slices) <= total_length(slices)
+  claim scale.keeps_a_unit
+    or shrunk_sum(slices, scale) * scale.denominator <= fixed_sum(slices) * scale.numerator
 
   if slices.size > 0 { shrunk_sum_is_scaled(slices[..slices.size - 1], scale) }
 }

@@ -53,7 +53,8 @@ test "a tip is halved and then shrunk, and rounded down both times" {
   expect frame.fit(Rect { width: 50, height: 42 }).tips["pin"] == 3
   expect frame.fit(Rect { width: 50, height: 28 }).tips["pin"] == 2
   expect frame.fit(Rect { width: 50, height: 27 }).tips["pin"] == 1
-  expect frame.fit(Rect { x: 5, width: 50, height: 0 }).tips["pin"] == 5
+  expect frame.fit(Rect { x: 5, width: 50, height: 0 }).tips["pin"] == 6
+  expect frame.fit(Rect { x: 5, width: 6, height: 0 }).tips["pin"] == 5
 }
 
 test "a centered ornament has a tip too" {

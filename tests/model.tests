@@ -8,9 +8,17 @@ import ./markup {
   threshold, valid_aims,
 }
 
-data Fraction { top: Int, bottom: Int }
+// `least` is the least that it makes of a length that isn't 0.
+data Fraction { top: Int, bottom: Int, least: Int = 0 }
 
-fn Fraction.times(self, length: Int) -> Int { Int(i128(length) * @top / @bottom) }
+fn Fraction.times(self, length: Int) -> Int {
+  if length == 0 { 0 } else { max(Int(i128(length) * @top / @bottom), @least) }
+}
+
+fn Fraction.along(self, bands: [Band], room: Int) -> Fraction {
+  is_short = room < room_needed(bands.filter(band => not is_optional(band)))
+  Fraction { ..self, least: if is_short { 0 } else { 1 } }
+}
 
 fn factor_for(columns: [Band], rows: [Band], target: Rect) -> Fraction {
   var factor = Fraction { top: 1, bottom: 1 }
@@ -199,12 +207,13 @@ fn content_of(
   rows: [Band],
   padding: Insets?,
   target: Rect,
-  factor: Fraction,
+  x_factor: Fraction,
+  y_factor: Fraction,
 ) -> Rect {
   sides = padding.map(insets => (insets.left, insets.right))
   ends = padding.map(insets => (insets.top, insets.bottom))
-  across = between(padding_of(columns, sides, target.width, factor), target.width)
-  down = between(padding_of(rows, ends, target.height, factor), target.height)
+  across = between(padding_of(columns, sides, target.width, x_factor), target.width)
+  down = between(padding_of(rows, ends, target.height, y_factor), target.height)
   Rect {
     x: target.x + across.start,
     y: target.y + down.start,
@@ -272,17 +281,19 @@ fn compare(
   marked: Map<Text, Int> = Map(),
   aims: [Aim] = [],
 ) {
-  factor = factor_for(columns, rows, target)
+  x_factor = factor_for(columns, rows, target).along(columns, target.width)
+  y_factor = factor_for(columns, rows, target).along(rows, target.height)
   var starts = Starts()
   for ornament in ornaments_in(columns + rows) {
     aim = aims.first_where(aim => aim.ornament == ornament.name) else continue
     is_column = columns.has(:ornament(ornament))
     from_edge = if is_column { i128(aim.point.x) - target.x } else { i128(aim.point.y) - target.y }
+    factor = if is_column { x_factor } else { y_factor }
     starts[ornament.name] = from_edge - tip_offset(ornament, marked, factor)
   }
 
-  across = place(columns, target.width, factor, starts)
-  down = place(rows, target.height, factor, starts)
+  across = place(columns, target.width, x_factor, starts)
+  down = place(rows, target.height, y_factor, starts)
   pieces = pieces_of(across, down, origin, target)
 
   var frame = Frame.new(columns, rows, padding, origin)
@@ -293,11 +304,11 @@ fn compare(
   expect layout.piece_count() == pieces.size
   expect layout.ornaments == ornaments_of(across, down, target)
   expect layout.tips == Map.of_pairs(
-    tips_of(columns, across, marked, factor, target.x)
-      + tips_of(rows, down, marked, factor, target.y)
+    tips_of(columns, across, marked, x_factor, target.x)
+      + tips_of(rows, down, marked, y_factor, target.y)
   )
   expect layout.dropped == across.dropped + down.dropped
-  expect layout.content == content_of(columns, rows, padding, target, factor)
+  expect layout.content == content_of(columns, rows, padding, target, x_factor, y_factor)
 
   var visited = List<Piece>()
   layout.each_piece(piece => visited.push(piece))

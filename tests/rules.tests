@@ -13,7 +13,7 @@ fn is_dropped(band: Band, layout: Layout) -> Bool {
   band is :ornament(ornament) and layout.dropped.has(ornament.name)
 }
 
-// What a fixed band should measure, if it isn't dropped.
+// A length times the frame's factor, rounded down.
 fn shrunk(length: Int, columns: [Band], rows: [Band], target: Rect) -> Int {
   var result = length
   for (bands, room) in [(columns, target.width), (rows, target.height)] {
@@ -37,6 +37,7 @@ fn check_axis(bands: [Band], parts: [Part], room: Int, layout: Layout, expected:
 
   expect end == room and parts.map(part => part.band).is_sorted()
 
+  least = if room >= room_needed(bands.filter(band => not is_optional(band))) { 1 } else { 0 }
   var source = 0
   for index, band in bands {
     own = parts.filter(part => part.band == index)
@@ -51,7 +52,7 @@ fn check_axis(bands: [Band], parts: [Part], room: Int, layout: Layout, expected:
     if is_dropped(band, layout) {
       expect is_optional(band) and own.is_empty()
     } else if is_fixed(band) {
-      expect own.size <= 1 and own.sum(part => part.length) == expected(band.length())
+      expect own.size <= 1 and own.sum(part => part.length) == max(expected(band.length()), least)
     }
 
     source += band.length()
