@@ -22,6 +22,8 @@
    My content moves just as far, and my aims don't move.
 10. Its layout is the one that I'd get by fitting the frame to those bounds, with the same aims.
 11. On an axis that's at least its minimum, none of my fixed bands or shown ornaments shrinks to nothing.
+12. Where whole repeats share a run's slack only with stretches, no further motif for each band would fit
+    in the room that they count from, and leave the stretches their own length.
 
 ## Other rules
 - Centering wins over the corners' size. Around a centered ornament, the fixed parts "fit" only when

@@ -81,6 +81,13 @@ fn choose_repeats(slices: [Slice], slack: Length, scale: Scale) -> Repeats {
     :scaled(count) => count >= 1 and not has_filler(slices)
   }
 
+  // Rule 12. Another motif for each band wouldn't leave the stretches their own length.
+  claim if result is :exact(count)
+      and motif_sum(slices, scale) > 0
+      and not has_plain_repeat(slices) {
+    (count + 1) * motif_sum(slices, scale) + stretch_sum(slices, scale) > slack
+  }
+
   proof motif_sums(slices, scale)
   motifs = slices.sum(slice => if slice.kind is :whole_repeats { motif(slice, scale) } else { 0 })
   if motifs == 0 { return :exact(0) }
@@ -133,6 +140,10 @@ spec fn motif_sum(slices: [Slice], scale: Scale) -> Int {
   slices.sum(slice => if slice.kind is :whole_repeats { motif(slice, scale) } else { 0 })
 }
 
+spec fn stretch_sum(slices: [Slice], scale: Scale) -> Int {
+  slices.sum(slice => if slice.kind is :stretch { motif(slice, scale) } else { 0 })
+}
+
 spec fn flexible_sum(slices: [Slice], scale: Scale) -> Int {
   slices.sum(slice => if slice.kind.is_flexible { motif(slice, scale) } else { 0 })
 }
@@ -140,4 +151,8 @@ spec fn flexible_sum(slices: [Slice], scale: Scale) -> Int {
 // Whether some slice can take up any length without scaling a motif.
 spec fn has_filler(slices: [Slice]) -> Bool {
   any slice in slices { slice.kind is :stretch | :repeat }
+}
+
+spec fn has_plain_repeat(slices: [Slice]) -> Bool {
+  any slice in slices { slice.kind is :repeat }
 }

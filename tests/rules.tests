@@ -345,6 +345,53 @@ test "every band of an aimed frame is drawn as it was marked" (
   )
 }
 
+test "beside stretches alone, there's never room for another motif" (
+  across: Roomy,
+  wishes: List<Wish>,
+  width: u8,
+  height: Short,
+) {
+  rows: List<Band> = [:fixed(7), :stretch(1)]
+  columns = across.bands("column").map(band => {
+    if band is :repeat(length) { Band.stretch(length) } else { copy band }
+  })
+
+  target = Rect { width: Int(width) * each(1, 9), height }
+  aims = valid_aims(columns, rows, wishes, 9)
+  layout = Frame.new(columns, rows).fit_aimed(target, aims)
+  top = layout.pieces().filter(piece => piece.destination.y == 0)
+  var shown = List<Drawn>()
+  for index, band in columns {
+    if is_dropped(band, layout) { continue }
+    shown.push(Drawn {
+      band,
+      own_length: max(shrunk(band.length(), columns, rows, target), 1),
+      length: total_width(top.filter(piece => piece.column == index)),
+      is_aimed: band is :ornament(ornament) and aims.any(aim => aim.ornament == ornament.name),
+    })
+  }
+
+  var counted_room = target.width
+  for side in shown.split_where(drawn => is_centered(drawn.band)) {
+    // With no aim, the second side counts from the first one's room, and not from its odd unit.
+    room = side.sum(drawn => drawn.length)
+    counted_room = min(counted_room, room)
+    uncounted = if side.any(drawn => drawn.is_aimed) { 0 } else { room - counted_room }
+    for run in side.split_where(drawn => drawn.is_aimed) { check_filled(run, uncounted) }
+  }
+}
+
+data Drawn { band: Band, own_length: Int, length: Int, is_aimed: Bool }
+
+fn check_filled(run: [Drawn], uncounted: Int) {
+  stretches = run.filter(drawn => drawn.band is :stretch(_))
+  motifs = run.filter(drawn => drawn.band is :whole_repeats(_))
+  if stretches.is_empty() or motifs.is_empty() { return }
+
+  bare = stretches.sum(drawn => drawn.length - drawn.own_length) - uncounted
+  expect bare < motifs.sum(drawn => drawn.own_length)
+}
+
 test "aiming changes no bounds, content, size or dropping" (
   across: Roomy,
   down: Roomy,
