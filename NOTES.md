@@ -38,6 +38,8 @@
   count for all of its bands, and shares out its own slack.
 - Beside a `:stretch` or a `:repeat`, that count is lowered until the motifs fit unscaled, and may
   be 0. Otherwise any slack at all shows at least one motif, however squeezed.
+- In a run with a `:stretch` and no `:repeat`, the count is then raised for as long as the motifs leave the
+  stretches the total of their own lengths, each shrunk as a motif is. It's never lowered for them.
 - Motifs shrink along with the corners, but never below one unit.
 - Each length is rounded by itself as it shrinks, so equal corners on an axis stay equal. The few units
   that this leaves over go to the flexible bands.

@@ -61,6 +61,8 @@ own size: with corners of 30 and 10 around a crest of 20, it shrinks below a wid
 
 Whole repeats take the nearest count, and are scaled to fill their band. To keep them at their exact
 length, put a `:stretch` beside them, which takes up what's left, or all of it if no motif is shown.
+Motifs are then added for as long as that leaves the stretches their own length, so a long border has
+no long bare ends. If a `:repeat` shares that slack too, none are added, and it keeps its share.
 
 An ornament whose `presence` is `:optional` is dropped when the corners would have to shrink for it.
 With `:dropped_below(n)`, it's also dropped from a frame that's narrower than n (for a row, shorter).
@@ -190,6 +192,9 @@ any aims. The claims are in framefit.stet, tips.stet, aims.stet, page.stet and p
   end in part of a motif.
 - Only the last copy of a `:repeat` is cut, and its source is cut in the same proportion, rounded up.
   Unless the frame has shrunk, each copy of a `:repeat` is exactly as long as its source.
+- Where whole repeats share their slack only with stretches, the count that's chosen leaves no room for
+  another motif in each band, beside the stretches' own length. Finding that slack, and drawing that many,
+  are only tested.
 - `piece_count()` is the size of `pieces()`. Collecting what `each_piece` visits gives that same list,
   so all of this holds for it too.
 
@@ -250,7 +255,7 @@ any aims. The claims are in framefit.stet, tips.stet, aims.stet, page.stet and p
   `each_piece`. They can still run out of memory.
 
 ## What's only tested
-- How many whole repeats there are and how long each is, how the flexible bands share the slack, and
+- Just how many whole repeats there are and how long each is, how the flexible bands share the slack, and
   that a `:stretch` is drawn once. That includes the runs beside an aimed ornament, where the ornaments
   that aren't aimed drift to, and that a side with no aimed ornament showing is as it is without aims.
 - Just where an empty area lies, whether it's the content's or that of an ornament that has shrunk to

@@ -94,7 +94,14 @@ fn choose_repeats(slices: [Slice], slack: Length, scale: Scale) -> Repeats {
 
   flexible = slices.sum(slice => if slice.kind.is_flexible { motif(slice, scale) } else { 0 })
   nearest = slack.mul_div(1, flexible, :half_up) else panic("dividing by at least 1")
-  if motifs == flexible { :scaled(max(nearest, 1)) } else { :exact(min(nearest, slack / motifs)) }
+  if motifs == flexible { return :scaled(max(nearest, 1)) }
+
+  fitting = min(nearest, slack / motifs)
+  if slices.any(slice => slice.kind is :repeat) { return :exact(fitting) }
+
+  // A stretch only takes up what's left, so beyond its own length it gives way to more motifs.
+  stretches = flexible - motifs
+  :exact(max(fitting, (slack - stretches) / motifs))
 }
 
 // Motifs shrink along with the corners, to keep their shape, but never to nothing.

@@ -52,6 +52,10 @@ fn repeat_count(run: [Band], room: Int, factor: Fraction) -> Int {
 
   motifs = run.filter(is_whole).sum(band => motif(band, factor))
   while i128(motifs) * count > slack { count -= 1 }
+  if motifs == 0 or run.any(band => band is :repeat(_)) { return count }
+
+  stretches = run.filter(band => band is :stretch(_)).sum(band => motif(band, factor))
+  while slack - i128(motifs) * (count + 1) >= stretches { count += 1 }
   count
 }
 
