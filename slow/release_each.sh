@@ -6,10 +6,10 @@ set -eu
 
 for number in $(seq "$(grep -c '^```stet$' README.md)"); do
   echo "== README.md's program $number"
-  test/support/readme_program.sh "$number" | test/support/release.sh
+  scripts/readme_program.sh "$number" | scripts/release.sh
 done
 
-for call in $(cut -d ' ' -f 1 test/support/calls.txt | uniq); do
+for call in $(cut -d ' ' -f 1 scripts/calls.txt | uniq); do
   echo "== $call"
-  test/support/calling_program.sh "$call" | test/support/release.sh
+  scripts/calling_program.sh "$call" | scripts/release.sh
 done

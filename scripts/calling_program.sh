@@ -14,7 +14,7 @@ fn make_calls(number: Int) {
   area = Rect { x: number, y: number, width: number, height: number }
   aims = [Aim { ornament: "tail", point: Point { x: number } }]
   Console.print("{area} {aims[0].point}")
-$(sed -n "s/^${1:-[a-z_]*}  */  /p" test/support/calls.txt)
+$(sed -n "s/^${1:-[a-z_]*}  */  /p" scripts/calls.txt)
 }
 
 fn main() -> u8 {
