@@ -12,4 +12,7 @@ done
 for call in $(cut -d ' ' -f 1 scripts/calls.txt | uniq); do
   echo "== $call"
   scripts/calling_program.sh "$call" | scripts/release.sh
+
+  echo "== $call, under must not panic"
+  { echo 'must not panic'; scripts/calling_program.sh "$call"; } | scripts/release.sh
 done
