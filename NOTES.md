@@ -24,6 +24,7 @@
 11. On an axis that's at least its minimum, none of my fixed bands or shown ornaments shrinks to nothing.
 12. Where whole repeats share a run's slack only with stretches, no further motif for each band would fit
     in the room that they count from, and leave the stretches their own length.
+13. A program that adds the package as README.md says can be released, even if it says `must not panic`.
 
 ## Other rules
 - Centering wins over the corners' size. Around a centered ornament, the fixed parts "fit" only when

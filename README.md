@@ -5,7 +5,8 @@ You mark the artwork's columns and rows, and get back pairs of source and destin
 draw, and the area that's left for content. It never sees the picture, so it works with any renderer.
 All measurements are whole units, such as pixels.
 
-Add it to a Stet program with `stet add PATH/TO/THIS/FOLDER you/framefit`.
+Add it to a Stet program with `stet add PATH/TO/THIS/FOLDER you/framefit`. Your first `stet release`
+proves the package's claims that your program depends on, which can take about a minute.
 
 ```stet
 import you/framefit { Frame, Insets, Ornament, Rect }
@@ -252,7 +253,8 @@ any aims. The claims are in framefit.stet, tips.stet, aims.stet, page.stet and p
   refuses just a page that `fit` would refuse as a target, with a `FitError`, and then one that's narrower
   or shorter than the frame, with a `PageTooSmall`.
 - Those seven calls, `pieces()` and `piece_count()` never panic, and nor does collecting the pieces by
-  `each_piece`. They can still run out of memory.
+  `each_piece`. They can still run out of memory. A program that says `must not panic` can make all of
+  these calls, and its release proves that again.
 
 ## What's only tested
 - Just how many whole repeats there are and how long each is, how the flexible bands share the slack, and
@@ -266,6 +268,8 @@ any aims. The claims are in framefit.stet, tips.stet, aims.stet, page.stet and p
 - That the default content area begins and ends just where the pieces beside it do, and that
   `Insets.all` sets all four sides.
 - That a great many bands, tips or aims don't make building a frame, fitting it or reading the pieces slow.
+- That a new program which adds the package can be released, with or without `must not panic`. The scripts
+  in test/ try all the calls together, and slow/release_each.sh tries each one, and each example above.
 
 tests/model.tests covers the first three. It's a plain version of `fit` and `fit_aimed` that shares only
 `Band.length` with the package, and the two have to agree exactly on generated frames, up to the limits

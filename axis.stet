@@ -8,7 +8,7 @@ import ./band {
   room_needed, threshold_of, total_length,
 }
 import ./errors { Direction, FrameError }
-import ./lengths { Length, Scale, full_size, is_centered }
+import ./lengths { Length, Scale, full_size, is_centered, max_int }
 import ./padding { Extent, Padding }
 import ./run { fixed_length, fixed_sum, shrunk_length, shrunk_sum, shrunk_sum_is_scaled }
 import ./side {
@@ -142,7 +142,7 @@ fn find_center(slices: [Slice]) -> Int? { slices.find_where(slice => slice.kind 
 // The shortest target that holds the fixed slices at full size. Around a centered ornament, each
 // side needs as much room as the longer one.
 fn needed_length(slices: [Slice]) -> i128 {
-  proved require total_length(slices) <= Int.max_value()
+  proved require total_length(slices) <= max_int
   claim never panics
   claim result == exact_need(slices)
 
@@ -201,7 +201,7 @@ fn Axis.has_room(self, cutoff: Int, length: Length) -> Bool {
 }
 
 pub fn Axis.place(self, start: Int, length: Length, scale: Scale, goals: Goals) -> List<Span> {
-  proved require start + length <= Int.max_value()
+  proved require start + length <= max_int
   proved require scale.fits(@min_length, length)
   proved require can_all_slide(@bands, @having_goals(goals))
   claim never panics
@@ -237,7 +237,7 @@ fn place_slices(
   scale: Scale,
   goals: Goals,
 ) -> List<Span> {
-  proved require can_fill(slices) and start + length <= Int.max_value()
+  proved require can_fill(slices) and start + length <= max_int
   proved require scale.fits(exact_need(slices), length)
   proved require have_room_to_slide(slices, goals)
   claim never panics

@@ -3,6 +3,10 @@
 pub type Length = Int where it >= 0
 pub type Positive = Int where it >= 1
 
+// Use this in a `proved require`. A user's `must not panic` won't rely on one that calls ordinary
+// code which it can't take to return, and that includes `Int.max_value()`.
+pub const max_int = Int.max_value()
+
 // A factor from 0 to 1, kept as an exact fraction, and how to round what it shrinks.
 pub data Scale {
   numerator: Length,
@@ -60,7 +64,7 @@ pub fn portion(length: Length, part: Length, whole: Positive) -> Length {
 // not the shares themselves, so they add up to `total` and each is within a unit of its exact size.
 pub fn share_out(total: Length, weights: [Length]) -> List<Length> {
   require weights.sum() >= 1
-  proved require weights.sum() <= Int.max_value()
+  proved require weights.sum() <= max_int
   claim never panics
   claim result.size == weights.size and result.sum() == total
   claim every at, weight in weights {

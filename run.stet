@@ -3,20 +3,22 @@
 part proofs/run
 
 import ./band { Slice, total_length }
-import ./lengths { Length, Positive, Scale, share_out }
+import ./lengths { Length, Positive, Scale, max_int, share_out }
 import ./span { Span, Tiling, are_in_line, covers_exactly }
 
 pub fn fixed_length(slices: [Slice]) -> Length {
-  proved require total_length(slices) <= Int.max_value()
+  proved require total_length(slices) <= max_int
   claim never panics
   claim result == fixed_sum(slices)
 
+  // A user's `must not panic` needs this step, though the claims here don't.
+  prove fixed_sum(slices) <= total_length(slices)
   slices.sum(slice => if slice.kind.is_flexible { 0 } else { slice.length })
 }
 
 // What the fixed slices take up at this scale.
 pub fn shrunk_length(slices: [Slice], scale: Scale) -> Length {
-  proved require total_length(slices) <= Int.max_value()
+  proved require total_length(slices) <= max_int
   claim never panics
   claim result == shrunk_sum(slices, scale)
 
@@ -34,7 +36,7 @@ pub fn place_run(
   counted_room: Length,
   scale: Scale,
 ) -> List<Span> {
-  proved require total_length(slices) <= Int.max_value() and start + room <= Int.max_value()
+  proved require total_length(slices) <= max_int and start + room <= max_int
   proved require shrunk_sum(slices, scale) <= counted_room <= room
   proved require any slice in slices { slice.kind.is_flexible }
   claim never panics
@@ -73,7 +75,7 @@ type Repeats =
   | scaled(Length)
 
 fn choose_repeats(slices: [Slice], slack: Length, scale: Scale) -> Repeats {
-  proved require total_length(slices) <= Int.max_value()
+  proved require total_length(slices) <= max_int
   proved require any slice in slices { slice.kind.is_flexible }
   claim never panics
   claim match result {
@@ -89,6 +91,12 @@ fn choose_repeats(slices: [Slice], slack: Length, scale: Scale) -> Repeats {
   }
 
   proof motif_sums(slices, scale)
+
+  // A user's `must not panic` only finds a sum's bound if it's spelled just as the sum is.
+  prove slices.sum(slice => if slice.kind is :whole_repeats { motif(slice, scale) } else { 0 })
+      <= max_int
+    and slices.sum(slice => if slice.kind.is_flexible { motif(slice, scale) } else { 0 }) <= max_int
+
   motifs = slices.sum(slice => if slice.kind is :whole_repeats { motif(slice, scale) } else { 0 })
   if motifs == 0 { return :exact(0) }
 
@@ -140,7 +148,7 @@ pub spec fn fixed_sum(slices: [Slice]) -> Int {
 }
 
 pub spec fn shrunk_sum(slices: [Slice], scale: Scale) -> Int {
-  slices.sum(slice => if slice.kind.is_flexible { 0 } else { scale.apply(slice.length) })
+  slices.sum(slice => if slice.kind.is_flexible { 0 } else { scale.shrunk(slice.length) })
 }
 
 spec fn motif_sum(slices: [Slice], scale: Scale) -> Int {

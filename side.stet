@@ -3,13 +3,14 @@
 part proofs/side
 
 import ./band { Slice, total_length }
-import ./lengths { Length, Scale }
+import ./lengths { Length, Scale, max_int }
 import ./run { place_run, shrunk_length, shrunk_sum, shrunk_sum_is_scaled }
 import ./span { Span, are_in_line, covers_exactly }
 
 // Where each aimed ornament would have to start for its tip to be on its aim, by its band's index.
-// That may be beyond the range of an Int.
-pub type Goals = Map<Size, i128>
+// That may be beyond the range of an Int. The key isn't a Size, so that a `proved require` can look
+// up any index, as a user's `must not panic` needs.
+pub type Goals = Map<Int, i128>
 
 // Fills `room` from `start`. Aimed ornaments divide the slices into runs, and each run takes as
 // much of the slack that's left as brings the ornament after it nearest to its goal.
@@ -22,7 +23,7 @@ pub fn place_side(
   scale: Scale,
   goals: Goals,
 ) -> List<Span> {
-  proved require total_length(slices) <= Int.max_value() and start + room <= Int.max_value()
+  proved require total_length(slices) <= max_int and start + room <= max_int
   proved require shrunk_sum(slices, scale) <= counted_room <= room
   proved require grows_within(slices, 0, slices.size) and have_room_to_slide(slices, goals)
   claim never panics

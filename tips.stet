@@ -7,7 +7,10 @@ data Tip { distance: Length, ornament_length: Length } where distance <= ornamen
 
 // Every ornament's tip begins in its middle. This also finds any name that's used twice.
 fn default_tips(bands: [Band]) -> Map<Text, Tip> {
-  proved require every band in bands { band.length() >= 0 }
+  proved require every band in bands {
+    if band is :ornament(ornament) { ornament.length >= 0 }
+  }
+
   claim never panics
   claim succeeds == has_distinct_names(bands)
   claim if succeeds {
@@ -66,7 +69,8 @@ pub fn Frame.with_tip(take self, name: Str, distance: Int) -> Frame fails TipErr
 fn Frame.tip_offset(self, name: Str, scale: Scale) -> Length { scale.apply(@tips[name].distance) }
 
 fn Frame.tip_positions(self, columns: [Span], rows: [Span], scales: Scales) -> Map<Text, Int> {
-  proved require @columns.is_placed(columns, scales.across) and @rows.is_placed(rows, scales.down)
+  proved require follow_bands(columns) and @holds_tips(@columns, columns, scales.across)
+  proved require follow_bands(rows) and @holds_tips(@rows, rows, scales.down)
   claim never panics
   claim every name: Text {
     result.has(name) == (@columns.is_among(name, columns) or @rows.is_among(name, rows))
@@ -91,8 +95,6 @@ fn Frame.tip_positions(self, columns: [Span], rows: [Span], scales: Scales) -> M
     prove not (@columns.is_among(name, columns) and @rows.is_among(name, rows))
   }
 
-  proof tips_are_within_spans(self, @columns, columns, scales.across)
-  proof tips_are_within_spans(self, @rows, rows, scales.down)
   var positions = Map<Text, Int>()
   if @tips.is_empty() { return positions }
   for span in columns {
@@ -113,6 +115,16 @@ spec fn are_on_ornaments(tips: Map<Text, Tip>, bands: [Band]) -> Bool {
     if band is :ornament(ornament) {
       tips.get(ornament.name) is some(tip) and tip.ornament_length == ornament.length
     }
+  }
+}
+
+// Whether each span is of one of the axis's bands, and each ornament's is long enough for its tip.
+spec fn Frame.holds_tips(self, axis: Axis, spans: [Span], scale: Scale) -> Bool {
+  every span in spans {
+    span.slice.band < axis.bands.size
+      and if axis.bands[span.slice.band] is :ornament(ornament) {
+        @tips.get(ornament.name) is some(tip) and scale.shrunk(tip.distance) <= span.length
+      }
   }
 }
 

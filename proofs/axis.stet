@@ -117,7 +117,7 @@ proof fn cutoff_decides(axis: Axis, passed: Int, length: Int) {
 
 // Whether there's something to take up the slack, on each side of the center if there is one.
 spec fn can_fill(slices: [Slice]) -> Bool {
-  if total_length(slices) > Int.max_value() { return false }
+  if total_length(slices) > max_int { return false }
   center = slices.find_where(slice => slice.kind is :centered) else return grows(slices)
   grows(slices[..center]) and grows(slices[center + 1..])
 }

@@ -189,14 +189,16 @@ fn visited_by_loops(layout: Layout) -> List<Piece> {
 
 proof fn shorter_shrinks_shorter(shorter: Length, longer: Length, scale: Scale) {
   require shorter <= longer
-  claim scale.apply(shorter) <= scale.shrunk(longer)
+  claim scale.shrunk(shorter) <= scale.shrunk(longer)
 }
 
 proof fn tips_are_within_spans(frame: Frame, axis: Axis, spans: [Span], scale: Scale) {
   require are_on_ornaments(frame.tips, axis.bands), axis.is_placed(spans, scale)
-  claim every span in spans {
+  claim frame.holds_tips(axis, spans, scale)
+
+  prove every span in spans {
     if axis.bands[span.slice.band] is :ornament(ornament) {
-      frame.tips.get(ornament.name) is some(tip) and scale.apply(tip.distance) <= span.length
+      frame.tips.get(ornament.name) is some(tip) and scale.shrunk(tip.distance) <= span.length
     }
   } by {
     if axis.bands[span.slice.band] is :ornament(ornament)
