@@ -90,6 +90,14 @@ test "a page is refused as a target is" {
   expect bubble().surround_within(text, too_far) fails FitError.out_of_range
 }
 
+const out_of_range = "a size or an edge wouldn't fit in an Int"
+
+test "a page that's out of range isn't blamed on the frame" {
+  expect bubble().surround_within(text, Rect { ..page, x: highest }) fails FitError(error)
+    and error == :out_of_range
+    and "{error}" == out_of_range
+}
+
 test "aims and content are refused as they are with no page, whatever the page is" {
   any_page =
     each(page, Rect { ..page, width: -1 }, Rect { ..page, x: highest }, Rect { ..page, width: 0 })
