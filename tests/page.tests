@@ -98,6 +98,16 @@ test "a page that's out of range isn't blamed on the frame" {
     and "{error}" == out_of_range
 }
 
+test "every call uses those words, whatever is out of range" {
+  too_far = each(Rect { ..text, x: highest }, Rect { ..text, height: highest })
+  expect bubble().fit(too_far) fails error and "{error}" == out_of_range
+  expect bubble().fit_aimed(too_far, []) fails error and "{error}" == out_of_range
+  expect bubble().surround(too_far) fails error and "{error}" == out_of_range
+  expect bubble().surround_aimed(too_far, []) fails error and "{error}" == out_of_range
+  expect bubble().surround_within(too_far, page) fails error and "{error}" == out_of_range
+  expect bubble().surround_within(text, too_far) fails error and "{error}" == out_of_range
+}
+
 test "aims and content are refused as they are with no page, whatever the page is" {
   any_page =
     each(page, Rect { ..page, width: -1 }, Rect { ..page, x: highest }, Rect { ..page, width: 0 })
