@@ -48,7 +48,7 @@ FitError is Shown {
   fn text(self) -> Text {
     match self {
       :negative_size => "a width or a height is negative"
-      :out_of_range => "the frame's edges wouldn't fit in an Int"
+      :out_of_range => "a size or an edge wouldn't fit in an Int"
     }
   }
 }
