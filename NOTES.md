@@ -1,11 +1,5 @@
 # Notes
 
-## Open questions
-- What should happen if the frame is wider or taller than the page? The ticket doesn't say, and no move
-  brings it in. For now it's refused, with the size that the frame needs. Letting it hang over would
-  break rule 9, and squeezing it onto the page would take my content's room (rule 6) or shrink the
-  corners, which surrounding never does.
-
 ## Rules that must always hold
 1. The pieces cover my target exactly, with no seam, no overlap and nothing outside it.
 2. My corners keep their size until the fixed parts alone no longer fit, and then they all shrink by
@@ -25,6 +19,7 @@
 12. Where whole repeats share a run's slack only with stretches, no further motif for each band would fit
     in the room that they count from, and leave the stretches their own length.
 13. A program that adds the package as README.md says can be released, even if it says `must not panic`.
+14. A frame that's wider or taller than my page is refused, with the size that it needs.
 
 ## Other rules
 - Centering wins over the corners' size. Around a centered ornament, the fixed parts "fit" only when

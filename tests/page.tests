@@ -134,6 +134,11 @@ test "a frame that's wider or taller than the page is refused" {
 expect "{PageTooSmall { needed_width: 124, needed_height: 62 }}"
   == "the frame needs a page of at least 124 by 62"
 
+test "a frame that's one unit too wide is refused, with the size that it needs" {
+  expect bubble().surround_within(Rect { ..text, x: 0, width: 297 }, page) fails PageTooSmall(error)
+    and "{error}" == "the frame needs a page of at least 321 by 62"
+}
+
 test "an empty frame fits on an empty page" {
   spot = Rect { x: 7, y: -7, width: 0, height: 0 }
   frame = Frame.new([:stretch(1)], [:stretch(1)])
