@@ -114,6 +114,7 @@ fn Frame.goals(
   var goals = Goals()
   if points.is_empty() { return goals }
   for at, band in bands {
+    // The bands so far have their goals, and no later band has one yet.
     invariant every done in 0..at {
       @is_goal_for(goals.get(done), bands[done], direction, points, scale)
     }

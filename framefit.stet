@@ -220,7 +220,7 @@ fn Frame.lay_out(self, target: Rect, points: Map<Text, Point>) -> Layout fails F
   proof goals_are_aims(self, @rows, :rows, rows, down, points, scales.down)
   ornaments = @ornament_areas(target, columns, rows)
   proof tips_are_within_spans(self, @columns, columns, scales.across)
-  proof tips_are_within_spans(self, @rows, rows, scales.down)
+  proof tips_are_within_spans(self, @rows, rows, scales.down)  // The rows too.
   tips = @tip_positions(columns, rows, scales)
   dropped = @tips.filter_map((name, _) => if ornaments.has(name) { none } else { copy name })
   prove every name: Text {

@@ -54,7 +54,7 @@ pub fn place_side(
     length = scale.apply(slice.length)
     ornament = Span { slice, start: next + needed + taken, length, tiling: :copies(1) }
     proof flexible_within_slack(run, slices[first..at], next, needed + taken, scale)
-    proof run_keeps_nearest(spans, run, goals)
+    proof run_keeps_nearest(spans, run, goals)  // Nothing in the run is aimed.
     proof ornament_keeps_nearest(spans, run, ornament, goals)
     spans.append(run)
     spans.push(ornament)

@@ -248,24 +248,10 @@ proof fn borders_agree(axis: Axis, length: Int, scale: Scale) {
   }
 }
 
-proof fn full_size_draws_alike(axis: Axis, fixed: [Band], length: Int, scale: Scale) {
-  require scale.numerator == scale.denominator
-  claim axis.drawn_length(fixed, length, scale) == axis.drawn_length(fixed, length, full_size)
-
-  if fixed.size > 0 {
-    full_size_draws_alike(axis, fixed[..fixed.size - 1], length, scale)
-  }
-}
-
 pub proof fn full_size_pads_alike(axis: Axis, length: Int, scale: Scale) {
   claim if scale.numerator == scale.denominator {
     axis.padding_before(length, scale) == axis.padding_before(length, full_size)
       and axis.padding_after(length, scale) == axis.padding_after(length, full_size)
-  } by {
-    first = axis.bands.find_where(band => not band.is_fixed()) else never
-    last = axis.bands.find_last_where(band => not band.is_fixed()) else never
-    full_size_draws_alike(axis, axis.bands[..first], length, scale)
-    full_size_draws_alike(axis, axis.bands[last + 1..], length, scale)
   }
 }
 

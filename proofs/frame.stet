@@ -267,7 +267,6 @@ proof fn tips_are_in_areas(frame: Frame, layout: Layout, scales: Scales, name: T
     }
   }
 
-  areas_are_scaled(frame, layout, scales, name)
   if frame.tips.get(name) is some(marked) {
     shorter_shrinks_shorter(marked.distance, marked.ornament_length, scales.across)
     shorter_shrinks_shorter(marked.distance, marked.ornament_length, scales.down)
