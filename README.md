@@ -81,9 +81,9 @@ sheet, pass `origin: Point { x, y }`.
 
 ## Using a layout
 `frame.fit(target)` covers a rectangle. `frame.surround(content)` makes the smallest frame with
-full-size corners that has room for one. Both fail with a `FitError` if a size is negative, or an edge
-wouldn't fit in an Int. Without `padding`, `surround` may try a size for each `:dropped_below` outside
-the flexible bands, so its time can grow with the square of their number (10 ms for a thousand).
+full-size corners that has room for one. Both fail with a `FitError` if a size is negative, or a size or
+an edge wouldn't fit in an Int. Without `padding`, `surround` may try a size for each `:dropped_below`
+outside the flexible bands, so its time can grow with the square of their number (10 ms for a thousand).
 
 | | |
 |-|-|
@@ -183,7 +183,7 @@ refused,** and never squeezed. That's a `PageTooSmall`, with the frame's size as
 
 ## What's proved
 These hold for every frame and size, whether the layout comes from `fit` or from `surround`, and with
-any aims. The claims are in framefit.stet, tips.stet, aims.stet, page.stet and proved.stet.
+any aims. The claims are in framefit.stet, tips.stet, aims.stet, page.stet, run.stet and proved.stet.
 
 **The pieces**
 - Every point of the target is in exactly one piece, and no piece reaches outside it.
