@@ -174,7 +174,7 @@ spec fn is_visible(axis: Axis, index: Int, length: Int, scale: Scale) -> Bool {
   marked.is_fixed() and marked.is_shown(axis.bands, length) and scale.shrunk(marked.length()) >= 1
 }
 
-// Rule 11, without reference to the scale. However short the other axis is, a fixed band or a shown
+// Rule 10, without reference to the scale. However short the other axis is, a fixed band or a shown
 // ornament has a piece if its own axis is at least its minimum.
 pub proof fn no_band_vanishes(frame: Frame, target: Rect, aims: [Aim], index: Size) {
   spec layout = frame.fit_aimed(target, aims)

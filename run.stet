@@ -83,7 +83,7 @@ fn choose_repeats(slices: [Slice], slack: Length, scale: Scale) -> Repeats {
     :scaled(count) => count >= 1 and not has_filler(slices)
   }
 
-  // Rule 12. Another motif for each band wouldn't leave the stretches their own length.
+  // Rule 11. Another motif for each band wouldn't leave the stretches their own length.
   claim if result is :exact(count)
       and motif_sum(slices, scale) > 0
       and not has_plain_repeat(slices) {
