@@ -1,9 +1,7 @@
-const huge = Int.max_value()
-
 expect share_out(10, [1, 1, 1]) == [3, 3, 4]
 expect share_out(9, [0, 2, 0, 1]) == [0, 6, 0, 3]
 expect share_out(0, [5, 5]) == [0, 0]
-expect share_out(huge, [huge - 1, 1]) == [huge - 1, 1]
+expect share_out(max_int, [max_int - 1, 1]) == [max_int - 1, 1]
 
 test "each share is within a unit of its exact size" (total: u32, first: u16, rest: List<u16>) {
   var weights: List<Length> = [Int(first) + 1]
@@ -17,11 +15,11 @@ test "each share is within a unit of its exact size" (total: u32, first: u16, re
 expect Scale.to_fit(20, 20) == full_size
 expect Scale.to_fit(0, 0) == full_size
 expect Scale.to_fit(20, 15).apply(10) == 7
-expect Scale.to_fit(huge, huge - 1).apply(huge) == huge - 1
+expect Scale.to_fit(max_int, max_int - 1).apply(max_int) == max_int - 1
 
 test "the smaller of two scales is found exactly" {
-  nearly_full = Scale.to_fit(huge, huge - 1)
-  a_little_less = Scale.to_fit(huge - 1, huge - 2)
+  nearly_full = Scale.to_fit(max_int, max_int - 1)
+  a_little_less = Scale.to_fit(max_int - 1, max_int - 2)
   expect nearly_full.smaller(a_little_less) == a_little_less
   expect a_little_less.smaller(nearly_full) == a_little_less
 }

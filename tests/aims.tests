@@ -1,29 +1,25 @@
 // Examples of tips and aims, as a user sees them.
 
-import framefit {
-  Aim, AimError, Band, FitError, Frame, Layout, Ornament, Point, Presence, Rect, TipError,
-}
-
-const rows: List<Band> = [:fixed(12), :stretch(10), :fixed(30)]
-const crest: Band = :ornament(Ornament { name: "crest", length: 20 })
-
-fn loose(name: Str, length: Int, presence: Presence = :required) -> Band {
-  :ornament(Ornament { name, length, is_centered: false, presence })
-}
-
-fn bubble(tip: Int = 4) -> Frame {
-  Frame.new([:fixed(12), :stretch(10), loose("tail", 20), :stretch(50), :fixed(12)], rows)
-    .with_tip("tail", tip)
+import framefit { AimError, Band, FitError, Frame, Layout, Ornament, Rect, TipError }
+import ./helpers {
+  aim, bubble, bubble_rows, crest, heights, highest, lowest, side_ornament, widths,
 }
 
 fn tooltip() -> Frame {
   Frame.new(
     [:fixed(6), :stretch(4), :fixed(6)],
-    [:fixed(6), :stretch(4), loose("pointer", 9, :dropped_below(40)), :stretch(4), :fixed(6)],
+    [
+      :fixed(6),
+      :stretch(4),
+      side_ornament("pointer", 9, :dropped_below(40)),
+      :stretch(4),
+      :fixed(6),
+    ],
   )
 }
 
 const wide = Rect { x: 100, width: 400, height: 90 }
+const medium = Rect { width: 200, height: 90 }
 
 test "a tail that isn't aimed drifts, and its tip goes with it" {
   layout = bubble().fit(wide)
@@ -34,9 +30,7 @@ test "a tail that isn't aimed drifts, and its tip goes with it" {
 test "a tip can be anywhere from the start of its ornament to the end" {
   expect bubble(0).fit(wide).tips["tail"] == 171
   expect bubble(20).fit(wide).tips["tail"] == 191
-  expect bubble(each(-1, 21, Int.min_value(), Int.max_value())) fails TipError.outside_ornament(
-    "tail"
-  )
+  expect bubble(each(-1, 21, lowest, highest)) fails TipError.outside_ornament("tail")
 
   expect bubble().with_tip("tale", 4) fails TipError.unknown_ornament("tale")
 }
@@ -49,7 +43,7 @@ test "marking a tip makes another frame, and leaves the first as it was" {
 
 test "a tip is halved and then shrunk, and rounded down both times" {
   // At two thirds, the ornament is 4 long, and its tip goes from 3 to 2.
-  frame = Frame.new([loose("pin", 7), :stretch(1)], rows)
+  frame = Frame.new([side_ornament("pin", 7), :stretch(1)], bubble_rows)
   expect frame.fit(Rect { width: 50, height: 42 }).tips["pin"] == 3
   expect frame.fit(Rect { width: 50, height: 28 }).tips["pin"] == 2
   expect frame.fit(Rect { width: 50, height: 27 }).tips["pin"] == 1
@@ -58,7 +52,7 @@ test "a tip is halved and then shrunk, and rounded down both times" {
 }
 
 test "a centered ornament has a tip too" {
-  frame = Frame.new([:stretch(1), crest, :stretch(9)], rows).with_tip("crest", 3)
+  frame = Frame.new([:stretch(1), crest, :stretch(9)], bubble_rows).with_tip("crest", 3)
   expect frame.fit(wide).tips["crest"] == 293
 }
 
@@ -74,16 +68,6 @@ test tip_message {
   :outside_ornament("tail") => "tail needs a tip that's from 0 to its length"
 }
 
-fn aim(ornament: Str, x: Int, y: Int = 0) -> Aim { Aim { ornament, point: Point { x, y } } }
-
-fn widths(layout: Layout) -> List<Int> {
-  layout.pieces().filter(piece => piece.row == 0).map(piece => piece.destination.width)
-}
-
-fn heights(layout: Layout) -> List<Int> {
-  layout.pieces().filter(piece => piece.column == 0).map(piece => piece.destination.height)
-}
-
 fn start_and_tip(layout: Layout, name: Str) -> (Int, Int) {
   (layout.ornaments[name].x, layout.tips[name])
 }
@@ -97,13 +81,13 @@ test "an aimed tail has its tip on the aim" {
 }
 
 test "a tail stops at the corners, however far away its aim is" {
-  lowest = bubble().fit_aimed(wide, [aim("tail", Int.min_value())])
-  expect start_and_tip(lowest, "tail") == (112, 116)
-  expect lowest.pieces().all(piece => piece.column != 1)
+  leftmost = bubble().fit_aimed(wide, [aim("tail", lowest)])
+  expect start_and_tip(leftmost, "tail") == (112, 116)
+  expect leftmost.pieces().all(piece => piece.column != 1)
 
-  highest = bubble().fit_aimed(wide, [aim("tail", Int.max_value())])
-  expect start_and_tip(highest, "tail") == (468, 472)
-  expect each(lowest.content, highest.content) == Rect { x: 112, y: 12, width: 376, height: 48 }
+  rightmost = bubble().fit_aimed(wide, [aim("tail", highest)])
+  expect start_and_tip(rightmost, "tail") == (468, 472)
+  expect each(leftmost.content, rightmost.content) == Rect { x: 112, y: 12, width: 376, height: 48 }
 }
 
 test "a frame around content can be aimed, and stays where it was" {
@@ -121,47 +105,53 @@ test "an aimed tip shrinks with the corners" {
   expect start_and_tip(bubble().fit_aimed(low, [aim("tail", 500)]), "tail") == (84, 86)
 }
 
-const plain = Rect { width: 200, height: 90 }
-
 test "each run counts its own whole repeats" {
   frame = Frame.new(
-    [:fixed(12), :whole_repeats(16), loose("tail", 20), :whole_repeats(16), :fixed(12)],
-    rows,
+    [:fixed(12), :whole_repeats(16), side_ornament("tail", 20), :whole_repeats(16), :fixed(12)],
+    bubble_rows,
   )
-  layout = frame.fit_aimed(plain, [aim("tail", 62)])
+  layout = frame.fit_aimed(medium, [aim("tail", 62)])
   expect layout.ornaments["tail"].x == 52
   expect widths(layout) == [12, 13, 13, 14, 20, 16, 17, 16, 17, 16, 17, 17, 12]
 }
 
-fn crested() -> Frame {
+fn tail_and_crest() -> Frame {
   Frame.new(
-    [:fixed(10), :stretch(5), loose("tail", 10), :stretch(5), crest, :whole_repeats(8), :fixed(10)],
-    rows,
+    [
+      :fixed(10),
+      :stretch(5),
+      side_ornament("tail", 10),
+      :stretch(5),
+      crest,
+      :whole_repeats(8),
+      :fixed(10),
+    ],
+    bubble_rows,
   )
 }
 
 test "a tail stays on its own side of a centered ornament, and leaves the other side alone" {
   target = Rect { width: 201, height: 90 }
-  layout = crested().fit_aimed(target, [aim("tail", 150)])
+  layout = tail_and_crest().fit_aimed(target, [aim("tail", 150)])
   expect start_and_tip(layout, "crest") == (90, 100) and start_and_tip(layout, "tail") == (80, 85)
 
   from_crest: List<Int> = [20, 8, 8, 8, 8, 8, 8, 8, 8, 8, 9, 10]
   expect widths(layout).last_items(12) == from_crest
-  expect widths(crested().fit(target)).last_items(12) == from_crest
+  expect widths(tail_and_crest().fit(target)).last_items(12) == from_crest
 }
 
 test "the odd unit beside a centered ornament counts toward repeats only on an aimed side" {
   frame = Frame.new(
     [
       :stretch(1),
-      loose("a", 2),
+      side_ornament("a", 2),
       :stretch(1),
       crest,
       :whole_repeats(10),
-      loose("b", 2),
+      side_ornament("b", 2),
       :whole_repeats(10),
     ],
-    rows,
+    bubble_rows,
   )
   target = Rect { width: 83, height: 90 }
   expect widths(frame.fit_aimed(target, [aim("a", 1)])) == [2, 29, 20, 15, 2, 15]
@@ -170,19 +160,20 @@ test "the odd unit beside a centered ornament counts toward repeats only on an a
 
 test "a tail can cross the middle once the centered ornament is dropped" {
   seal: Band = :ornament(Ornament { name: "seal", length: 4, presence: :dropped_below(201) })
-  frame = Frame.new([:stretch(1), loose("tail", 10), :stretch(1), seal, :stretch(1)], rows)
-  expect frame.fit_aimed(plain, [aim("tail", 150)]).tips["tail"] == 150
+  frame =
+    Frame.new([:stretch(1), side_ornament("tail", 10), :stretch(1), seal, :stretch(1)], bubble_rows)
+  expect frame.fit_aimed(medium, [aim("tail", 150)]).tips["tail"] == 150
 }
 
 fn pair(middle: [Band] = [:stretch(5)]) -> Frame {
-  var columns: List<Band> = [:fixed(10), :stretch(5), loose("a", 10)]
+  var columns: List<Band> = [:fixed(10), :stretch(5), side_ornament("a", 10)]
   columns.extend(middle)
-  Frame.new(columns + [loose("b", 10), :stretch(5), :fixed(10)], rows)
+  Frame.new(columns + [side_ornament("b", 10), :stretch(5), :fixed(10)], bubble_rows)
 }
 
 fn pair_tips(a: Int, b: Int) -> (Int, Int) {
   aims = each([aim("a", a), aim("b", b)], [aim("b", b), aim("a", a)])
-  layout = pair().fit_aimed(plain, aims)
+  layout = pair().fit_aimed(medium, aims)
   (layout.tips["a"], layout.tips["b"])
 }
 
@@ -207,28 +198,28 @@ test "an aim that makes no sense is refused at any size" {
   expect bubble().fit_aimed(target, [aim("tale", 5)]) fails AimError.unknown_ornament("tale")
   expect bubble()
     .fit_aimed(target, [aim("tail", 5), aim("tail", each(5, 6))]) fails AimError.aimed_twice("tail")
-  expect crested().fit_aimed(target, [aim("crest", 5)]) fails AimError.centered("crest")
+  expect tail_and_crest().fit_aimed(target, [aim("crest", 5)]) fails AimError.centered("crest")
 
-  cornered = Frame.new([:fixed(10), loose("a", 10), :stretch(5), :fixed(10)], rows)
+  cornered = Frame.new([:fixed(10), side_ornament("a", 10), :stretch(5), :fixed(10)], bubble_rows)
   expect cornered.fit_aimed(target, [aim("a", 5)]) fails AimError.cannot_slide("a")
   expect pair([]).fit_aimed(target, [aim("b", 5), aim("a", 5)]) fails AimError.cannot_slide("a")
 }
 
 test "either of two ornaments that touch can be aimed alone, and pushes the other along" {
-  expect pair([]).fit_aimed(plain, [aim("a", 40)]).tips == Map.of_pairs([("a", 40), ("b", 50)])
-  expect pair([]).fit_aimed(plain, [aim("b", 40)]).tips == Map.of_pairs([("a", 30), ("b", 40)])
+  expect pair([]).fit_aimed(medium, [aim("a", 40)]).tips == Map.of_pairs([("a", 40), ("b", 50)])
+  expect pair([]).fit_aimed(medium, [aim("b", 40)]).tips == Map.of_pairs([("a", 30), ("b", 40)])
 }
 
 test "sliding is judged with every ornament present" {
   seal: Band = :ornament(Ornament { name: "seal", length: 4, presence: :dropped_below(999) })
-  frame = Frame.new(rows, [
+  frame = Frame.new(bubble_rows, [
     :stretch(1),
     seal,
-    loose("tail", 10, each(:required, :dropped_below(999))),
+    side_ornament("tail", 10, each(:required, :dropped_below(999))),
     :stretch(1),
   ])
-  expect frame.fit_aimed(plain, [aim("seal", 0)]) fails AimError.centered("seal")
-  expect frame.fit_aimed(plain, [aim("tail", 0)]) fails AimError.cannot_slide("tail")
+  expect frame.fit_aimed(medium, [aim("seal", 0)]) fails AimError.centered("seal")
+  expect frame.fit_aimed(medium, [aim("tail", 0)]) fails AimError.cannot_slide("tail")
 }
 
 test "a target that isn't a rectangle is refused, even with good aims" {
@@ -237,9 +228,9 @@ test "a target that isn't a rectangle is refused, even with good aims" {
 }
 
 test "surrounding refuses the same aims, before it looks at the content" {
-  content = Rect { width: each(-1, 10, Int.max_value()), height: 5 }
+  content = Rect { width: each(-1, 10, highest), height: 5 }
   expect bubble().surround_aimed(content, [aim("tale", 0)]) fails AimError.unknown_ornament("tale")
-  expect bubble().surround_aimed(Rect { width: Int.max_value(), height: 5 }, [
+  expect bubble().surround_aimed(Rect { width: highest, height: 5 }, [
     aim("tail", 0),
   ]) fails FitError.out_of_range
 }

@@ -1,23 +1,10 @@
 // Examples of keeping a frame on a page, as a user sees them.
 
-import framefit {
-  Aim, AimError, Band, FitError, Frame, Insets, Ornament, PageTooSmall, Point, Rect,
-}
+import framefit { AimError, Band, FitError, Frame, Insets, Ornament, PageTooSmall, Rect }
+import ./helpers { aim, bubble, highest, lowest, widths }
 
-const lowest = Int.min_value()
-const highest = Int.max_value()
 const page = Rect { width: 320, height: 240 }
 const text = Rect { x: 200, y: 50, width: 100, height: 20 }
-
-fn bubble() -> Frame {
-  tail = Ornament { name: "tail", length: 20, is_centered: false }
-  Frame.new(
-    [:fixed(12), :stretch(10), :ornament(tail), :stretch(50), :fixed(12)],
-    [:fixed(12), :stretch(10), :fixed(30)],
-  ).with_tip("tail", 4)
-}
-
-fn aim(ornament: Str, x: Int, y: Int) -> Aim { Aim { ornament, point: Point { x, y } } }
 
 test "a frame that's inside the page stays where it is, even if it touches every edge" {
   bounds = Rect { x: 188, y: 38, width: 124, height: 62 }
@@ -32,9 +19,7 @@ test "a frame that hangs over moves in with its content, and its tail slides bac
   placed = bubble().surround_within(Rect { ..text, x: 250 }, page, [aim("tail", 280, 200)])
   expect placed.layout.bounds == Rect { x: 196, y: 38, width: 124, height: 62 }
   expect placed.content == Rect { x: 208, y: 50, width: 100, height: 20 }
-
-  top = placed.layout.pieces().filter(piece => piece.row == 0)
-  expect top.map(piece => piece.destination.width) == [12, 68, 20, 12, 12]
+  expect widths(placed.layout) == [12, 68, 20, 12, 12]
   expect placed.layout.tips["tail"] == 280
 }
 
@@ -59,9 +44,9 @@ test "small content keeps its size, and its place in the content area" {
 }
 
 test "content that's far off the page comes in, and the frame drops what it would have" {
-  crest: Band = :ornament(Ornament { name: "crest", length: 40, presence: :optional })
+  middle: Band = :ornament(Ornament { name: "crest", length: 40, presence: :optional })
   frame = Frame.new(
-    [:fixed(24), :whole_repeats(16), crest, :whole_repeats(16), :fixed(24)],
+    [:fixed(24), :whole_repeats(16), middle, :whole_repeats(16), :fixed(24)],
     [:fixed(24), :stretch(16), :fixed(24)],
     Insets.all(30),
   )

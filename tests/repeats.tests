@@ -1,18 +1,15 @@
 // How many whole repeats there are beside a stretch.
 
-import framefit { Aim, Band, Frame, Layout, Ornament, Point, Rect }
-
-const rows: List<Band> = [:fixed(12), :stretch(10), :fixed(12)]
+import framefit { Band, Frame, Layout, Ornament, Rect }
+import ./helpers { aim, thick, top_pieces }
 
 // The widths of the copies of one column.
 fn copies(layout: Layout, column: Int) -> List<Int> {
-  layout.pieces()
-    .filter(piece => piece.column == column and piece.destination.y == 0)
-    .map(piece => piece.destination.width)
+  top_pieces(layout).filter(piece => piece.column == column).map(piece => piece.destination.width)
 }
 
 fn certificate(width: Int, first: Band = :stretch(1), height: Int = 50) -> Layout {
-  Frame.new([:fixed(24), first, :whole_repeats(16), :stretch(1), :fixed(24)], rows)
+  Frame.new([:fixed(24), first, :whole_repeats(16), :stretch(1), :fixed(24)], thick)
     .fit(Rect { width, height })
 }
 
@@ -33,9 +30,9 @@ test "a stretch's own length shrinks as a motif does, so never to nothing" {
 }
 
 fn crested(is_centered: Bool) -> Frame {
-  crest: Band = :ornament(Ornament { name: "crest", length: 40, is_centered })
+  middle: Band = :ornament(Ornament { name: "crest", length: 40, is_centered })
   side: List<Band> = [:fixed(24), :whole_repeats(16), :stretch(8)]
-  Frame.new(side + [crest] + side.reversed(), rows)
+  Frame.new(side + [middle] + side.reversed(), thick)
 }
 
 test "both sides of a centered ornament fill the shorter side's room" {
@@ -46,8 +43,7 @@ test "both sides of a centered ornament fill the shorter side's room" {
 }
 
 test "each side of an aimed ornament fills its own room" {
-  aim = Aim { ornament: "crest", point: Point { x: 212 } }
-  layout = crested(false).fit_aimed(Rect { width: 599, height: 50 }, [aim])
+  layout = crested(false).fit_aimed(Rect { width: 599, height: 50 }, [aim("crest", 212)])
   expect copies(layout, 1) == List.filled(10, 16) and copies(layout, 2) == [8]
   expect copies(layout, 5) == List.filled(20, 16) and copies(layout, 4) == [23]
 }

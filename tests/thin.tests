@@ -1,18 +1,10 @@
 // Examples of lengths that would round down to nothing as a frame shrinks.
 
-import framefit { Aim, Band, Frame, Insets, Layout, Ornament, Point, Rect }
+import framefit { Band, Frame, Insets, Rect }
+import ./helpers { aim, heights, side_ornament, thick, widths }
 
 const thin: List<Band> = [:fixed(1), :stretch(10), :fixed(1)]
-const thick: List<Band> = [:fixed(12), :stretch(10), :fixed(12)]
 const low = Rect { width: 200, height: 23 }
-
-fn widths(layout: Layout) -> List<Int> {
-  layout.pieces().filter(piece => piece.destination.y == 0).map(piece => piece.destination.width)
-}
-
-fn heights(layout: Layout) -> List<Int> {
-  layout.pieces().filter(piece => piece.destination.x == 0).map(piece => piece.destination.height)
-}
 
 test "thin sides stay in a frame that's too low" {
   layout = Frame.new(thin, thick).fit(low)
@@ -50,10 +42,10 @@ test "an axis that's below its own minimum rounds down to nothing" {
 }
 
 test "a thin ornament and its tip's distance stay, and the tip is still on its aim" {
-  pin = Ornament { name: "pin", length: 1, is_centered: false, presence: :optional }
+  pin = side_ornament("pin", 1, :optional)
   distance = each(0, 1)
-  frame = Frame.new([:stretch(1), :ornament(pin), :stretch(1)], thick).with_tip("pin", distance)
-  layout = frame.fit_aimed(low, [Aim { ornament: "pin", point: Point { x: 50 } }])
+  frame = Frame.new([:stretch(1), pin, :stretch(1)], thick).with_tip("pin", distance)
+  layout = frame.fit_aimed(low, [aim("pin", 50)])
   expect layout.ornaments["pin"] == Rect { x: 50 - distance, width: 1, height: 23 }
   expect layout.tips["pin"] == 50
 }

@@ -1,13 +1,10 @@
-const huge = Int.max_value()
-const plain: List<Band> = [:stretch(1)]
-const nine_slice: List<Band> = [:fixed(8), :stretch(4), :fixed(8)]
+// Examples of fitting and surrounding, as a user sees them.
 
-// The widths of the pieces in a frame that has these columns and a single row.
-fn widths(columns: [Band], width: Int) -> List<Int> {
-  Frame.new(columns, plain)
-    .fit(Rect { width, height: 1 })
-    .pieces()
-    .map(piece => piece.destination.width)
+import framefit {
+  Band, FitError, Frame, FrameError, Insets, Ornament, Piece, Point, Presence, Rect,
+}
+import ./helpers {
+  crest, fit_columns, highest, lowest, nine_slice, one_stretch, side_ornament, widths,
 }
 
 test "a button keeps its corners and stretches the rest" {
@@ -28,16 +25,16 @@ test "a button keeps its corners and stretches the rest" {
 }
 
 test "stretching bands share the slack in proportion to their lengths" {
-  expect widths([:fixed(2), :stretch(1), :fixed(5), :stretch(3)], 47) == [2, 10, 5, 30]
+  expect widths(fit_columns([:fixed(2), :stretch(1), :fixed(5), :stretch(3)], 47)) == [2, 10, 5, 30]
 }
 
 test "corners keep their size until they touch, and then shrink" {
-  expect widths(nine_slice, 17) == [8, 1, 8]
-  expect widths(nine_slice, 16) == [8, 8]
-  expect widths(nine_slice, 15) == [7, 1, 7]
-  expect widths([:fixed(30), :stretch(1), :fixed(10)], 20) == [15, 5]
-  expect widths(nine_slice, 1) == [1]
-  expect widths(nine_slice, 0) == []
+  expect widths(fit_columns(nine_slice, 17)) == [8, 1, 8]
+  expect widths(fit_columns(nine_slice, 16)) == [8, 8]
+  expect widths(fit_columns(nine_slice, 15)) == [7, 1, 7]
+  expect widths(fit_columns([:fixed(30), :stretch(1), :fixed(10)], 20)) == [15, 5]
+  expect widths(fit_columns(nine_slice, 1)) == [1]
+  expect widths(fit_columns(nine_slice, 0)) == []
 }
 
 test "corners that are too wide get shorter too" {
@@ -50,29 +47,34 @@ test "corners that are too wide get shorter too" {
 }
 
 test "an empty fixed band is allowed, and draws nothing" {
-  expect widths([:fixed(0), :stretch(1), :fixed(3)], 10) == [7, 3]
+  expect widths(fit_columns([:fixed(0), :stretch(1), :fixed(3)], 10)) == [7, 3]
 }
 
 test "markup that can't be fitted is refused" {
-  expect Frame.new([:stretch(1), :fixed(-1)], plain) fails FrameError.bad_length(:columns, 1)
-  expect Frame.new(plain, [:stretch(0)]) fails FrameError.bad_length(:rows, 0)
-  expect Frame.new([:fixed(4)], plain) fails FrameError.nothing_flexible(:columns)
-  expect Frame.new(plain, []) fails FrameError.nothing_flexible(:rows)
-  expect Frame.new([:fixed(huge), :stretch(1)], plain) fails FrameError.artwork_out_of_range
-  expect Frame.new(plain, plain, origin: Point { y: huge }) fails FrameError.artwork_out_of_range
+  expect Frame.new([:stretch(1), :fixed(-1)], one_stretch) fails FrameError.bad_length(:columns, 1)
+  expect Frame.new(one_stretch, [:stretch(0)]) fails FrameError.bad_length(:rows, 0)
+  expect Frame.new([:fixed(4)], one_stretch) fails FrameError.nothing_flexible(:columns)
+  expect Frame.new(one_stretch, []) fails FrameError.nothing_flexible(:rows)
+  expect Frame.new(
+    [:fixed(highest), :stretch(1)],
+    one_stretch,
+  ) fails FrameError.artwork_out_of_range
+  expect Frame.new(one_stretch, one_stretch, origin: Point {
+    y: highest,
+  }) fails FrameError.artwork_out_of_range
 }
 
 test "a target that isn't a rectangle is refused" {
   button = Frame.new(nine_slice, nine_slice)
   expect button.fit(Rect { width: -1, height: 5 }) fails FitError.negative_size
   expect button.fit(Rect { width: 5, height: -1 }) fails FitError.negative_size
-  expect button.fit(Rect { x: 1, width: huge, height: 5 }) fails FitError.out_of_range
+  expect button.fit(Rect { x: 1, width: highest, height: 5 }) fails FitError.out_of_range
 }
 
-expect widths(nine_slice, huge) == [8, huge - 16, 8]
+expect widths(fit_columns(nine_slice, highest)) == [8, highest - 16, 8]
 
 test "a repeating band keeps its motif's length, and cuts off the last copy" {
-  frame = Frame.new([:fixed(3), :repeat(10), :fixed(3)], plain)
+  frame = Frame.new([:fixed(3), :repeat(10), :fixed(3)], one_stretch)
   pieces = frame.fit(Rect { width: 30, height: 1 }).pieces()
   expect pieces.map(piece => piece.destination.width) == [3, 10, 10, 4, 3]
   expect pieces[3].source == Rect { x: 3, width: 4, height: 1 }
@@ -86,35 +88,36 @@ test "motifs shrink with the corners, and a cut one shows the same part of the a
 }
 
 test "whole repeats take the nearest count, and are scaled to fill their band" {
-  expect widths([:whole_repeats(10)], 30) == [10, 10, 10]
-  expect widths([:whole_repeats(10)], 34) == [11, 11, 12]
-  expect widths([:whole_repeats(10)], 35) == [8, 9, 9, 9]
-  expect widths([:fixed(2), :whole_repeats(10), :fixed(2)], 7) == [2, 3, 2]
-  expect widths([:fixed(2), :whole_repeats(10), :fixed(2)], 4) == [2, 2]
+  expect widths(fit_columns([:whole_repeats(10)], 30)) == [10, 10, 10]
+  expect widths(fit_columns([:whole_repeats(10)], 34)) == [11, 11, 12]
+  expect widths(fit_columns([:whole_repeats(10)], 35)) == [8, 9, 9, 9]
+  expect widths(fit_columns([:fixed(2), :whole_repeats(10), :fixed(2)], 7)) == [2, 3, 2]
+  expect widths(fit_columns([:fixed(2), :whole_repeats(10), :fixed(2)], 4)) == [2, 2]
 }
 
 test "whole repeats keep their length if another band can take up the rest" {
   beads: List<Band> = [:stretch(1), :whole_repeats(10), :stretch(1)]
-  expect widths(beads, 38) == [4, 10, 10, 10, 4]
-  expect widths(beads, 30) == [10, 10, 10]
-  expect widths(beads, 19) == [4, 10, 5]
-  expect widths(beads, 9) == [4, 5]
+  expect widths(fit_columns(beads, 38)) == [4, 10, 10, 10, 4]
+  expect widths(fit_columns(beads, 30)) == [10, 10, 10]
+  expect widths(fit_columns(beads, 19)) == [4, 10, 5]
+  expect widths(fit_columns(beads, 9)) == [4, 5]
 }
 
 test "matching bands of whole repeats get the same count" {
-  expect widths([:whole_repeats(10), :fixed(1), :whole_repeats(10)], 50) == [12, 12, 1, 12, 13]
+  expect widths(fit_columns([:whole_repeats(10), :fixed(1), :whole_repeats(10)], 50))
+    == [12, 12, 1, 12, 13]
 }
 
 test "a copy is never thinner than one unit" {
-  expect widths([:whole_repeats(1), :whole_repeats(1)], 5) == [1, 1, 1, 1, 1]
+  expect widths(fit_columns([:whole_repeats(1), :whole_repeats(1)], 5)) == [1, 1, 1, 1, 1]
 }
 
 data Enough { piece: Piece }
 
 test "a vast layout can be counted and visited without being kept" {
   frame = Frame.new([:repeat(1)], [:whole_repeats(1)])
-  layout = frame.fit(Rect { width: huge, height: huge })
-  expect layout.piece_count() == i128(huge) * huge
+  layout = frame.fit(Rect { width: highest, height: highest })
+  expect layout.piece_count() == i128(highest) * highest
 
   var visits = 0
   expect layout.each_piece(piece => {
@@ -127,7 +130,7 @@ test "a vast layout can be counted and visited without being kept" {
 
 test "an empty target has no pieces, however long it is" {
   frame = Frame.new([:repeat(1)], [:repeat(1)])
-  layout = frame.fit(each(Rect { width: 0, height: huge }, Rect { width: huge, height: 0 }))
+  layout = frame.fit(each(Rect { width: 0, height: highest }, Rect { width: highest, height: 0 }))
   expect layout.piece_count() == 0 and layout.pieces() == []
   layout.each_piece(piece => { fail Enough { piece } })
 }
@@ -140,30 +143,30 @@ test "visiting a thin frame isn't slowed by all the columns that have no room" {
   expect visits == 1_000_000
 }
 
-const crest: Band = :ornament(Ornament { name: "crest", length: 20 })
-
 test "a centered ornament is in the middle, however the artwork was drawn around it" {
-  frame = Frame.new([:fixed(5), :stretch(1), crest, :stretch(50), :fixed(9)], plain)
+  frame = Frame.new([:fixed(5), :stretch(1), crest, :stretch(50), :fixed(9)], one_stretch)
   layout = frame.fit(Rect { x: 10, y: 7, width: 101, height: 3 })
   expect layout.ornaments.get("crest") == Rect { x: 50, y: 7, width: 20, height: 3 }
   expect layout.pieces().map(piece => piece.destination.width) == [5, 35, 20, 32, 9]
 }
 
 test "a row can be an ornament too" {
-  layout = Frame.new(plain, [:stretch(1), crest, :stretch(3)]).fit(Rect { width: 4, height: 60 })
+  layout =
+    Frame.new(one_stretch, [:stretch(1), crest, :stretch(3)]).fit(Rect { width: 4, height: 60 })
   expect layout.ornaments.get("crest") == Rect { y: 20, width: 4, height: 20 }
 }
 
 test "an odd unit doesn't give one side more motifs than the other" {
-  expect widths([:whole_repeats(10), crest, :whole_repeats(10)], 69) == [12, 12, 20, 12, 13]
+  expect widths(fit_columns([:whole_repeats(10), crest, :whole_repeats(10)], 69))
+    == [12, 12, 20, 12, 13]
 }
 
 test "a single unit beside a centered ornament still has to show a whole motif" {
-  expect widths([:whole_repeats(10), crest, :whole_repeats(10)], 21) == [20, 1]
+  expect widths(fit_columns([:whole_repeats(10), crest, :whole_repeats(10)], 21)) == [20, 1]
 }
 
 test "an ornament that shrinks to nothing has an empty area, and isn't dropped" {
-  frame = Frame.new([:fixed(90), :stretch(1), crest, :stretch(1), :fixed(90)], plain)
+  frame = Frame.new([:fixed(90), :stretch(1), crest, :stretch(1), :fixed(90)], one_stretch)
   layout = frame.fit(Rect { width: 9, height: 1 })
   expect layout.ornaments.get("crest") == Rect { x: 4, width: 0, height: 1 }
   expect layout.dropped == [] and layout.pieces().map(piece => piece.column) == [0, 3, 4]
@@ -171,48 +174,44 @@ test "an ornament that shrinks to nothing has an empty area, and isn't dropped" 
 
 test "the fixed parts shrink once the longer side no longer fits beside a centered ornament" {
   lopsided: List<Band> = [:fixed(30), :stretch(1), crest, :stretch(1), :fixed(10)]
-  expect Frame.new(lopsided, plain).min_width() == 80
-  expect widths(lopsided, 80) == [30, 20, 20, 10]
-  expect widths(lopsided, 40) == [15, 10, 10, 5]
+  expect Frame.new(lopsided, one_stretch).min_width() == 80
+  expect widths(fit_columns(lopsided, 80)) == [30, 20, 20, 10]
+  expect widths(fit_columns(lopsided, 40)) == [15, 10, 10, 5]
 }
 
 test "an ornament that isn't centered moves with the bands around it" {
-  tail: Band = :ornament(Ornament { name: "tail", length: 6, is_centered: false })
-  layout = Frame.new([:stretch(1), tail, :stretch(3)], plain).fit(Rect { width: 46, height: 1 })
+  layout = fit_columns([:stretch(1), side_ornament("tail", 6), :stretch(3)], 46)
   expect layout.ornaments.get("tail") == Rect { x: 10, width: 6, height: 1 }
 }
 
 test "ornaments that couldn't be centered or told apart are refused" {
   seal: Band = :ornament(Ornament { name: "seal", length: 4 })
   gap: Band = :stretch(1)
-  expect Frame.new([:fixed(1), crest, gap], plain) fails FrameError.cannot_center("crest")
-  expect Frame.new(plain, [gap, crest]) fails FrameError.cannot_center("crest")
-  expect Frame.new([gap, crest, gap, seal, gap], plain) fails FrameError.center_taken("seal")
+  expect Frame.new([:fixed(1), crest, gap], one_stretch) fails FrameError.cannot_center("crest")
+  expect Frame.new(one_stretch, [gap, crest]) fails FrameError.cannot_center("crest")
+  expect Frame.new([gap, crest, gap, seal, gap], one_stretch) fails FrameError.center_taken("seal")
   expect Frame.new([gap, seal, gap], [gap, seal, gap]) fails FrameError.duplicate_name("seal")
-  expect Frame.new([:fixed(huge / 2), gap, seal, gap], plain) fails FrameError.artwork_out_of_range
-}
-
-fn side_ornament(name: Str, length: Int, presence: Presence) -> Band {
-  :ornament(Ornament { name, length, is_centered: false, presence })
-}
-
-fn dropped(columns: [Band], width: Int) -> List<Text> {
-  Frame.new(columns, plain).fit(Rect { width, height: 1 }).dropped
+  expect Frame.new(
+    [:fixed(highest / 2), gap, seal, gap],
+    one_stretch,
+  ) fails FrameError.artwork_out_of_range
 }
 
 test "an optional ornament is dropped before any corner shrinks" {
   seal: Band = :ornament(Ornament { name: "seal", length: 20, presence: :optional })
   columns: List<Band> = [:fixed(8), :stretch(1), seal, :stretch(1), :fixed(4)]
-  expect Frame.new(columns, plain).min_width() == 12
-  expect widths(columns, 36) == [8, 20, 4, 4] and dropped(columns, 36) == []
-  expect widths(columns, 35) == [8, 11, 12, 4] and dropped(columns, 35) == ["seal"]
-  expect widths(columns, 6) == [4, 2]
+  expect Frame.new(columns, one_stretch).min_width() == 12
+  expect widths(fit_columns(columns, 36)) == [8, 20, 4, 4]
+    and fit_columns(columns, 36).dropped == []
+  expect widths(fit_columns(columns, 35)) == [8, 11, 12, 4]
+    and fit_columns(columns, 35).dropped == ["seal"]
+  expect widths(fit_columns(columns, 6)) == [4, 2]
 }
 
 test "an ornament can be dropped while there's still room for it" {
   columns: List<Band> = [:stretch(1), side_ornament("leaf", 5, :dropped_below(100))]
-  expect dropped(columns, 100) == []
-  expect dropped(columns, 99) == ["leaf"]
+  expect fit_columns(columns, 100).dropped == []
+  expect fit_columns(columns, 99).dropped == ["leaf"]
 }
 
 test "ornaments are dropped from the highest threshold down, and a pair goes together" {
@@ -224,10 +223,10 @@ test "ornaments are dropped from the highest threshold down, and a pair goes tog
     side_ornament("right", 10, :dropped_below(1)),
   ]
 
-  expect dropped(columns, 32) == []
-  expect dropped(columns, 31) == ["left", "right"]
-  expect dropped(columns, 12) == ["left", "right"]
-  expect dropped(columns, each(11, 0)) == ["left", "tail", "right"]
+  expect fit_columns(columns, 32).dropped == []
+  expect fit_columns(columns, 31).dropped == ["left", "right"]
+  expect fit_columns(columns, 12).dropped == ["left", "right"]
+  expect fit_columns(columns, each(11, 0)).dropped == ["left", "tail", "right"]
 }
 
 test "a frame that's squeezed from above keeps its optional columns, and shrinks them" {
@@ -249,26 +248,27 @@ fn leafy(presence: Presence) -> List<Band> {
 }
 
 test "by default, the content gets the room that a dropped ornament leaves" {
-  layout = Frame.new(leafy(:optional), plain).fit(Rect { width: 27, height: 1 })
+  layout = fit_columns(leafy(:optional), 27)
   expect layout.dropped == ["leaf"]
   expect layout.content == Rect { x: 4, width: 19, height: 1 }
 }
 
 test "a frame around content keeps no room for an ornament that it drops" {
-  layout = Frame.new(leafy(:dropped_below(100)), plain).surround(Rect { width: 10, height: 1 })
+  layout =
+    Frame.new(leafy(:dropped_below(100)), one_stretch).surround(Rect { width: 10, height: 1 })
   expect layout.dropped == ["leaf"]
   expect layout.bounds == Rect { x: -4, width: 18, height: 1 }
 }
 
 test "a frame around content grows for each ornament that appears" {
   columns = leafy(:optional) + [side_ornament("bud", 5, :dropped_below(45))]
-  frame = Frame.new(columns, plain)
+  frame = Frame.new(columns, one_stretch)
   expect frame.surround(Rect { width: 19, height: 1 }).bounds.width == 27
   expect frame.surround(Rect { width: 20, height: 1 }).bounds.width == 53
 }
 
 test "padding that's given is kept when an ornament is dropped" {
-  frame = Frame.new(leafy(:optional), plain, Insets { left: 10, right: 4 })
+  frame = Frame.new(leafy(:optional), one_stretch, Insets { left: 10, right: 4 })
   expect frame.fit(Rect { width: 27, height: 1 }).content == Rect { x: 10, width: 13, height: 1 }
 }
 
@@ -306,16 +306,23 @@ test "a frame around very small content keeps its corners, and has the content i
 }
 
 test "padding and content that are out of range are refused" {
-  expect Frame.new(plain, plain, Insets { bottom: -1 }) fails FrameError.negative_padding
-  expect Frame.new(plain, plain, Insets.all(huge)) fails FrameError.artwork_out_of_range
+  expect Frame.new(one_stretch, one_stretch, Insets {
+    bottom: -1,
+  }) fails FrameError.negative_padding
+
+  expect Frame.new(
+    one_stretch,
+    one_stretch,
+    Insets.all(highest),
+  ) fails FrameError.artwork_out_of_range
 
   frame = Frame.new(nine_slice, nine_slice)
   expect frame.surround(Rect { width: 1, height: -1 }) fails FitError.negative_size
   expect frame.surround(
     each(
-      Rect { width: huge, height: 1 },
-      Rect { x: Int.min_value(), width: 1, height: 1 },
-      Rect { y: huge - 5, width: 1, height: 1 },
+      Rect { width: highest, height: 1 },
+      Rect { x: lowest, width: 1, height: 1 },
+      Rect { y: highest - 5, width: 1, height: 1 },
     )
   ) fails FitError.out_of_range
 }
