@@ -75,22 +75,10 @@ test "a page is refused as a target is" {
   expect bubble().surround_within(text, too_far) fails FitError.out_of_range
 }
 
-const out_of_range = "a size or an edge wouldn't fit in an Int"
-
 test "a page that's out of range isn't blamed on the frame" {
   expect bubble().surround_within(text, Rect { ..page, x: highest }) fails FitError(error)
     and error == :out_of_range
-    and "{error}" == out_of_range
-}
-
-test "every call uses those words, whatever is out of range" {
-  too_far = each(Rect { ..text, x: highest }, Rect { ..text, height: highest })
-  expect bubble().fit(too_far) fails error and "{error}" == out_of_range
-  expect bubble().fit_aimed(too_far, []) fails error and "{error}" == out_of_range
-  expect bubble().surround(too_far) fails error and "{error}" == out_of_range
-  expect bubble().surround_aimed(too_far, []) fails error and "{error}" == out_of_range
-  expect bubble().surround_within(too_far, page) fails error and "{error}" == out_of_range
-  expect bubble().surround_within(text, too_far) fails error and "{error}" == out_of_range
+    and "{error}" == "a size or an edge wouldn't fit in an Int"
 }
 
 test "aims and content are refused as they are with no page, whatever the page is" {

@@ -1,7 +1,48 @@
-// How many whole repeats there are beside a stretch.
+// Examples of how often a motif repeats, and how long its copies are.
 
 import framefit { Band, Frame, Layout, Ornament, Rect }
-import ./helpers { aim, thick, top_pieces }
+import ./helpers { aim, crest, fit_columns, one_stretch, thick, top_pieces, widths }
+
+test "a repeating band keeps its motif's length, and cuts off the last copy" {
+  frame = Frame.new([:fixed(3), :repeat(10), :fixed(3)], one_stretch)
+  pieces = frame.fit(Rect { width: 30, height: 1 }).pieces()
+  expect pieces.map(piece => piece.destination.width) == [3, 10, 10, 4, 3]
+  expect pieces[3].source == Rect { x: 3, width: 4, height: 1 }
+}
+
+test "whole repeats take the nearest count, and are scaled to fill their band" {
+  expect widths(fit_columns([:whole_repeats(10)], 30)) == [10, 10, 10]
+  expect widths(fit_columns([:whole_repeats(10)], 34)) == [11, 11, 12]
+  expect widths(fit_columns([:whole_repeats(10)], 35)) == [8, 9, 9, 9]
+  expect widths(fit_columns([:fixed(2), :whole_repeats(10), :fixed(2)], 7)) == [2, 3, 2]
+  expect widths(fit_columns([:fixed(2), :whole_repeats(10), :fixed(2)], 4)) == [2, 2]
+}
+
+test "whole repeats keep their length if another band can take up the rest" {
+  beads: List<Band> = [:stretch(1), :whole_repeats(10), :stretch(1)]
+  expect widths(fit_columns(beads, 38)) == [4, 10, 10, 10, 4]
+  expect widths(fit_columns(beads, 30)) == [10, 10, 10]
+  expect widths(fit_columns(beads, 19)) == [4, 10, 5]
+  expect widths(fit_columns(beads, 9)) == [4, 5]
+}
+
+test "matching bands of whole repeats get the same count" {
+  expect widths(fit_columns([:whole_repeats(10), :fixed(1), :whole_repeats(10)], 50))
+    == [12, 12, 1, 12, 13]
+}
+
+test "a copy is never thinner than one unit" {
+  expect widths(fit_columns([:whole_repeats(1), :whole_repeats(1)], 5)) == [1, 1, 1, 1, 1]
+}
+
+test "an odd unit doesn't give one side more motifs than the other" {
+  expect widths(fit_columns([:whole_repeats(10), crest, :whole_repeats(10)], 69))
+    == [12, 12, 20, 12, 13]
+}
+
+test "a single unit beside a centered ornament still has to show a whole motif" {
+  expect widths(fit_columns([:whole_repeats(10), crest, :whole_repeats(10)], 21)) == [20, 1]
+}
 
 // The widths of the copies of one column.
 fn copies(layout: Layout, column: Int) -> List<Int> {
