@@ -47,3 +47,6 @@ pub fn widths(layout: Layout) -> List<Int> {
 pub fn heights(layout: Layout) -> List<Int> {
   left_pieces(layout).map(piece => piece.destination.height)
 }
+
+// What a visitor fails with, to stop `each_piece`.
+pub data Enough {}

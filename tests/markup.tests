@@ -78,6 +78,9 @@ pub fn room_needed(bands: [Band]) -> Int {
   2 * max(room_needed(bands[..center]), room_needed(bands[center + 1..])) + bands[center].length()
 }
 
+// The shortest axis in which the corners keep their size.
+pub fn minimum_of(bands: [Band]) -> Int { room_needed(bands.filter(band => not is_optional(band))) }
+
 // Returns the band's threshold, if it's optional.
 pub fn threshold(band: Band) -> Int? {
   :ornament(ornament) = band else return none

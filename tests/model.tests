@@ -4,7 +4,7 @@
 
 import framefit { Aim, Band, Frame, Insets, Ornament, PageTooSmall, Piece, Point, Rect }
 import ./markup {
-  Markup, Roomy, Short, Side, Wish, is_centered, is_fixed, is_optional, ornaments_in, room_needed,
+  Markup, Roomy, Short, Side, Wish, is_centered, is_fixed, minimum_of, ornaments_in, room_needed,
   threshold, valid_aims,
 }
 
@@ -16,14 +16,14 @@ fn Fraction.times(self, length: Int) -> Int {
 }
 
 fn Fraction.along(self, bands: [Band], room: Int) -> Fraction {
-  is_short = room < room_needed(bands.filter(band => not is_optional(band)))
+  is_short = room < minimum_of(bands)
   Fraction { ..self, least: if is_short { 0 } else { 1 } }
 }
 
 fn factor_for(columns: [Band], rows: [Band], target: Rect) -> Fraction {
   var factor = Fraction { top: 1, bottom: 1 }
   for (bands, room) in [(columns, target.width), (rows, target.height)] {
-    needed = room_needed(bands.filter(band => not is_optional(band)))
+    needed = minimum_of(bands)
     if i128(needed) * factor.top > i128(room) * factor.bottom {
       factor = Fraction { top: room, bottom: needed }
     }

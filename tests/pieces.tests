@@ -1,7 +1,7 @@
 // Examples of stretching a frame, and of listing, counting and visiting its pieces.
 
 import framefit { Band, Frame, Piece, Point, Rect }
-import ./helpers { fit_columns, highest, nine_slice, widths }
+import ./helpers { Enough, fit_columns, highest, nine_slice, widths }
 
 test "a button keeps its corners and stretches the rest" {
   button = Frame.new(nine_slice, nine_slice, origin: Point { x: 100, y: 200 })
@@ -30,8 +30,6 @@ test "an empty fixed band is allowed, and draws nothing" {
 
 expect widths(fit_columns(nine_slice, highest)) == [8, highest - 16, 8]
 
-data Enough { piece: Piece }
-
 test "a vast layout can be counted and visited without being kept" {
   frame = Frame.new([:repeat(1)], [:whole_repeats(1)])
   layout = frame.fit(Rect { width: highest, height: highest })
@@ -40,8 +38,8 @@ test "a vast layout can be counted and visited without being kept" {
   var visits = 0
   expect layout.each_piece(piece => {
     visits += 1
-    if piece.destination.x == 2 { fail Enough { piece } }
-  }) fails Enough { .. }
+    if piece.destination.x == 2 { fail Enough {} }
+  }) fails Enough {}
 
   expect visits == 3
 }
@@ -50,7 +48,7 @@ test "an empty target has no pieces, however long it is" {
   frame = Frame.new([:repeat(1)], [:repeat(1)])
   layout = frame.fit(each(Rect { width: 0, height: highest }, Rect { width: highest, height: 0 }))
   expect layout.piece_count() == 0 and layout.pieces() == []
-  layout.each_piece(piece => { fail Enough { piece } })
+  layout.each_piece(_ => { fail Enough {} })
 }
 
 test "visiting a thin frame isn't slowed by all the columns that have no room" {

@@ -1,12 +1,11 @@
 // Tries the rules in NOTES.md on generated frames. It sees only what a user would, and works out
 // what to expect from the markup alone.
 
-import framefit {
-  Aim, AimError, Band, FitError, Frame, Insets, Layout, Ornament, Piece, Point, Rect,
-}
+import framefit { Aim, AimError, Band, FitError, Frame, Insets, Layout, Piece, Point, Rect }
+import ./helpers { Enough, fit_columns, left_pieces, side_ornament, top_pieces }
 import ./markup {
-  Half, Markup, Roomy, Short, Side, Wish, can_aim, is_centered, is_fixed, is_optional, ornaments_in,
-  room_needed, threshold, valid_aims,
+  Half, Markup, Roomy, Short, Side, Wish, can_aim, is_centered, is_fixed, is_optional, minimum_of,
+  ornaments_in, room_needed, threshold, valid_aims,
 }
 
 fn is_dropped(band: Band, layout: Layout) -> Bool {
@@ -17,7 +16,7 @@ fn is_dropped(band: Band, layout: Layout) -> Bool {
 fn shrunk(length: Int, columns: [Band], rows: [Band], target: Rect) -> Int {
   var result = length
   for (bands, room) in [(columns, target.width), (rows, target.height)] {
-    needed = room_needed(bands.filter(band => not is_optional(band)))
+    needed = minimum_of(bands)
     if needed > room { result = min(result, Int(i128(length) * room / needed)) }
   }
 
@@ -37,7 +36,7 @@ fn check_axis(bands: [Band], parts: [Part], room: Int, layout: Layout, expected:
 
   expect end == room and parts.map(part => part.band).is_sorted()
 
-  least = if room >= room_needed(bands.filter(band => not is_optional(band))) { 1 } else { 0 }
+  least = if room >= minimum_of(bands) { 1 } else { 0 }
   var source = 0
   for index, band in bands {
     own = parts.filter(part => part.band == index)
@@ -70,7 +69,7 @@ fn check_layout(columns: [Band], rows: [Band], target: Rect, aims: [Aim] = []) {
     return
   }
 
-  across = pieces.filter(piece => piece.destination.y == target.y).map(piece => Part {
+  across = top_pieces(layout).map(piece => Part {
     band: piece.column,
     source: piece.source.x,
     source_length: piece.source.width,
@@ -78,7 +77,7 @@ fn check_layout(columns: [Band], rows: [Band], target: Rect, aims: [Aim] = []) {
     length: piece.destination.width,
   })
 
-  down = pieces.filter(piece => piece.destination.x == target.x).map(piece => Part {
+  down = left_pieces(layout).map(piece => Part {
     band: piece.row,
     source: piece.source.y,
     source_length: piece.source.height,
@@ -148,8 +147,6 @@ test "painting the pieces paints each pixel once" (
   expect visited == layout.pieces()
 }
 
-data Enough {}
-
 test "visiting stops at the first call that fails" (
   across: Markup,
   down: Markup,
@@ -175,14 +172,13 @@ test "visiting stops at the first call that fails" (
 test "a great many bands of any kind are cheap if they draw nothing" {
   kind = each(0..6)
   many: List<Band> = List.filled_by(100_000, at => {
-    ornament = Ornament { name: "{at}", length: 1, is_centered: false }
     match kind {
       0 => :fixed(0)
       1 => :stretch(1)
       2 => :repeat(1)
       3 => :whole_repeats(1)
-      4 => :ornament(ornament)
-      else => :ornament(Ornament { ..ornament, presence: :dropped_below(at) })
+      4 => side_ornament("{at}", 1)
+      else => side_ornament("{at}", 1, :dropped_below(at))
     }
   })
 
@@ -212,7 +208,7 @@ test "an ornament is shown exactly when it fits beside all that outrank it" (
   width: Side,
 ) {
   bands = across.bands("column")
-  layout = Frame.new(bands, [:stretch(1)]).fit(Rect { width, height: 1 })
+  layout = fit_columns(bands, width)
   for band in bands {
     own = threshold(band) else continue
     rivals = bands.filter(other => (threshold(other) else own) <= own)
@@ -234,10 +230,8 @@ test "a frame around content is the smallest that has room and keeps its corners
   layout = Frame.new(columns, rows, padding).surround(content)
   expect contains(layout.content, content)
 
-  min_width = room_needed(columns.filter(band => not is_optional(band)))
-  min_height = room_needed(rows.filter(band => not is_optional(band)))
-  expect layout.bounds.width == max(width + padding.left + padding.right, min_width)
-  expect layout.bounds.height == max(height + padding.top + padding.bottom, min_height)
+  expect layout.bounds.width == max(width + padding.left + padding.right, minimum_of(columns))
+  expect layout.bounds.height == max(height + padding.top + padding.bottom, minimum_of(rows))
 }
 
 test "the default content area is all that the outer fixed bands' pieces leave" (
@@ -248,7 +242,7 @@ test "the default content area is all that the outer fixed bands' pieces leave" 
   frame = Frame.new(columns, [:fixed(7), :stretch(1)])
   for width in 0..=90 {
     layout = frame.fit(Rect { width, height })
-    top = layout.pieces().filter(piece => piece.destination.y == 0)
+    top = top_pieces(layout)
     left = total_width(top.filter(piece => columns[..piece.column + 1].all(is_fixed)))
     right = total_width(top.filter(piece => columns[piece.column..].all(is_fixed)))
     expect (layout.content.x, layout.content.width) == (left, width - left - right)
@@ -264,7 +258,7 @@ test "at its minimum or above, an axis loses no band, padding or tip's distance"
   bands = markup.bands("band")
   squeezed: List<Band> = [:fixed(13), :stretch(1)]
   is_across = each(true, false)
-  length = room_needed(bands.filter(band => not is_optional(band))) + each(0, Int(spare))
+  length = minimum_of(bands) + each(0, Int(spare))
   layout = if is_across {
     Frame.new(bands, squeezed, Insets { left: sides.0, right: sides.1 })
       .fit(Rect { width: length, height: other })
@@ -359,7 +353,7 @@ test "beside stretches alone, there's never room for another motif" (
   target = Rect { width: Int(width) * each(1, 9), height }
   aims = valid_aims(columns, rows, wishes, 9)
   layout = Frame.new(columns, rows).fit_aimed(target, aims)
-  top = layout.pieces().filter(piece => piece.destination.y == 0)
+  top = top_pieces(layout)
   var shown = List<Drawn>()
   for index, band in columns {
     if is_dropped(band, layout) { continue }
@@ -403,16 +397,16 @@ test "aiming changes no bounds, content, size or dropping" (
   frame = Frame.new(columns, rows)
   aims = valid_aims(columns, rows, wishes)
   area = Rect { width, height }
-  (aimed, plain) = if each(true, false) {
+  (aimed, unaimed) = if each(true, false) {
     (frame.fit_aimed(area, aims), frame.fit(area))
   } else {
     (frame.surround_aimed(area, aims), frame.surround(area))
   }
 
-  expect aimed.bounds == plain.bounds and aimed.content == plain.content
-  expect aimed.dropped == plain.dropped and aimed.tips.keys() == plain.ornaments.keys()
+  expect aimed.bounds == unaimed.bounds and aimed.content == unaimed.content
+  expect aimed.dropped == unaimed.dropped and aimed.tips.keys() == unaimed.ornaments.keys()
   expect aimed.ornaments.map((_, shown) => (shown.width, shown.height))
-    == plain.ornaments.map((_, shown) => (shown.width, shown.height))
+    == unaimed.ornaments.map((_, shown) => (shown.width, shown.height))
 }
 
 test "a tip is on its aim, unless no other aim could bring it nearer" (
@@ -465,7 +459,7 @@ test "a great many tips and aims are cheap" {
   count = 100_000
   var columns: List<Band> = [:stretch(1)]
   for at in 0..count {
-    columns.push(:ornament(Ornament { name: "{at}", length: 2, is_centered: false }))
+    columns.push(side_ornament("{at}", 2))
     columns.push(:stretch(1))
   }
 
