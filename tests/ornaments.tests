@@ -1,7 +1,7 @@
 // Examples of centering ornaments, and of dropping the optional ones.
 
-import framefit { Band, Frame, Ornament, Rect }
-import ./helpers { crest, fit_columns, one_stretch, side_ornament, widths }
+import framefit { Band, Frame, Layout, Ornament, Rect }
+import ./helpers { crest, fit_columns, one_stretch, side_ornament, thick, widths }
 
 test "a centered ornament is in the middle, however the artwork was drawn around it" {
   frame = Frame.new([:fixed(5), :stretch(1), crest, :stretch(50), :fixed(9)], one_stretch)
@@ -51,4 +51,23 @@ test "ornaments are dropped from the highest threshold down, and a pair goes tog
   expect fit_columns(columns, 31).dropped == ["left", "right"]
   expect fit_columns(columns, 12).dropped == ["left", "right"]
   expect fit_columns(columns, each(11, 0)).dropped == ["left", "tail", "right"]
+}
+
+fn tail_and_banner(width: Int) -> Layout {
+  tail = side_ornament("tail", 6, :dropped_below(40))
+  banner = side_ornament("banner", 100, :optional)
+  Frame.new([:fixed(10), tail, :stretch(10), banner, :fixed(10)], thick)
+    .fit(Rect { width, height: 50 })
+}
+
+test "an ornament that would fit alone stays out until it fits beside all that outrank it" {
+  expect tail_and_banner(119).dropped == ["tail", "banner"]
+
+  expect tail_and_banner(120).dropped == ["tail"]
+  expect tail_and_banner(120).ornaments["banner"] == Rect { x: 10, width: 100, height: 50 }
+
+  both = tail_and_banner(126)
+  expect both.dropped == []
+  expect both.ornaments["tail"] == Rect { x: 10, width: 6, height: 50 }
+  expect both.ornaments["banner"] == Rect { x: 16, width: 100, height: 50 }
 }

@@ -1,7 +1,9 @@
 // Examples of keeping a frame on a page, as a user sees them.
 
-import framefit { AimError, Band, FitError, Frame, Insets, Ornament, PageTooSmall, Rect }
-import ./helpers { aim, bubble, highest, lowest, widths }
+import framefit {
+  AimError, Band, FitError, Frame, Insets, Ornament, PageTooSmall, Piece, Point, Rect,
+}
+import ./helpers { aim, bubble, highest, lowest, side_ornament, thick, widths }
 
 const page = Rect { width: 320, height: 240 }
 const text = Rect { x: 200, y: 50, width: 100, height: 20 }
@@ -117,4 +119,49 @@ test "an empty frame fits on an empty page" {
   frame = Frame.new([:stretch(1)], [:stretch(1)])
   placed = frame.surround_within(Rect { width: 0, height: 0 }, spot)
   expect placed.layout.bounds == spot and placed.content == spot
+}
+
+test "an optional ornament that appears can make a frame too wide for its page" {
+  leaf = side_ornament("leaf", 30, :dropped_below(100))
+  frame = Frame.new([:fixed(10), leaf, :stretch(10), :fixed(10)], thick)
+  panel = Rect { width: 120, height: 100 }
+  placed = frame.surround_within(Rect { width: 79, height: 10 }, panel)
+  expect placed.layout.bounds == Rect { width: 99, height: 34 }
+    and placed.layout.dropped == ["leaf"]
+  expect placed.content == Rect { x: 10, y: 12, width: 79, height: 10 }
+
+  expect frame.surround_within(Rect { width: 80, height: 10 }, panel) fails PageTooSmall(error)
+    and "{error}" == "the frame needs a page of at least 130 by 34"
+}
+
+test "content that moves onto the page can cover an aim" {
+  above = Rect { x: 100, y: -20, width: 100, height: 20 }
+  placed = bubble().surround_within(above, page, [aim("tail", 150, 30)])
+  expect placed.layout.bounds == Rect { x: 88, width: 124, height: 62 }
+  expect placed.layout.tips["tail"] == 150
+  expect placed.content == Rect { x: 100, y: 12, width: 100, height: 20 }
+}
+
+test "a column and a row can both be aimed on a page, from a sprite sheet" {
+  frame = Frame.new(
+    [:fixed(6), :stretch(4), side_ornament("tail", 8), :stretch(4), :fixed(6)],
+    [:fixed(6), :stretch(4), side_ornament("pointer", 9), :stretch(4), :fixed(6)],
+    origin: Point { x: 100, y: 200 },
+  ).with_tip("tail", 2)
+
+  label = Rect { x: 90, y: 70, width: 40, height: 30 }
+  aims = [aim("pointer", 0, 80), aim("tail", 70, 0)]
+  placed = frame.surround_within(label, Rect { width: 120, height: 100 }, aims)
+  expect placed.layout.bounds == Rect { x: 68, y: 58, width: 52, height: 42 }
+  expect placed.content == Rect { x: 74, y: 64, width: 40, height: 30 }
+  expect placed.layout.tips == Map.of_pairs([("tail", 76), ("pointer", 80)])
+
+  pieces = placed.layout.pieces()
+  expect pieces.size == 20
+  expect pieces.has(Piece {
+    source: Rect { x: 110, y: 210, width: 8, height: 9 },
+    destination: Rect { x: 74, y: 76, width: 8, height: 9 },
+    column: 2,
+    row: 2,
+  })
 }

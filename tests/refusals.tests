@@ -1,7 +1,7 @@
 // Examples of markup and sizes that are refused. Those for tips, aims and pages are in their files.
 
 import framefit { Band, FitError, Frame, FrameError, Insets, Ornament, Point, Rect }
-import ./helpers { bubble, crest, highest, lowest, nine_slice, one_stretch }
+import ./helpers { bubble, crest, highest, lowest, nine_slice, one_stretch, thick }
 
 test "markup that can't be fitted is refused" {
   expect Frame.new([:stretch(1), :fixed(-1)], one_stretch) fails FrameError.bad_length(:columns, 1)
@@ -67,6 +67,15 @@ test frame_message {
   :cannot_center("crest")     => "crest needs a band that stretches or repeats on each side of it"
   :center_taken("seal")       => "seal can't be centered, since another ornament is"
   :duplicate_name("seal")     => "two ornaments are named seal"
+}
+
+test "negative padding, vast artwork and a negative size each say what's wrong" {
+  expect Frame.new(thick, thick, Insets { left: -1 }) fails error
+    and "{error}" == "the padding is negative"
+  expect Frame.new([:fixed(highest), :stretch(1)], thick) fails error
+    and "{error}" == "the artwork's measurements don't fit in an Int"
+  expect bubble().fit(Rect { width: -1, height: 50 }) fails error
+    and "{error}" == "a width or a height is negative"
 }
 
 test "every call refuses a rectangle that's out of range in the same words" {

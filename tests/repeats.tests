@@ -1,7 +1,7 @@
 // Examples of how often a motif repeats, and how long its copies are.
 
 import framefit { Band, Frame, Layout, Ornament, Rect }
-import ./helpers { aim, crest, fit_columns, one_stretch, thick, top_pieces, widths }
+import ./helpers { aim, crest, fit_columns, one_stretch, side_ornament, thick, top_pieces, widths }
 
 test "a repeating band keeps its motif's length, and cuts off the last copy" {
   frame = Frame.new([:fixed(3), :repeat(10), :fixed(3)], one_stretch)
@@ -87,4 +87,16 @@ test "each side of an aimed ornament fills its own room" {
   layout = crested(false).fit_aimed(Rect { width: 599, height: 50 }, [aim("crest", 212)])
   expect copies(layout, 1) == List.filled(10, 16) and copies(layout, 2) == [8]
   expect copies(layout, 5) == List.filled(20, 16) and copies(layout, 4) == [23]
+}
+
+test "aiming can part whole repeats from the stretch that kept them unscaled" {
+  motif: Band = :whole_repeats(16)
+  frame =
+    Frame.new([:fixed(12), motif, side_ornament("tail", 20), motif, :stretch(1), :fixed(12)], thick)
+  target = Rect { width: 200, height: 50 }
+  expect widths(frame.fit(target)) == [12, 16, 16, 16, 16, 20, 16, 16, 16, 16, 28, 12]
+
+  aimed = frame.fit_aimed(target, [aim("tail", 45)])
+  expect aimed.ornaments["tail"].x == 35
+  expect widths(aimed) == [12, 23, 20, 16, 16, 16, 16, 16, 16, 16, 16, 5, 12]
 }

@@ -1,6 +1,6 @@
 // Examples of frames that are below their minimum size.
 
-import framefit { Band, Frame, Insets, Rect }
+import framefit { Band, Frame, Insets, Ornament, Rect }
 import ./helpers {
   aim, crest, fit_columns, heights, nine_slice, one_stretch, side_ornament, thick, widths,
 }
@@ -41,6 +41,21 @@ test "a frame that's squeezed from above keeps its optional columns, and shrinks
   frame = Frame.new([:stretch(1), side_ornament("leaf", 10, :optional)], nine_slice)
   expect frame.fit(Rect { width: 30, height: 8 }).ornaments.get("leaf")
     == Rect { x: 25, width: 5, height: 8 }
+}
+
+test "an optional ornament is measured at full size, even in a frame that has shrunk" {
+  middle: Band = :ornament(Ornament { name: "crest", length: 40, presence: :optional })
+  frame = Frame.new(
+    [:fixed(24), :whole_repeats(16), middle, :whole_repeats(16), :fixed(24)],
+    [:fixed(24), :stretch(16), :fixed(24)],
+  )
+
+  without = frame.fit(Rect { width: 87, height: 24 })
+  expect without.dropped == ["crest"] and widths(without) == [12, 7, 8, 8, 8, 8, 8, 8, 8, 12]
+
+  shown = frame.fit(Rect { width: 88, height: 24 })
+  expect shown.ornaments["crest"] == Rect { x: 34, width: 20, height: 24 }
+  expect widths(shown) == [12, 7, 7, 8, 20, 7, 7, 8, 12]
 }
 
 test "an ornament that shrinks to nothing has an empty area, and isn't dropped" {
@@ -95,4 +110,14 @@ test "a thin ornament and its tip's distance stay, and the tip is still on its a
   layout = frame.fit_aimed(low, [aim("pin", 50)])
   expect layout.ornaments["pin"] == Rect { x: 50 - distance, width: 1, height: 23 }
   expect layout.tips["pin"] == 50
+}
+
+test "a frame with no height has no pieces, but keeps a unit of each column" {
+  pin: Band = :ornament(Ornament { name: "pin", length: 1 })
+  layout = Frame.new([:fixed(1), :stretch(4), pin, :stretch(4), :fixed(1)], thick)
+    .fit(Rect { width: 10, height: 0 })
+
+  expect layout.pieces() == [] and layout.dropped == []
+  expect layout.ornaments["pin"] == Rect { x: 4, width: 1, height: 0 } and layout.tips["pin"] == 4
+  expect layout.content == Rect { x: 1, width: 8, height: 0 }
 }
