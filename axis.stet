@@ -8,9 +8,10 @@ import ./band {
   room_needed, threshold_of, total_length,
 }
 import ./errors { Direction, FrameError }
-import ./lengths { Length, Scale, full_size, is_centered, max_int }
+import ./lengths { Length, is_centered, max_int }
 import ./padding { Extent, Padding }
 import ./run { fixed_length, fixed_sum, shrunk_length, shrunk_sum, shrunk_sum_is_scaled }
+import ./scale { Scale, full_size }
 import ./side {
   Goals, are_nearest, divides, grows_within, has_room_at, have_room_to_slide, place_side,
 }

@@ -13,8 +13,9 @@ import ./band {
 }
 import ./errors
 import ./geometry
-import ./lengths { Length, Scale, full_size, is_centered, once_within }
+import ./lengths { Length, is_centered, once_within }
 import ./padding { Extent }
+import ./scale { Factor, Scale, full_size }
 import ./side { Goals, are_nearest, can_give_way, divides }
 import ./span {
   Span, Strip, all_strips, are_in_line, covers_exactly, each_strip, follow_bands, spans_over,
@@ -264,32 +265,31 @@ fn Frame.scales_for(self, target: Rect) -> Scales {
   // The other claims all take their scales from here, so they'd share a slip in it.
   claim result.across.keeps_a_unit == (target.width >= room_needed(@columns.bands, none))
   claim result.down.keeps_a_unit == (target.height >= room_needed(@rows.bands, none))
-  claim Scale { ..result.across, keeps_a_unit: false } == @factor_for(target)
-  claim Scale { ..result.down, keeps_a_unit: false } == @factor_for(target)
+  claim result.across.factor == @factor_for(target) and result.down.factor == @factor_for(target)
 
   factor = @factor_for(target)
   Scales {
-    across: Scale { ..factor, keeps_a_unit: target.width >= @min_width() },
-    down: Scale { ..factor, keeps_a_unit: target.height >= @min_height() },
+    across: Scale { factor, keeps_a_unit: target.width >= @min_width() },
+    down: Scale { factor, keeps_a_unit: target.height >= @min_height() },
   }
 }
 
 // Both axes use the one factor, so that the corners keep their shape as they shrink.
-fn Frame.factor_for(self, target: Rect) -> Scale {
+fn Frame.factor_for(self, target: Rect) -> Factor {
   require target.width >= 0 and target.height >= 0
   spec spare_width = target.width * result.denominator - @min_width() * result.numerator
   spec spare_height = target.height * result.denominator - @min_height() * result.numerator
 
   // Nothing shrinks if the fixed parts fit. Otherwise they shrink until they just do.
   claim if target.width >= @min_width() and target.height >= @min_height() {
-    result.numerator == result.denominator
+    result.is_one()
   } else {
     min(spare_width, spare_height) >= 0
       and ((@min_width() > 0 and spare_width == 0) or (@min_height() > 0 and spare_height == 0))
   }
 
-  across = Scale.to_fit(@columns.min_length, target.width)
-  across.smaller(Scale.to_fit(@rows.min_length, target.height))
+  across = Factor.to_fit(@columns.min_length, target.width)
+  across.smaller(Factor.to_fit(@rows.min_length, target.height))
 }
 
 // Lays out the smallest frame that has room for `content` and keeps its corners at full size. The

@@ -1,4 +1,4 @@
-// Divides and scales lengths in whole units, without ever losing or gaining a unit to rounding.
+// Divides lengths in whole units, without ever losing or gaining a unit to rounding.
 
 pub type Length = Int where it >= 0
 pub type Positive = Int where it >= 1
@@ -6,51 +6,6 @@ pub type Positive = Int where it >= 1
 // Use this in a `proved require`. A user's `must not panic` won't rely on one that calls ordinary
 // code which it can't take to return, and that includes `Int.max_value()`.
 pub const max_int = Int.max_value()
-
-// A factor from 0 to 1, kept as an exact fraction, and how to round what it shrinks.
-pub data Scale {
-  numerator: Length,
-  denominator: Positive,
-  // Whether a length stops at one unit, where rounding down would leave nothing of it.
-  keeps_a_unit: Bool = false,
-} where numerator <= denominator
-
-pub const full_size = Scale { numerator: 1, denominator: 1 }
-
-// The largest scale, up to full size, at which something that needs `needed` fits into `room`.
-pub fn Scale.to_fit(needed: Length, room: Length) -> Scale {
-  if needed <= room { full_size } else { Scale { numerator: room, denominator: needed } }
-}
-
-pub fn Scale.smaller(self, other: Scale) -> Scale {
-  is_smaller = i128(@numerator) * other.denominator <= i128(other.numerator) * @denominator
-  if is_smaller { self } else { other }
-}
-
-// Each length is rounded down by itself, so that equal corners are still equal after they shrink.
-pub fn Scale.apply(self, length: Length) -> Length {
-  claim result == @shrunk(length)
-
-  rounded = portion(length, @numerator, @denominator)
-  if @keeps_a_unit and rounded == 0 { min(length, 1) } else { rounded }
-}
-
-// What a length becomes, in the exact arithmetic that claims use.
-pub spec fn Scale.shrunk(self, length: Int) -> Int {
-  opaque
-
-  claim if length >= 0 { 0 <= result <= length }
-  claim if @numerator == @denominator { result == length }
-
-  rounded = length * @numerator / @denominator
-  if @keeps_a_unit and length >= 1 { max(rounded, 1) } else { rounded }
-}
-
-// Whether lengths that add up to `needed` are sure to fit into `room` once each has shrunk. Those
-// that keep a unit may not shrink at all.
-pub spec fn Scale.fits(self, needed: Int, room: Int) -> Bool {
-  if @keeps_a_unit { needed <= room } else { needed * @numerator <= room * @denominator }
-}
 
 // `length * part / whole`, rounded down. The product may be too large for an Int.
 pub fn portion(length: Length, part: Length, whole: Positive) -> Length {

@@ -11,15 +11,3 @@ test "each share is within a unit of its exact size" (total: u32, first: u16, re
     expect (share * whole - Int(total) * weights[at]).abs() < whole
   }
 }
-
-expect Scale.to_fit(20, 20) == full_size
-expect Scale.to_fit(0, 0) == full_size
-expect Scale.to_fit(20, 15).apply(10) == 7
-expect Scale.to_fit(max_int, max_int - 1).apply(max_int) == max_int - 1
-
-test "the smaller of two scales is found exactly" {
-  nearly_full = Scale.to_fit(max_int, max_int - 1)
-  a_little_less = Scale.to_fit(max_int - 1, max_int - 2)
-  expect nearly_full.smaller(a_little_less) == a_little_less
-  expect a_little_less.smaller(nearly_full) == a_little_less
-}

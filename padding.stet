@@ -1,6 +1,7 @@
 // The distance from a frame's edges to its content, along one axis.
 
-import ./lengths { Length, Scale, portion }
+import ./lengths { Length, portion }
+import ./scale { Scale }
 
 pub data Padding { before: Length, after: Length } where before <= Int.max_value() - after
 

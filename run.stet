@@ -3,7 +3,8 @@
 part proofs/run
 
 import ./band { Slice, total_length }
-import ./lengths { Length, Positive, Scale, max_int, share_out }
+import ./lengths { Length, Positive, max_int, share_out }
+import ./scale { Scale }
 import ./span { Span, Tiling, are_in_line, covers_exactly }
 
 pub fn fixed_length(slices: [Slice]) -> Length {

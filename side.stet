@@ -3,8 +3,9 @@
 part proofs/side
 
 import ./band { Slice, total_length }
-import ./lengths { Length, Scale, max_int }
+import ./lengths { Length, max_int }
 import ./run { place_run, shrunk_length, shrunk_sum, shrunk_sum_is_scaled }
+import ./scale { Scale }
 import ./span { Span, are_in_line, covers_exactly }
 
 // Where each aimed ornament would have to start for its tip to be on its aim, by its band's index.

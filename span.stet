@@ -1,7 +1,8 @@
 // What one band becomes in the target, and the strips that it's drawn with.
 
 import ./band { Slice }
-import ./lengths { Length, Positive, Scale, once_within, portion }
+import ./lengths { Length, Positive, once_within, portion }
+import ./scale { Scale }
 
 pub type Tiling =
   // This many copies of the slice, scaled so that they fill the span.

@@ -9,7 +9,7 @@ proof fn bands_are_in_the_artwork(axis: Axis) {
 }
 
 proof fn full_size_is_unscaled(axis: Axis, scale: Scale) {
-  require scale.numerator == scale.denominator
+  require scale.factor.is_one()
   claim every strip: Strip {
     if is_cut_in_proportion(strip, axis, scale) { is_unscaled_if_repeat(strip, axis) }
   }

@@ -5,7 +5,8 @@ part of run
 pub proof fn shrunk_sum_is_scaled(slices: [Slice], scale: Scale) {
   claim 0 <= shrunk_sum(slices, scale) <= fixed_sum(slices) <= total_length(slices)
   claim scale.keeps_a_unit
-    or shrunk_sum(slices, scale) * scale.denominator <= fixed_sum(slices) * scale.numerator
+    or shrunk_sum(slices, scale) * scale.factor.denominator
+      <= fixed_sum(slices) * scale.factor.numerator
 
   if slices.size > 0 { shrunk_sum_is_scaled(slices[..slices.size - 1], scale) }
 }
