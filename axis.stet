@@ -4,17 +4,16 @@ part content, proofs/axis
 
 import ./band {
   Band, Slice, can_all_slide, can_be_located, can_slide, can_stay_centered, describe_all,
-  fixed_total, has_flexible, has_flexible_within, has_one_center_at_most, is_valid_markup, kind_of,
-  room_needed, threshold_of, total_length,
+  fixed_total, has_flexible_band, has_flexible_band_within, has_flexible_slice,
+  has_flexible_slice_within, has_one_center_at_most, is_valid_markup, kind_of, room_needed,
+  threshold_of, total_length,
 }
 import ./errors { Direction, FrameError }
 import ./lengths { Length, is_centered, max_int }
 import ./padding { Extent, Padding }
 import ./run { fixed_length, fixed_sum, shrunk_length, shrunk_sum, shrunk_sum_is_scaled }
 import ./scale { Scale, full_size }
-import ./side {
-  Goals, are_nearest, divides, grows_within, has_room_at, have_room_to_slide, place_side,
-}
+import ./side { Goals, are_nearest, divides, has_room_at, have_room_to_slide, place_side }
 import ./span { Span, are_in_line, covers_exactly, follow_bands }
 
 pub type Axis {

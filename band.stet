@@ -103,6 +103,14 @@ pub spec fn describe_all(slices: [Slice], bands: [Band], origin: Int) -> Bool {
 
 pub spec fn total_length(slices: [Slice]) -> Int { slices.sum(slice => slice.length) }
 
+pub spec fn has_flexible_slice(slices: [Slice]) -> Bool {
+  any slice in slices { slice.kind.is_flexible }
+}
+
+pub spec fn has_flexible_slice_within(slices: [Slice], from: Int, to: Int) -> Bool {
+  any at, slice in slices { from <= at < to and slice.kind.is_flexible }
+}
+
 pub spec fn Band.is_fixed(self) -> Bool { self is :fixed(_) | :ornament(_) }
 
 pub spec fn Band.is_centered(self) -> Bool { self is :ornament(ornament) and ornament.is_centered }
@@ -163,7 +171,7 @@ pub spec fn has_distinct_names(bands: [Band]) -> Bool {
 // Whether these are acceptable columns or rows, for artwork that begins at `origin`.
 pub spec fn is_valid_markup(bands: [Band], origin: Int) -> Bool {
   can_be_located(bands, origin)
-    and has_flexible(bands)
+    and has_flexible_band(bands)
     and has_one_center_at_most(bands)
     and can_stay_centered(bands)
     and room_needed(bands, Int.max_value()) <= Int.max_value()
@@ -175,13 +183,15 @@ pub spec fn can_be_located(bands: [Band], origin: Int) -> Bool {
   }
 }
 
-pub spec fn has_flexible(bands: [Band]) -> Bool {
+pub spec fn has_flexible_band(bands: [Band]) -> Bool {
   any band in bands { not band.is_fixed() }
 }
 
 pub spec fn can_stay_centered(bands: [Band]) -> Bool {
   every at, band in bands {
-    if band.is_centered() { has_flexible(bands[..at]) and has_flexible(bands[at + 1..]) }
+    if band.is_centered() {
+      has_flexible_band(bands[..at]) and has_flexible_band(bands[at + 1..])
+    }
   }
 }
 
@@ -198,15 +208,15 @@ pub spec fn can_slide(bands: [Band], aimed: [Bool], at: Int) -> Bool {
 
   bands[at] is :ornament(_)
     and not bands[at].is_centered()
-    and has_flexible_within(bands, 0, at)
-    and has_flexible_within(bands, at + 1, bands.size)
+    and has_flexible_band_within(bands, 0, at)
+    and has_flexible_band_within(bands, at + 1, bands.size)
     and every other, stop in bands {
       if other != at and (stop.is_centered() or aimed[other]) {
-        has_flexible_within(bands, min(at, other) + 1, max(at, other))
+        has_flexible_band_within(bands, min(at, other) + 1, max(at, other))
       }
     }
 }
 
-pub spec fn has_flexible_within(bands: [Band], from: Int, to: Int) -> Bool {
+pub spec fn has_flexible_band_within(bands: [Band], from: Int, to: Int) -> Bool {
   any at, band in bands { from <= at < to and not band.is_fixed() }
 }

@@ -15,7 +15,7 @@ pub fn Axis.padding_at(self, length: Length, scale: Scale) -> Padding {
 
 // All that lies outside the first and last flexible slices.
 fn border(slices: [Slice], scale: Scale) -> Padding {
-  proved require total_length(slices) <= max_int and grows(slices)
+  proved require total_length(slices) <= max_int and has_flexible_slice(slices)
   claim never panics
   claim slices.find_where(slice => slice.kind.is_flexible) is some(at)
     and result.before == shrunk_sum(slices[..at], scale)

@@ -2,7 +2,7 @@
 
 part proofs/run
 
-import ./band { Slice, total_length }
+import ./band { Slice, has_flexible_slice, total_length }
 import ./lengths { Length, Positive, max_int, share_out }
 import ./scale { Scale }
 import ./span { Span, Tiling, are_in_line, covers_exactly }
@@ -39,7 +39,7 @@ pub fn place_run(
 ) -> List<Span> {
   proved require total_length(slices) <= max_int and start + room <= max_int
   proved require shrunk_sum(slices, scale) <= counted_room <= room
-  proved require any slice in slices { slice.kind.is_flexible }
+  proved require has_flexible_slice(slices)
   claim never panics
   claim covers_exactly(result, start, room) and are_in_line(result, start, room)
   claim result.size == slices.size
@@ -77,7 +77,7 @@ type Repeats =
 
 fn choose_repeats(slices: [Slice], slack: Length, scale: Scale) -> Repeats {
   proved require total_length(slices) <= max_int
-  proved require any slice in slices { slice.kind.is_flexible }
+  proved require has_flexible_slice(slices)
   claim never panics
   claim match result {
     :exact(count) => count * motif_sum(slices, scale) <= slack and has_filler(slices)

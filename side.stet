@@ -2,7 +2,7 @@
 
 part proofs/side
 
-import ./band { Slice, total_length }
+import ./band { Slice, has_flexible_slice, has_flexible_slice_within, total_length }
 import ./lengths { Length, max_int }
 import ./run { place_run, shrunk_length, shrunk_sum, shrunk_sum_is_scaled }
 import ./scale { Scale }
@@ -26,7 +26,7 @@ pub fn place_side(
 ) -> List<Span> {
   proved require total_length(slices) <= max_int and start + room <= max_int
   proved require shrunk_sum(slices, scale) <= counted_room <= room
-  proved require grows_within(slices, 0, slices.size) and have_room_to_slide(slices, goals)
+  proved require has_flexible_slice(slices) and have_room_to_slide(slices, goals)
   claim never panics
   claim covers_exactly(result, start, room) and are_in_line(result, start, room)
   claim result.size == slices.size
@@ -86,10 +86,6 @@ pub spec fn divides(slice: Slice, goals: Goals) -> Bool {
   slice.kind is :centered or goals.has(slice.band)
 }
 
-pub spec fn grows_within(slices: [Slice], from: Int, to: Int) -> Bool {
-  any at, slice in slices { from <= at < to and slice.kind.is_flexible }
-}
-
 // Whether each aimed slice is fixed, and has a flexible one in the runs on both of its sides.
 pub spec fn have_room_to_slide(slices: [Slice], goals: Goals) -> Bool {
   every at, slice in slices {
@@ -101,11 +97,11 @@ pub spec fn has_room_at(slices: [Slice], goals: Goals, at: Int) -> Bool {
   require 0 <= at < slices.size
 
   slices[at].kind is :fixed
-    and grows_within(slices, 0, at)
-    and grows_within(slices, at + 1, slices.size)
+    and has_flexible_slice_within(slices, 0, at)
+    and has_flexible_slice_within(slices, at + 1, slices.size)
     and every other, stop in slices {
       if other != at and divides(stop, goals) {
-        grows_within(slices, min(at, other) + 1, max(at, other))
+        has_flexible_slice_within(slices, min(at, other) + 1, max(at, other))
       }
     }
 }

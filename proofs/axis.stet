@@ -118,17 +118,14 @@ proof fn cutoff_decides(axis: Axis, passed: Int, length: Int) {
 // Whether there's something to take up the slack, on each side of the center if there is one.
 spec fn can_fill(slices: [Slice]) -> Bool {
   if total_length(slices) > max_int { return false }
-  center = slices.find_where(slice => slice.kind is :centered) else return grows(slices)
-  grows(slices[..center]) and grows(slices[center + 1..])
-}
-
-spec fn grows(slices: [Slice]) -> Bool {
-  any slice in slices { slice.kind.is_flexible }
+  center =
+    slices.find_where(slice => slice.kind is :centered) else return has_flexible_slice(slices)
+  has_flexible_slice(slices[..center]) and has_flexible_slice(slices[center + 1..])
 }
 
 proof fn kept_slices_grow(axis: Axis, from: Int, to: Int, cutoff: Int?) {
-  require 0 <= from <= to <= axis.slices.size, has_flexible(axis.bands[from..to])
-  claim grows(kept(axis.slices[from..to], cutoff))
+  require 0 <= from <= to <= axis.slices.size, has_flexible_band(axis.bands[from..to])
+  claim has_flexible_slice(kept(axis.slices[from..to], cutoff))
 
   if axis.bands[from..to].find_where(band => not band.is_fixed()) is some(at) {
     slice = axis.slices[from..to][at]
@@ -192,7 +189,7 @@ proof fn shown_fixed_total(axis: Axis, from: Int, to: Int, length: Int, scale: S
   require every at in from..to { axis.bands[at].is_fixed() }
   claim shrunk_sum(axis.shown_among(axis.slices[from..to], length), scale)
     == axis.drawn_length(axis.bands[from..to], length, scale)
-  claim not grows(axis.shown_among(axis.slices[from..to], length))
+  claim not has_flexible_slice(axis.shown_among(axis.slices[from..to], length))
 
   if from < to { shown_fixed_total(axis, from, to - 1, length, scale) }
 }
@@ -213,8 +210,9 @@ proof fn flexible_between(left: [Slice], middle: Slice, right: [Slice]) {
 
   require middle.kind.is_flexible
 
-  claim grows(left) or all.find_where(slice => slice.kind.is_flexible) == left.size
-  claim grows(right) or all.find_last_where(slice => slice.kind.is_flexible) == left.size
+  claim has_flexible_slice(left) or all.find_where(slice => slice.kind.is_flexible) == left.size
+  claim has_flexible_slice(right)
+    or all.find_last_where(slice => slice.kind.is_flexible) == left.size
   claim all[..left.size] == left and all[left.size + 1..] == right
 }
 
@@ -293,7 +291,9 @@ proof fn still_grows_between(axis: Axis, shown: [Slice], low: Int, high: Int) {
 
   require -1 <= low < high <= shown.size, axis.keeps_flexible(shown)
 
-  claim if has_flexible_within(axis.bands, from, to) { grows_within(shown, low + 1, high) }
+  claim if has_flexible_band_within(axis.bands, from, to) {
+    has_flexible_slice_within(shown, low + 1, high)
+  }
 }
 
 proof fn shown_can_slide(axis: Axis, shown: [Slice], goals: Goals) {
@@ -315,7 +315,7 @@ proof fn one_can_slide(axis: Axis, shown: [Slice], aimed: [Bool], goals: Goals, 
 
   prove every other, stop in shown {
     if other != at and divides(stop, goals) {
-      grows_within(shown, min(at, other) + 1, max(at, other))
+      has_flexible_slice_within(shown, min(at, other) + 1, max(at, other))
     }
   } by {
     still_grows_between(axis, shown, min(at, other), max(at, other))

@@ -14,7 +14,7 @@ pub proof fn shrunk_sum_is_scaled(slices: [Slice], scale: Scale) {
 proof fn motif_sums(slices: [Slice], scale: Scale) {
   claim 0 <= motif_sum(slices, scale) <= flexible_sum(slices, scale) <= total_length(slices)
   claim has_filler(slices) == (motif_sum(slices, scale) < flexible_sum(slices, scale))
-  claim (flexible_sum(slices, scale) >= 1) == any slice in slices { slice.kind.is_flexible }
+  claim (flexible_sum(slices, scale) >= 1) == has_flexible_slice(slices)
   claim has_plain_repeat(slices)
     or flexible_sum(slices, scale) == motif_sum(slices, scale) + stretch_sum(slices, scale)
 

@@ -13,7 +13,7 @@ proof fn split_at_aimed(slices: [Slice], first: Int, at: Int, scale: Scale, goal
   require 0 <= first <= at < slices.size, have_room_to_slide(slices, goals)
   require goals.has(slices[at].band), first == 0 or goals.has(slices[first - 1].band)
   claim slices[at].kind is :fixed
-  claim any slice in slices[first..at] { slice.kind.is_flexible }
+  claim has_flexible_slice(slices[first..at])
   claim total_length(slices[first..at]) <= total_length(slices)
   claim shrunk_sum(slices[first..], scale)
     == shrunk_sum(slices[first..at], scale)
@@ -25,7 +25,7 @@ proof fn split_at_aimed(slices: [Slice], first: Int, at: Int, scale: Scale, goal
 proof fn last_run_grows(slices: [Slice], first: Int, scale: Scale, goals: Goals) {
   require 1 <= first <= slices.size, have_room_to_slide(slices, goals)
   require goals.has(slices[first - 1].band)
-  claim any slice in slices[first..] { slice.kind.is_flexible }
+  claim has_flexible_slice(slices[first..])
   claim total_length(slices[first..]) <= total_length(slices)
   claim shrunk_sum(slices[first..], scale) >= 0
 }
