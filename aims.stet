@@ -49,7 +49,7 @@ pub fn Frame.surround_aimed(self, content: Rect, aims: [Aim]) -> Layout fails Ai
 fn Frame.checked_points(self, aims: [Aim]) -> Map<Text, Point> fails AimError {
   claim never panics
   claim succeeds == @accepts(aims)
-  claim if succeeds { @lets_slide(result) and are_points_of(result, aims) }
+  claim if succeeds { @accepts_points(result) and are_points_of(result, aims) }
   claim if aims.is_empty() { succeeds and identical(result, Map<Text, Point>()) }
 
   var points = Map<Text, Point>()
@@ -78,11 +78,13 @@ fn check_sliding(bands: [Band], points: Map<Text, Point>) fails AimError {
     if not points.has(ornament.name) { continue }
     if ornament.is_centered { fail AimError.centered(ornament.name) }
 
-    if not has_room_to_slide(bands, at, points) { fail AimError.cannot_slide(ornament.name) }
+    if not has_flexible_neighbors(bands, at, points) { fail AimError.cannot_slide(ornament.name) }
   }
 }
 
-fn has_room_to_slide(bands: [Band], at: Size, points: Map<Text, Point>) -> Bool {
+// Whether the first band on each side of an aimed ornament that isn't just pushed along is
+// flexible.
+fn has_flexible_neighbors(bands: [Band], at: Size, points: Map<Text, Point>) -> Bool {
   proved require at < bands.size and bands[at] is :ornament(_) and not bands[at].is_centered()
   claim never panics
   claim result == can_slide(bands, having_points(bands, points), at)

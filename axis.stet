@@ -13,7 +13,9 @@ import ./lengths { Length, is_centered, max_int }
 import ./padding { Extent, Padding }
 import ./run { fixed_length, fixed_sum, shrunk_length, shrunk_sum, shrunk_sum_is_scaled }
 import ./scale { Scale, full_size }
-import ./side { Goals, are_nearest, divides, has_room_at, have_room_to_slide, place_side }
+import ./side {
+  Goals, are_nearest, divides, goals_leave_flexible_runs, is_between_flexible_runs, place_side,
+}
 import ./span { Span, are_in_line, covers_exactly, follow_bands }
 
 pub type Axis {
@@ -179,7 +181,7 @@ fn Axis.shown(self, length: Length) -> List<Slice> {
   claim are_in_band_order(result)
   claim can_fill(result) and exact_need(result) <= max(length, @min_length)
 
-  passed = @thresholds.partition_point(threshold => @has_room(threshold, length))
+  passed = @thresholds.partition_point(threshold => @can_show_up_to(threshold, length))
   cutoff = @thresholds[..passed].last()
   proof cutoff_decides(self, passed, length)
 
@@ -192,9 +194,9 @@ fn Axis.shown(self, length: Length) -> List<Slice> {
 }
 
 // Whether a target of this length can show all the ornaments whose thresholds are at most `cutoff`.
-fn Axis.has_room(self, cutoff: Int, length: Length) -> Bool {
+fn Axis.can_show_up_to(self, cutoff: Int, length: Length) -> Bool {
   claim never panics
-  claim result == fits(@bands, cutoff, length)
+  claim result == shows_up_to(@bands, cutoff, length)
 
   proof kept_slices_need(@slices, @bands, @origin, cutoff)
   cutoff <= length and needed_length(keeping(@slices, cutoff)) <= length
@@ -239,7 +241,7 @@ fn place_slices(
 ) -> List<Span> {
   proved require can_fill(slices) and start + length <= max_int
   proved require scale.fits(exact_need(slices), length)
-  proved require have_room_to_slide(slices, goals)
+  proved require goals_leave_flexible_runs(slices, goals)
   claim never panics
   claim covers_exactly(result, start, length) and are_in_line(result, start, length)
   claim result.size == slices.size

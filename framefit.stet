@@ -164,7 +164,7 @@ pub fn Frame.fit(self, target: Rect) -> Layout fails FitError {
 
 // `points` holds the aims, which have been checked, by their ornaments' names.
 fn Frame.lay_out(self, target: Rect, points: Map<Text, Point>) -> Layout fails FitError {
-  proved require @lets_slide(points)
+  proved require @accepts_points(points)
   claim never panics
   claim if succeeds { result.bounds == target and @lists_ornaments(result) }
 
@@ -189,8 +189,8 @@ fn Frame.lay_out(self, target: Rect, points: Map<Text, Point>) -> Layout fails F
   }
 
   claim if succeeds {
-    @slides(@columns, :columns, result.columns, points, @scales_for(target).across)
-      and @slides(@rows, :rows, result.rows, points, @scales_for(target).down)
+    @has_nearest_tips(@columns, :columns, result.columns, points, @scales_for(target).across)
+      and @has_nearest_tips(@rows, :rows, result.rows, points, @scales_for(target).down)
   }
 
   claim if succeeds {

@@ -43,13 +43,13 @@ pub fn share_out(total: Length, weights: [Length]) -> List<Length> {
   shares
 }
 
-// 1 if the position is in the stretch that begins at `start`, and otherwise 0. To cover that
-// stretch exactly is to cover each position this many times.
+// 1 if the position is in the interval that begins at `start`, and otherwise 0. To cover that
+// interval exactly is to cover each position this many times.
 pub spec fn once_within(position: Int, start: Int, length: Int) -> Int {
   if start <= position < start + length { 1 } else { 0 }
 }
 
-// Whether the room before a stretch and the room after it differ by at most one unit.
+// Whether the room before an interval and the room after it differ by at most one unit.
 pub spec fn is_centered(start: Int, length: Int, outer_start: Int, outer_length: Int) -> Bool {
   room_before = start - outer_start
   room_after = outer_start + outer_length - (start + length)

@@ -5,7 +5,7 @@ import ./scale { Scale }
 
 pub data Padding { before: Length, after: Length } where before <= Int.max_value() - after
 
-// A stretch of one axis.
+// An interval of one axis.
 pub data Extent { start: Int, length: Length }
 
 pub fn Padding.shrunk(self, scale: Scale) -> Padding {

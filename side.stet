@@ -26,7 +26,7 @@ pub fn place_side(
 ) -> List<Span> {
   proved require total_length(slices) <= max_int and start + room <= max_int
   proved require shrunk_sum(slices, scale) <= counted_room <= room
-  proved require has_flexible_slice(slices) and have_room_to_slide(slices, goals)
+  proved require has_flexible_slice(slices) and goals_leave_flexible_runs(slices, goals)
   claim never panics
   claim covers_exactly(result, start, room) and are_in_line(result, start, room)
   claim result.size == slices.size
@@ -87,13 +87,13 @@ pub spec fn divides(slice: Slice, goals: Goals) -> Bool {
 }
 
 // Whether each aimed slice is fixed, and has a flexible one in the runs on both of its sides.
-pub spec fn have_room_to_slide(slices: [Slice], goals: Goals) -> Bool {
+pub spec fn goals_leave_flexible_runs(slices: [Slice], goals: Goals) -> Bool {
   every at, slice in slices {
-    if goals.has(slice.band) { has_room_at(slices, goals, at) }
+    if goals.has(slice.band) { is_between_flexible_runs(slices, goals, at) }
   }
 }
 
-pub spec fn has_room_at(slices: [Slice], goals: Goals, at: Int) -> Bool {
+pub spec fn is_between_flexible_runs(slices: [Slice], goals: Goals, at: Int) -> Bool {
   require 0 <= at < slices.size
 
   slices[at].kind is :fixed

@@ -154,7 +154,7 @@ pub spec fn covers_exactly(spans: [Span], start: Int, length: Int) -> Bool {
   }
 }
 
-// Whether each span ends before the next begins, and all are within the given stretch.
+// Whether each span ends before the next begins, and all are within the given interval.
 pub spec fn are_in_line(spans: [Span], start: Int, length: Int) -> Bool {
   every at, span in spans {
     start <= span.start

@@ -16,7 +16,7 @@ spec fn having_points(bands: [Band], points: Map<Text, Point>) -> [Bool] {
   bands.map(band => has_point(band, points))
 }
 
-spec fn Frame.lets_slide(self, points: Map<Text, Point>) -> Bool {
+spec fn Frame.accepts_points(self, points: Map<Text, Point>) -> Bool {
   can_all_slide(@columns.bands, having_points(@columns.bands, points))
     and can_all_slide(@rows.bands, having_points(@rows.bands, points))
 }
@@ -71,7 +71,7 @@ spec fn Frame.miss(
 }
 
 // This is `are_nearest`, in terms of the points and the tips.
-spec fn Frame.slides(
+spec fn Frame.has_nearest_tips(
   self,
   axis: Axis,
   direction: Direction,
@@ -134,7 +134,7 @@ proof fn goals_are_aims(
     frame.is_goal_for(goals.get(at), band, direction, points, scale)
   }
 
-  claim frame.slides(axis, direction, spans, points, scale)
+  claim frame.has_nearest_tips(axis, direction, spans, points, scale)
 
   prove every span in spans {
     goals.has(span.slice.band) == has_point(axis.bands[span.slice.band], points)
@@ -157,7 +157,7 @@ proof fn strip_could_not_help(
   strip: Strip,
 ) {
   require axis.is_placed(spans, scale), axis.places_all(spans, length)
-  require frame.slides(axis, direction, spans, points, scale),
+  require frame.has_nearest_tips(axis, direction, spans, points, scale),
     are_points_of(points, aims),
     aims.has(aim)
   require frame.lists_tips(tips, aim.ornament, axis, spans, scale), tips.has(aim.ornament)

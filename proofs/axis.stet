@@ -61,7 +61,7 @@ proof fn kept_slices_need(slices: [Slice], bands: [Band], origin: Int, cutoff: I
   }
 }
 
-spec fn fits(bands: [Band], cutoff: Int, length: Int) -> Bool {
+spec fn shows_up_to(bands: [Band], cutoff: Int, length: Int) -> Bool {
   cutoff <= length and room_needed(bands, cutoff) <= length
 }
 
@@ -98,8 +98,8 @@ proof fn cutoff_decides(axis: Axis, passed: Int, length: Int) {
   spec thresholds = axis.thresholds
 
   require 0 <= passed <= thresholds.size
-  require passed == 0 or fits(axis.bands, thresholds[passed - 1], length)
-  require passed == thresholds.size or not fits(axis.bands, thresholds[passed], length)
+  require passed == 0 or shows_up_to(axis.bands, thresholds[passed - 1], length)
+  require passed == thresholds.size or not shows_up_to(axis.bands, thresholds[passed], length)
 
   claim every at, slice in axis.slices {
     is_kept(slice, thresholds[..passed].last()) == axis.bands[at].is_shown(axis.bands, length)
@@ -298,10 +298,10 @@ proof fn still_grows_between(axis: Axis, shown: [Slice], low: Int, high: Int) {
 
 proof fn shown_can_slide(axis: Axis, shown: [Slice], goals: Goals) {
   require can_all_slide(axis.bands, axis.having_goals(goals)), axis.keeps_flexible(shown)
-  claim have_room_to_slide(shown, goals)
+  claim goals_leave_flexible_runs(shown, goals)
 
   prove every at, slice in shown {
-    if goals.has(slice.band) { has_room_at(shown, goals, at) }
+    if goals.has(slice.band) { is_between_flexible_runs(shown, goals, at) }
   } by {
     one_can_slide(axis, shown, axis.having_goals(goals), goals, at)
   }
@@ -311,7 +311,7 @@ proof fn one_can_slide(axis: Axis, shown: [Slice], aimed: [Bool], goals: Goals, 
   require 0 <= at < shown.size, axis.keeps_flexible(shown), aimed.size == axis.bands.size
   require every slice in shown { aimed[slice.band] == goals.has(slice.band) }
   require can_slide(axis.bands, aimed, shown[at].band)
-  claim has_room_at(shown, goals, at)
+  claim is_between_flexible_runs(shown, goals, at)
 
   prove every other, stop in shown {
     if other != at and divides(stop, goals) {
@@ -324,9 +324,9 @@ proof fn one_can_slide(axis: Axis, shown: [Slice], aimed: [Bool], goals: Goals, 
 
 proof fn sides_can_slide(slices: [Slice], center: Int, goals: Goals) {
   require 0 <= center < slices.size, slices[center].kind is :centered
-  require have_room_to_slide(slices, goals)
-  claim have_room_to_slide(slices[..center], goals)
-  claim have_room_to_slide(slices[center + 1..], goals)
+  require goals_leave_flexible_runs(slices, goals)
+  claim goals_leave_flexible_runs(slices[..center], goals)
+  claim goals_leave_flexible_runs(slices[center + 1..], goals)
   claim not goals.has(slices[center].band)
 }
 

@@ -10,7 +10,7 @@ spec fn none_fall_short(spans: [Span], goals: Goals) -> Bool {
 }
 
 proof fn split_at_aimed(slices: [Slice], first: Int, at: Int, scale: Scale, goals: Goals) {
-  require 0 <= first <= at < slices.size, have_room_to_slide(slices, goals)
+  require 0 <= first <= at < slices.size, goals_leave_flexible_runs(slices, goals)
   require goals.has(slices[at].band), first == 0 or goals.has(slices[first - 1].band)
   claim slices[at].kind is :fixed
   claim has_flexible_slice(slices[first..at])
@@ -23,7 +23,7 @@ proof fn split_at_aimed(slices: [Slice], first: Int, at: Int, scale: Scale, goal
 }
 
 proof fn last_run_grows(slices: [Slice], first: Int, scale: Scale, goals: Goals) {
-  require 1 <= first <= slices.size, have_room_to_slide(slices, goals)
+  require 1 <= first <= slices.size, goals_leave_flexible_runs(slices, goals)
   require goals.has(slices[first - 1].band)
   claim has_flexible_slice(slices[first..])
   claim total_length(slices[first..]) <= total_length(slices)

@@ -154,11 +154,11 @@ fn copies_of(band: Band, share: Share, factor: Fraction) -> List<(Int, Int)> {
 // A piece, as seen along one axis. Its positions are from the artwork's edge and the target's.
 data Part { band: Size, source: Int, source_length: Int, start: Int, length: Int }
 
-data Stretch { start: Int, length: Int }
+data Interval { start: Int, length: Int }
 
 data Placed {
   parts: List<Part> = [],
-  ornaments: Map<Text, Stretch> = Map(),
+  ornaments: Map<Text, Interval> = Map(),
   dropped: List<Text> = [],
 }
 
@@ -172,7 +172,7 @@ fn place(bands: [Band], room: Int, factor: Fraction, starts: Starts) -> Placed {
         continue
       }
 
-      placed.ornaments[ornament.name] = Stretch { start, length: shares[0].length }
+      placed.ornaments[ornament.name] = Interval { start, length: shares[0].length }
     }
 
     source = bands[..index].sum(earlier => earlier.length())
@@ -197,13 +197,13 @@ fn padding_of(bands: [Band], given: (Int, Int)?, room: Int, factor: Fraction) ->
   (leading_fixed(shown, factor), leading_fixed(shown.reversed(), factor))
 }
 
-fn between(padding: (Int, Int), room: Int) -> Stretch {
+fn between(padding: (Int, Int), room: Int) -> Interval {
   (before, after) = padding
   if before + after <= room {
-    return Stretch { start: before, length: room - before - after }
+    return Interval { start: before, length: room - before - after }
   }
 
-  Stretch { start: Fraction { top: before, bottom: before + after }.times(room), length: 0 }
+  Interval { start: Fraction { top: before, bottom: before + after }.times(room), length: 0 }
 }
 
 fn content_of(
@@ -463,8 +463,8 @@ test "an aimed layout is the model's at the far ends of an Int" (
   compare(columns, rows, none, Point {}, target, tips_for(columns + rows, twelfths), aims)
 }
 
-// The shortest move that brings a stretch inside another, found by trying each in turn.
-fn least_move(inner: Stretch, outer: Stretch) -> Int? {
+// The shortest move that brings an interval inside another, found by trying each in turn.
+fn least_move(inner: Interval, outer: Interval) -> Int? {
   for distance in 0..=(inner.start - outer.start).abs() + outer.length {
     for move in [-distance, distance] {
       start = inner.start + move
@@ -475,9 +475,9 @@ fn least_move(inner: Stretch, outer: Stretch) -> Int? {
   none
 }
 
-fn horizontal(rect: Rect) -> Stretch { Stretch { start: rect.x, length: rect.width } }
+fn horizontal(rect: Rect) -> Interval { Interval { start: rect.x, length: rect.width } }
 
-fn vertical(rect: Rect) -> Stretch { Stretch { start: rect.y, length: rect.height } }
+fn vertical(rect: Rect) -> Interval { Interval { start: rect.y, length: rect.height } }
 
 fn moved(rect: Rect, x: Int, y: Int) -> Rect { Rect { ..rect, x: rect.x + x, y: rect.y + y } }
 
