@@ -56,7 +56,7 @@ fn Frame.checked_points(self, aims: [Aim]) -> Map<Text, Point> fails AimError {
   for at, aim in aims {
     invariant are_points_of(points, aims[..at]) and @knows_once(aims[..at])
 
-    if not @tips.has(aim.ornament) { fail AimError.unknown_ornament(aim.ornament) }
+    if not @ornaments.has(aim.ornament) { fail AimError.unknown_ornament(aim.ornament) }
     if points.has(aim.ornament) { fail AimError.aimed_twice(aim.ornament) }
     points[aim.ornament] = aim.point
   }
@@ -109,7 +109,7 @@ fn Frame.goals(
   points: Map<Text, Point>,
   scale: Scale,
 ) -> Goals {
-  proved require are_on_ornaments(@tips, bands)
+  proved require are_measured(bands, @ornaments)
   claim never panics
   claim every at, band in bands { @is_goal_for(result.get(at), band, direction, points, scale) }
 

@@ -5,7 +5,7 @@
 
 pub module
 
-part tips, aims, page, proved, proofs/frame, proofs/aims
+part ornaments, tips, aims, page, proved, proofs/frame, proofs/aims
 
 import ./axis { Axis, full_size_pads_alike }
 import ./band {
@@ -39,17 +39,18 @@ pub type TipError = errors.TipError
 pub type Frame {
   columns: Axis,
   rows: Axis,
-  // Each ornament's tip, by its name, in the artwork's order.
-  tips: Map<Text, Tip>,
+  // Every ornament, by its name. The columns' come first, and each axis's are in the artwork's
+  // order.
+  ornaments: Map<Text, Measures>,
 }
   claim has_distinct_names(@columns.bands) and has_distinct_names(@rows.bands)
   claim every name: Text {
     not (@columns.has_ornament(name) and @rows.has_ornament(name))
   }
   claim every name: Text {
-    @tips.has(name) == (@columns.has_ornament(name) or @rows.has_ornament(name))
+    @ornaments.has(name) == (@columns.has_ornament(name) or @rows.has_ornament(name))
   }
-  claim are_on_ornaments(@tips, @columns.bands) and are_on_ornaments(@tips, @rows.bands)
+  claim are_measured(@columns.bands, @ornaments) and are_measured(@rows.bands, @ornaments)
 
 // The columns run from left to right and the rows from top to bottom, with no gaps.
 //
@@ -97,7 +98,7 @@ pub fn Frame.new(
       origin.x,
     ),
     rows: Axis.new(:rows, rows, padding.map(insets => (insets.top, insets.bottom)), origin.y),
-    tips: default_tips(columns + rows),
+    ornaments: index_ornaments(columns + rows),
   }
 }
 
@@ -219,13 +220,13 @@ fn Frame.lay_out(self, target: Rect, points: Map<Text, Point>) -> Layout fails F
   rows = @rows.place(target.y, target.height, scales.down, down)
   proof goals_are_aims(self, @columns, :columns, columns, across, points, scales.across)
   proof goals_are_aims(self, @rows, :rows, rows, down, points, scales.down)
-  ornaments = @ornament_areas(target, columns, rows)
+  areas = @ornament_areas(target, columns, rows)
   proof tips_are_within_spans(self, @columns, columns, scales.across)
   proof tips_are_within_spans(self, @rows, rows, scales.down)  // The rows too.
   tips = @tip_positions(columns, rows, scales)
-  dropped = @tips.filter_map((name, _) => if ornaments.has(name) { none } else { copy name })
+  dropped = @ornaments.filter_map((name, _) => if areas.has(name) { none } else { copy name })
   prove every name: Text {
-    dropped.has(name) == (@tips.has(name) and not ornaments.has(name))
+    dropped.has(name) == (@ornaments.has(name) and not areas.has(name))
   }
 
   proof full_size_pads_alike(@columns, target.width, scales.across)
@@ -235,7 +236,7 @@ fn Frame.lay_out(self, target: Rect, points: Map<Text, Point>) -> Layout fails F
     @rows.padding_at(target.height, scales.down).inside(vertical(target)),
   )
 
-  Layout { bounds: target, content, ornaments, tips, dropped, columns, rows }
+  Layout { bounds: target, content, ornaments: areas, tips, dropped, columns, rows }
 }
 
 // Refuses a target or a page that isn't a rectangle.
@@ -375,7 +376,7 @@ fn Frame.ornament_areas(self, target: Rect, columns: [Span], rows: [Span]) -> Ma
   }
 
   var areas = Map<Text, Rect>()
-  if @tips.is_empty() { return areas }
+  if @ornaments.is_empty() { return areas }
   for span in columns {
     name = @columns.ornament_name(span) else continue
     areas[name] = Rect { ..target, x: span.start, width: span.length }

@@ -2,42 +2,6 @@
 
 part of framefit
 
-// A distance from the start of an ornament's band, in the artwork.
-data Tip { distance: Length, ornament_length: Length } where distance <= ornament_length
-
-// Every ornament's tip begins in its middle. This also finds any name that's used twice.
-fn default_tips(bands: [Band]) -> Map<Text, Tip> {
-  proved require every band in bands {
-    if band is :ornament(ornament) { ornament.length >= 0 }
-  }
-
-  claim never panics
-  claim succeeds == has_distinct_names(bands)
-  claim if succeeds {
-    every name: Text {
-      result.has(name) == any band in bands { band.is_named(name) }
-    }
-  }
-
-  claim if succeeds { are_on_ornaments(result, bands) }
-  claim if succeeds {
-    every _, tip in result { tip.distance == tip.ornament_length / 2 }
-  }
-
-  var tips = Map<Text, Tip>()
-  for at, band in bands {
-    invariant every name: Text {
-      tips.has(name) == any earlier in 0..at { bands[earlier].is_named(name) }
-    }
-
-    :ornament(ornament) = band else continue
-    if tips.has(ornament.name) { fail FrameError.duplicate_name(ornament.name) }
-    tips[ornament.name] = Tip { distance: ornament.length / 2, ornament_length: ornament.length }
-  }
-
-  tips
-}
-
 // Makes the same frame, but with an ornament's tip at this distance from the start of its band in
 // the artwork. It can be from 0 to the ornament's length, and by default it's half of that.
 pub fn Frame.with_tip(take self, name: Str, distance: Int) -> Frame fails TipError {
@@ -59,14 +23,14 @@ pub fn Frame.with_tip(take self, name: Str, distance: Int) -> Frame fails TipErr
     }
   }
 
-  edit tip = @tips.get(name) else fail TipError.unknown_ornament(name)
-  if not (0 <= distance <= tip.ornament_length) { fail TipError.outside_ornament(name) }
-  tip.distance = distance
+  edit measures = @ornaments.get(name) else fail TipError.unknown_ornament(name)
+  if not (0 <= distance <= measures.length) { fail TipError.outside_ornament(name) }
+  measures.tip = distance
   self
 }
 
 // How far into its ornament a tip is drawn.
-fn Frame.tip_offset(self, name: Str, scale: Scale) -> Length { scale.apply(@tips[name].distance) }
+fn Frame.tip_offset(self, name: Str, scale: Scale) -> Length { scale.apply(@ornaments[name].tip) }
 
 fn Frame.tip_positions(self, columns: [Span], rows: [Span], scales: Scales) -> Map<Text, Int> {
   proved require follow_bands(columns) and @holds_tips(@columns, columns, scales.across)
@@ -96,7 +60,7 @@ fn Frame.tip_positions(self, columns: [Span], rows: [Span], scales: Scales) -> M
   }
 
   var positions = Map<Text, Int>()
-  if @tips.is_empty() { return positions }
+  if @ornaments.is_empty() { return positions }
   for span in columns {
     name = @columns.ornament_name(span) else continue
     positions[name] = span.start + @tip_offset(name, scales.across)
@@ -110,26 +74,19 @@ fn Frame.tip_positions(self, columns: [Span], rows: [Span], scales: Scales) -> M
   positions
 }
 
-spec fn are_on_ornaments(tips: Map<Text, Tip>, bands: [Band]) -> Bool {
-  every band in bands {
-    if band is :ornament(ornament) {
-      tips.get(ornament.name) is some(tip) and tip.ornament_length == ornament.length
-    }
-  }
-}
-
 // Whether each span is of one of the axis's bands, and each ornament's is long enough for its tip.
 spec fn Frame.holds_tips(self, axis: Axis, spans: [Span], scale: Scale) -> Bool {
   every span in spans {
     span.slice.band < axis.bands.size
       and if axis.bands[span.slice.band] is :ornament(ornament) {
-        @tips.get(ornament.name) is some(tip) and scale.shrunk(tip.distance) <= span.length
+        @ornaments.get(ornament.name) is some(measures)
+          and scale.shrunk(measures.tip) <= span.length
       }
   }
 }
 
 // Returns none unless there's an ornament with this name.
-spec fn Frame.tip_distance(self, name: Str) -> Int? { (try @tips.get(name)).distance }
+spec fn Frame.tip_distance(self, name: Str) -> Int? { (try @ornaments.get(name)).tip }
 
 // Where an ornament's tip is, if the ornament is drawn from `start`.
 spec fn Frame.tip_on(self, name: Str, start: Int, scale: Scale) -> Int {

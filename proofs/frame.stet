@@ -193,17 +193,18 @@ proof fn shorter_shrinks_shorter(shorter: Length, longer: Length, scale: Scale) 
 }
 
 proof fn tips_are_within_spans(frame: Frame, axis: Axis, spans: [Span], scale: Scale) {
-  require are_on_ornaments(frame.tips, axis.bands), axis.is_placed(spans, scale)
+  require are_measured(axis.bands, frame.ornaments), axis.is_placed(spans, scale)
   claim frame.holds_tips(axis, spans, scale)
 
   prove every span in spans {
     if axis.bands[span.slice.band] is :ornament(ornament) {
-      frame.tips.get(ornament.name) is some(tip) and scale.shrunk(tip.distance) <= span.length
+      frame.ornaments.get(ornament.name) is some(measures)
+        and scale.shrunk(measures.tip) <= span.length
     }
   } by {
     if axis.bands[span.slice.band] is :ornament(ornament)
-        and frame.tips.get(ornament.name) is some(tip) {
-      shorter_shrinks_shorter(tip.distance, tip.ornament_length, scale)
+        and frame.ornaments.get(ornament.name) is some(measures) {
+      shorter_shrinks_shorter(measures.tip, measures.length, scale)
     }
   }
 }
@@ -245,12 +246,11 @@ proof fn areas_are_scaled(frame: Frame, layout: Layout, scales: Scales, name: Te
   require frame.columns.is_placed(layout.columns, scales.across),
     frame.rows.is_placed(layout.rows, scales.down)
   claim if layout.ornaments.get(name) is some(area) {
-    frame.tips.get(name) is some(tip)
+    frame.ornaments.get(name) is some(measures)
       and if frame.columns.has_ornament(name) {
-        area.width == scales.across.shrunk(tip.ornament_length)
-          and area.height == layout.bounds.height
+        area.width == scales.across.shrunk(measures.length) and area.height == layout.bounds.height
       } else {
-        area.height == scales.down.shrunk(tip.ornament_length) and area.width == layout.bounds.width
+        area.height == scales.down.shrunk(measures.length) and area.width == layout.bounds.width
       }
   }
 }
@@ -267,8 +267,8 @@ proof fn tips_are_in_areas(frame: Frame, layout: Layout, scales: Scales, name: T
     }
   }
 
-  if frame.tips.get(name) is some(marked) {
-    shorter_shrinks_shorter(marked.distance, marked.ornament_length, scales.across)
-    shorter_shrinks_shorter(marked.distance, marked.ornament_length, scales.down)
+  if frame.ornaments.get(name) is some(measures) {
+    shorter_shrinks_shorter(measures.tip, measures.length, scales.across)
+    shorter_shrinks_shorter(measures.tip, measures.length, scales.down)
   }
 }
