@@ -9,8 +9,9 @@ import ./band {
   threshold_of, total_length,
 }
 import ./errors { Direction, FrameError }
+import ./geometry { Extent }
 import ./lengths { Length, is_centered, max_int }
-import ./padding { Extent, Padding }
+import ./padding { Padding }
 import ./run { fixed_length, fixed_sum, shrunk_length, shrunk_sum, shrunk_sum_is_scaled }
 import ./scale { Scale, full_size }
 import ./side {

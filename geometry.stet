@@ -1,5 +1,7 @@
 // Rectangles, in whole units such as pixels. x grows to the right, and y grows downward.
 
+import ./lengths { Length }
+
 pub data Point { x: Int = 0, y: Int = 0 }
 
 // Includes its left and top edges, but not its right and bottom ones.
@@ -33,4 +35,25 @@ pub spec fn Rect.encloses(self, inner: Rect) -> Bool {
 pub spec fn Insets.is_valid(self) -> Bool {
   min(min(@left, @right), min(@top, @bottom)) >= 0
     and max(@left + @right, @top + @bottom) <= Int.max_value()
+}
+
+// An interval of one axis.
+pub data Extent { start: Int, length: Length }
+
+pub fn horizontal(rect: Rect) -> Extent {
+  require rect.width >= 0
+  claim result.start == rect.x and result.length == rect.width
+
+  Extent { start: rect.x, length: rect.width }
+}
+
+pub fn vertical(rect: Rect) -> Extent {
+  require rect.height >= 0
+  claim result.start == rect.y and result.length == rect.height
+
+  Extent { start: rect.y, length: rect.height }
+}
+
+pub fn rect_of(across: Extent, down: Extent) -> Rect {
+  Rect { x: across.start, y: down.start, width: across.length, height: down.length }
 }

@@ -1,4 +1,4 @@
-// A frame's ornaments by their names.
+// A frame's ornaments by their names, and where a layout says that they went.
 
 part of framefit
 
@@ -44,5 +44,58 @@ spec fn are_measured(bands: [Band], ornaments: Map<Text, Measures>) -> Bool {
     if band is :ornament(ornament) {
       ornaments.get(ornament.name) is some(measures) and measures.length == ornament.length
     }
+  }
+}
+
+fn Frame.ornament_areas(self, target: Rect, columns: [Span], rows: [Span]) -> Map<Text, Rect> {
+  proved require every span in columns { span.slice.band < @columns.bands.size }
+  proved require every span in rows { span.slice.band < @rows.bands.size }
+  proved require follow_bands(columns) and follow_bands(rows)
+  claim every name: Text {
+    result.has(name) == (@columns.is_among(name, columns) or @rows.is_among(name, rows))
+  }
+
+  claim every name, area in result {
+    (any span in columns {
+      @columns.names(span, name) and area == Rect { ..target, x: span.start, width: span.length }
+    })
+      or (any span in rows {
+        @rows.names(span, name) and area == Rect { ..target, y: span.start, height: span.length }
+      })
+  }
+
+  claim every name: Text {
+    lists_columns(result, name, @columns, columns, target)
+      and lists_rows(result, name, @rows, rows, target)
+  } by {
+    // No other span could have written an area under this name.
+    one_span_for_a_name(@columns, columns, name)
+    one_span_for_a_name(@rows, rows, name)
+    prove not (@columns.is_among(name, columns) and @rows.is_among(name, rows))
+  }
+
+  var areas = Map<Text, Rect>()
+  if @ornaments.is_empty() { return areas }
+  for span in columns {
+    name = @columns.ornament_name(span) else continue
+    areas[name] = Rect { ..target, x: span.start, width: span.length }
+  }
+
+  for span in rows {
+    name = @rows.ornament_name(span) else continue
+    areas[name] = Rect { ..target, y: span.start, height: span.length }
+  }
+
+  areas
+}
+
+// Whether the layout lists just the ornaments that a frame of its size shows, and those it drops.
+spec fn Frame.lists_ornaments(self, layout: Layout) -> Bool {
+  (width, height) = (layout.bounds.width, layout.bounds.height)
+  every name: Text {
+    layout.ornaments.has(name)
+        == (@columns.shows_ornament(name, width) or @rows.shows_ornament(name, height))
+      and layout.dropped.has(name)
+        == (@columns.drops_ornament(name, width) or @rows.drops_ornament(name, height))
   }
 }

@@ -1,12 +1,10 @@
 // The distance from a frame's edges to its content, along one axis.
 
+import ./geometry { Extent }
 import ./lengths { Length, portion }
 import ./scale { Scale }
 
 pub data Padding { before: Length, after: Length } where before <= Int.max_value() - after
-
-// An interval of one axis.
-pub data Extent { start: Int, length: Length }
 
 pub fn Padding.shrunk(self, scale: Scale) -> Padding {
   Padding { before: scale.apply(@before), after: scale.apply(@after) }
