@@ -12,11 +12,7 @@ pub fn Frame.fit_aimed(self, target: Rect, aims: [Aim]) -> Layout fails AimError
   claim never panics
   claim if not @accepts(aims) { fails AimError }
   claim if @accepts(aims) {
-    if target.width < 0 or target.height < 0 or not target.is_in_range() {
-      fails FitError
-    } else {
-      succeeds
-    }
+    if is_valid_area(target) { succeeds } else { fails FitError }
   }
 
   claim if succeeds { result.bounds == target and @lists_ornaments(result) }
@@ -29,12 +25,7 @@ pub fn Frame.surround_aimed(self, content: Rect, aims: [Aim]) -> Layout fails Ai
   claim never panics
   claim if not @accepts(aims) { fails AimError }
   claim if @accepts(aims) {
-    if @columns.can_surround(content.x, content.width)
-        and @rows.can_surround(content.y, content.height) {
-      succeeds
-    } else {
-      fails FitError
-    }
+    if @can_surround(content) { succeeds } else { fails FitError }
   }
 
   claim if succeeds {

@@ -7,15 +7,9 @@ fn Frame.lay_out(self, target: Rect, points: Map<Text, Point>) -> Layout fails F
   proved require @accepts_points(points)
   claim never panics
   claim if succeeds { result.bounds == target and @lists_ornaments(result) }
-
-  claim if succeeds {
-    @columns.leaves(horizontal(target), horizontal(result.content), @scales_for(target).across)
-      and @rows.leaves(vertical(target), vertical(result.content), @scales_for(target).down)
-  }
-
+  claim if succeeds { @pads_content(result, @scales_for(target)) }
   claim if succeeds and target.width >= @min_width() and target.height >= @min_height() {
-    @columns.leaves(horizontal(target), horizontal(result.content), full_size)
-      and @rows.leaves(vertical(target), vertical(result.content), full_size)
+    @pads_content(result, Scales { across: full_size, down: full_size })
   }
 
   claim if succeeds {
@@ -90,4 +84,20 @@ fn Frame.bounds_around(self, content: Rect) -> Rect fails FitError {
   across = @columns.around(horizontal(content)) else fail FitError.out_of_range
   down = @rows.around(vertical(content)) else fail FitError.out_of_range
   rect_of(across, down)
+}
+
+// Whether a target or a page has no negative size, and edges that fit in an Int.
+spec fn is_valid_area(area: Rect) -> Bool {
+  area.width >= 0 and area.height >= 0 and area.is_in_range()
+}
+
+// Whether content has no negative size, and the frame around it has edges that fit in an Int.
+spec fn Frame.can_surround(self, content: Rect) -> Bool {
+  @columns.can_surround(content.x, content.width) and @rows.can_surround(content.y, content.height)
+}
+
+// Whether the layout's content area is just what the padding leaves at these scales.
+spec fn Frame.pads_content(self, layout: Layout, scales: Scales) -> Bool {
+  @columns.leaves(horizontal(layout.bounds), horizontal(layout.content), scales.across)
+    and @rows.leaves(vertical(layout.bounds), vertical(layout.content), scales.down)
 }

@@ -133,32 +133,11 @@ pub fn Frame.min_height(self) -> Int {
 // Lays the frame out so that it covers `target` exactly.
 pub fn Frame.fit(self, target: Rect) -> Layout fails FitError {
   claim never panics
-  claim fails == (target.width < 0 or target.height < 0 or not target.is_in_range())
-  claim if succeeds { result.bounds == target }
+  claim succeeds == is_valid_area(target)
+  claim if succeeds { result.bounds == target and @lists_ornaments(result) }
+  claim if succeeds { @pads_content(result, @scales_for(target)) }
   claim if succeeds and target.width >= @min_width() and target.height >= @min_height() {
-    @columns.leaves(horizontal(target), horizontal(result.content), full_size)
-      and @rows.leaves(vertical(target), vertical(result.content), full_size)
-  }
-
-  claim if succeeds {
-    @columns.leaves(horizontal(target), horizontal(result.content), @scales_for(target).across)
-      and @rows.leaves(vertical(target), vertical(result.content), @scales_for(target).down)
-  }
-
-  claim if succeeds {
-    every name: Text {
-      result.ornaments.has(name)
-        == (@columns.shows_ornament(name, target.width)
-          or @rows.shows_ornament(name, target.height))
-    }
-  }
-
-  claim if succeeds {
-    every name: Text {
-      result.dropped.has(name)
-        == (@columns.drops_ornament(name, target.width)
-          or @rows.drops_ornament(name, target.height))
-    }
+    @pads_content(result, Scales { across: full_size, down: full_size })
   }
 
   @lay_out(target, Map())
@@ -168,10 +147,7 @@ pub fn Frame.fit(self, target: Rect) -> Layout fails FitError {
 // content stays where it is, and the layout's `bounds` say where the frame went.
 pub fn Frame.surround(self, content: Rect) -> Layout fails FitError {
   claim never panics
-  claim succeeds
-    == (@columns.can_surround(content.x, content.width)
-      and @rows.can_surround(content.y, content.height))
-
+  claim succeeds == @can_surround(content)
   claim if succeeds { result.content.encloses(content) }
   claim if succeeds { identical(result, @fit(result.bounds)) }
   claim if succeeds {

@@ -15,13 +15,10 @@ pub data Placement {
 // is refused.
 pub fn Frame.surround_within(self, content: Rect, page: Rect, aims: [Aim] = []) -> Placement
     fails AimError | FitError | PageTooSmall {
-  spec is_surroundable = @columns.can_surround(content.x, content.width)
-    and @rows.can_surround(content.y, content.height)
-
   claim never panics
   claim if not @accepts(aims) {
     fails AimError
-  } else if not is_surroundable or page.width < 0 or page.height < 0 or not page.is_in_range() {
+  } else if not @can_surround(content) or not is_valid_area(page) {
     fails FitError
   } else if @surround(content).bounds.width > page.width
       or @surround(content).bounds.height > page.height {
