@@ -93,19 +93,16 @@ fn is_pushed_along(band: Band, points: Map<Text, Point>) -> Bool {
   not ornament.is_centered and not points.has(ornament.name)
 }
 
-fn Frame.goals(
-  self,
-  bands: [Band],
-  direction: Direction,
-  points: Map<Text, Point>,
-  scale: Scale,
-) -> Goals {
-  proved require are_measured(bands, @ornaments)
+fn Frame.goals(self, direction: Direction, points: Map<Text, Point>, scale: Scale) -> Goals {
   claim never panics
-  claim every at, band in bands { @is_goal_for(result.get(at), band, direction, points, scale) }
+  claim every at, band in @axis(direction).bands {
+    @is_goal_for(result.get(at), band, direction, points, scale)
+  }
 
   var goals = Goals()
   if points.is_empty() { return goals }
+
+  bands = @axis(direction).bands
   for at, band in bands {
     // The bands so far have their goals, and no later band has one yet.
     invariant every done in 0..at {

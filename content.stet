@@ -2,8 +2,20 @@
 
 part of axis
 
+// What the padding leaves of `frame` for content.
+pub fn Axis.content_in(self, frame: Extent, scale: Scale) -> Extent {
+  proved require frame.start + frame.length <= max_int
+  claim never panics
+  claim frame.start <= result.start and result.start + result.length <= frame.start + frame.length
+  claim @leaves(frame, result, scale)
+  claim if scale.factor.is_one() { @leaves(frame, result, full_size) }
+
+  proof full_size_pads_alike(self, frame.length, scale)
+  @padding_at(frame.length, scale).inside(frame)
+}
+
 // The distance from the ends of a frame of this length to its content.
-pub fn Axis.padding_at(self, length: Length, scale: Scale) -> Padding {
+fn Axis.padding_at(self, length: Length, scale: Scale) -> Padding {
   claim never panics
   claim result.before == @padding_before(length, scale)
   claim result.after == @padding_after(length, scale)

@@ -7,69 +7,55 @@ fn Frame.lay_out(self, target: Rect, points: Map<Text, Point>) -> Layout fails F
   proved require @accepts_points(points)
   claim never panics
   claim if succeeds { result.bounds == target and @lists_ornaments(result) }
-  claim if succeeds { @pads_content(result, @scales_for(target)) }
-  claim if succeeds and target.width >= @min_width() and target.height >= @min_height() {
-    @pads_content(result, Scales { across: full_size, down: full_size })
-  }
-
-  claim if succeeds {
-    every name: Text {
-      not (result.ornaments.has(name) and result.dropped.has(name))
-    }
-  }
-
-  claim if succeeds {
-    every name: Text { @lists(result, name, @scales_for(target)) }
-  }
-
-  claim if succeeds {
-    @has_nearest_tips(@columns, :columns, result.columns, points, @scales_for(target).across)
-      and @has_nearest_tips(@rows, :rows, result.rows, points, @scales_for(target).down)
-  }
-
-  claim if succeeds {
-    keeps_center(result.columns, target.x, target.width)
-      and keeps_center(result.rows, target.y, target.height)
-  }
-
-  claim if succeeds {
-    @columns.places_all(result.columns, target.width)
-      and @rows.places_all(result.rows, target.height)
-  }
-
-  claim if succeeds {
-    @columns.is_placed(result.columns, @scales_for(target).across)
-      and @rows.is_placed(result.rows, @scales_for(target).down)
-  }
+  claim if succeeds { @is_laid_out(result, points, @scales_for(target)) }
 
   check_area(target)
-
   scales = @scales_for(target)
-  across = @goals(@columns.bands, :columns, points, scales.across)
-  down = @goals(@rows.bands, :rows, points, scales.down)
-  proof same_bands_have_goals(self, @columns, across, :columns, points, scales.across)
-  proof same_bands_have_goals(self, @rows, down, :rows, points, scales.down)
-  columns = @columns.place(target.x, target.width, scales.across, across)
-  rows = @rows.place(target.y, target.height, scales.down, down)
-  proof goals_are_aims(self, @columns, :columns, columns, across, points, scales.across)
-  proof goals_are_aims(self, @rows, :rows, rows, down, points, scales.down)
-  areas = @ornament_areas(target, columns, rows)
-  proof tips_are_within_spans(self, @columns, columns, scales.across)
-  proof tips_are_within_spans(self, @rows, rows, scales.down)  // The rows too.
-  tips = @tip_positions(columns, rows, scales)
-  dropped = @ornaments.filter_map((name, _) => if areas.has(name) { none } else { copy name })
-  prove every name: Text {
-    dropped.has(name) == (@ornaments.has(name) and not areas.has(name))
+  columns = @place(:columns, horizontal(target), scales.across, points)
+  rows = @place(:rows, vertical(target), scales.down, points)
+  content = rect_of(@content_along(columns), @content_along(rows))
+
+  var areas = Map<Text, Rect>(), tips = Map<Text, Int>()
+  @list_ornaments(columns, target, edit areas, edit tips)
+  @list_ornaments(rows, target, edit areas, edit tips)
+  dropped = @ornaments_missing_from(areas)
+  Layout { bounds: target, content, ornaments: areas, tips, dropped, columns, rows }
+}
+
+fn Frame.axis(self, direction: Direction) -> read Axis {
+  match direction {
+    :columns => @columns
+    :rows => @rows
+  }
+}
+
+fn Frame.place(
+  self,
+  direction: Direction,
+  extent: Extent,
+  scale: Scale,
+  points: Map<Text, Point>,
+) -> PlacedAxis {
+  proved require extent.start + extent.length <= max_int
+  proved require scale.fits(@axis(direction).min_length, extent.length)
+  proved require @accepts_points(points)
+  claim never panics
+  claim result.direction == direction and result.extent == extent and result.scale == scale
+  claim @has_placed(result) and @has_nearest_tips(result, points)
+  claim every name: Text {
+    @shows(result, name) == @axis(direction).shows_ornament(name, extent.length)
   }
 
-  proof full_size_pads_alike(@columns, target.width, scales.across)
-  proof full_size_pads_alike(@rows, target.height, scales.down)
-  content = rect_of(
-    @columns.padding_at(target.width, scales.across).inside(horizontal(target)),
-    @rows.padding_at(target.height, scales.down).inside(vertical(target)),
-  )
+  goals = @goals(direction, points, scale)
+  proof same_bands_have_goals(self, goals, direction, points, scale)
+  spans = @axis(direction).place(extent.start, extent.length, scale, goals)
+  placed = PlacedAxis { direction, extent, scale, spans }
+  proof goals_are_aims(self, placed, goals, points)
+  placed
+}
 
-  Layout { bounds: target, content, ornaments: areas, tips, dropped, columns, rows }
+fn Frame.content_along(self, placed: PlacedAxis) -> Extent {
+  @axis(placed.direction).content_in(placed.extent, placed.scale)
 }
 
 // Refuses a target or a page that isn't a rectangle.
@@ -84,6 +70,33 @@ fn Frame.bounds_around(self, content: Rect) -> Rect fails FitError {
   across = @columns.around(horizontal(content)) else fail FitError.out_of_range
   down = @rows.around(vertical(content)) else fail FitError.out_of_range
   rect_of(across, down)
+}
+
+// All that the calls and the laws in proved.stet need to know about how a layout was made.
+spec fn Frame.is_laid_out(self, layout: Layout, points: Map<Text, Point>, scales: Scales) -> Bool {
+  (columns, rows) = (layout.columns, layout.rows)
+  columns.scale == scales.across
+    and rows.scale == scales.down
+    and @has_placed(columns)
+    and @has_placed(rows)
+    and @has_nearest_tips(columns, points)
+    and @has_nearest_tips(rows, points)
+    and @pads_content(layout, scales)
+    and (not scales.across.factor.is_one() or @pads_content(layout, unshrunk))
+    and every name: Text { @lists(layout, name) }
+}
+
+// Whether just the bands that are shown have spans, at the right scale, with any center in the
+// middle.
+spec fn Frame.has_placed(self, placed: PlacedAxis) -> Bool {
+  axis = @axis(placed.direction)
+  axis.is_placed(placed.spans, placed.scale)
+    and axis.places_all(placed.spans, placed.extent.length)
+    and every span in placed.spans {
+      if span.slice.kind is :centered {
+        is_centered(span.start, span.length, placed.extent.start, placed.extent.length)
+      }
+    }
 }
 
 // Whether a target or a page has no negative size, and edges that fit in an Int.

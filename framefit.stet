@@ -9,13 +9,13 @@ pub module
 
 part layout, tips, aims, page, fitting, shrinking, ornaments, proved, proofs/frame, proofs/aims
 
-import ./axis { Axis, full_size_pads_alike }
+import ./axis { Axis }
 import ./band {
   can_all_slide, can_slide, has_distinct_names, is_valid_markup, kind_of, room_needed,
 }
 import ./errors
-import ./geometry { horizontal, rect_of, vertical }
-import ./lengths { Length, is_centered, once_within }
+import ./geometry { Extent, horizontal, rect_of, vertical }
+import ./lengths { Length, is_centered, max_int, once_within }
 import ./scale { Factor, Scale, full_size }
 import ./side { Goals, are_nearest, can_give_way, divides }
 import ./span {
@@ -137,7 +137,7 @@ pub fn Frame.fit(self, target: Rect) -> Layout fails FitError {
   claim if succeeds { result.bounds == target and @lists_ornaments(result) }
   claim if succeeds { @pads_content(result, @scales_for(target)) }
   claim if succeeds and target.width >= @min_width() and target.height >= @min_height() {
-    @pads_content(result, Scales { across: full_size, down: full_size })
+    @pads_content(result, unshrunk)
   }
 
   @lay_out(target, Map())

@@ -13,14 +13,17 @@ pub type Layout {
   pub readonly tips: Map<Text, Int>,
   // The names of the optional ornaments that were left out.
   pub readonly dropped: List<Text>,
-  columns: List<Span>,
-  rows: List<Span>,
+  columns: PlacedAxis,
+  rows: PlacedAxis,
 }
-  claim covers_exactly(@columns, @bounds.x, @bounds.width)
-  claim covers_exactly(@rows, @bounds.y, @bounds.height)
-  claim are_in_line(@columns, @bounds.x, @bounds.width) and follow_bands(@columns)
-  claim are_in_line(@rows, @bounds.y, @bounds.height) and follow_bands(@rows)
+  claim @columns.direction is :columns and @rows.direction is :rows
+  claim @bounds == rect_of(@columns.extent, @rows.extent)
   claim @bounds.encloses(@content)
+
+// A layout's columns, or its rows.
+type PlacedAxis { direction: Direction, extent: Extent, scale: Scale, spans: List<Span> }
+  claim covers_exactly(@spans, @extent.start, @extent.length)
+  claim are_in_line(@spans, @extent.start, @extent.length) and follow_bands(@spans)
 
 // Draw the picture's `source` rectangle into `destination`, scaling it if their sizes differ.
 // Neither is ever empty. `column` and `row` are the indexes of the bands that it comes from.
@@ -36,20 +39,20 @@ pub fn Layout.pieces(self) -> List<Piece> {
   }
 
   claim every piece in result {
-    any span in @columns { column_of(piece).is_from(span) }
+    any span in @columns.spans { column_of(piece).is_from(span) }
   }
 
   claim every piece in result {
-    any span in @rows { row_of(piece).is_from(span) }
+    any span in @rows.spans { row_of(piece).is_from(span) }
   }
 
-  claim result == grid(all_strips(@columns), all_strips(@rows))
+  claim result == grid(all_strips(@columns.spans), all_strips(@rows.spans))
 
   // A target that's empty one way may still be vast the other way.
   if @bounds.width == 0 or @bounds.height == 0 { return [] }
 
-  columns = strips_of(@columns)
-  rows = strips_of(@rows)
+  columns = strips_of(@columns.spans)
+  rows = strips_of(@rows.spans)
   var pieces = List<Piece>()
   for at, row in rows {
     invariant every x: Int, y: Int {
@@ -112,21 +115,21 @@ spec fn pieces_over(pieces: [Piece], x: Int, y: Int) -> Int {
 // call that fails.
 pub fn Layout.each_piece<E>(self, visit: fn(Piece) fails E) fails E {
   // Every row goes through these, so leave out the ones that would give it nothing.
-  columns = @columns.filter(span => span.length > 0)
+  columns = @columns.spans.filter(span => span.length > 0)
   if columns.is_empty() { return }
-  each_strip(@rows, row => each_strip(columns, column => visit(piece_at(column, row))))
+  each_strip(@rows.spans, row => each_strip(columns, column => visit(piece_at(column, row))))
 }
 
 // How many pieces there are, without making them. Small motifs in a vast target can make more than
 // memory holds, so check this first if the size comes from someone you don't trust.
 pub fn Layout.piece_count(self) -> i128 {
   claim never panics
-  claim result == grid(all_strips(@columns), all_strips(@rows)).size
+  claim result == grid(all_strips(@columns.spans), all_strips(@rows.spans)).size
 
-  proof grid_size(all_strips(@columns), all_strips(@rows))
-  proof no_more_strips_than_units(@columns, @bounds.x, @bounds.width)
-  proof no_more_strips_than_units(@rows, @bounds.y, @bounds.height)
-  i128(@columns.sum(span => span.strip_count())) * @rows.sum(span => span.strip_count())
+  proof grid_size(all_strips(@columns.spans), all_strips(@rows.spans))
+  proof no_more_strips_than_units(@columns.spans, @bounds.x, @bounds.width)
+  proof no_more_strips_than_units(@rows.spans, @bounds.y, @bounds.height)
+  i128(@columns.spans.sum(span => span.strip_count())) * @rows.spans.sum(span => span.strip_count())
 }
 
 fn piece_at(column: Strip, row: Strip) -> Piece {

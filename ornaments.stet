@@ -47,46 +47,54 @@ spec fn are_measured(bands: [Band], ornaments: Map<Text, Measures>) -> Bool {
   }
 }
 
-fn Frame.ornament_areas(self, target: Rect, columns: [Span], rows: [Span]) -> Map<Text, Rect> {
-  proved require every span in columns { span.slice.band < @columns.bands.size }
-  proved require every span in rows { span.slice.band < @rows.bands.size }
-  proved require follow_bands(columns) and follow_bands(rows)
+// Adds the area and the tip of each ornament that one axis shows.
+fn Frame.list_ornaments(
+  self,
+  placed: PlacedAxis,
+  target: Rect,
+  edit areas: Map<Text, Rect>,
+  edit tips: Map<Text, Int>,
+) {
+  spec axis = @axis(placed.direction)
+
+  proved require axis.is_placed(placed.spans, placed.scale)
+  claim never panics
   claim every name: Text {
-    result.has(name) == (@columns.is_among(name, columns) or @rows.is_among(name, rows))
+    if @shows(placed, name) {
+      areas.has(name) and tips.has(name)
+    } else {
+      areas.get(name) == (old areas).get(name) and tips.get(name) == (old tips).get(name)
+    }
   }
 
-  claim every name, area in result {
-    (any span in columns {
-      @columns.names(span, name) and area == Rect { ..target, x: span.start, width: span.length }
-    })
-      or (any span in rows {
-        @rows.names(span, name) and area == Rect { ..target, y: span.start, height: span.length }
-      })
+  claim every name: Text { @lists_along(placed, target, areas, tips, name) } by {
+    // No other span could have written anything under this name.
+    one_span_for_a_name(axis, placed.spans, name)
   }
 
+  proof tips_are_within_spans(self, placed)
+  if @ornaments.is_empty() { return }
+  for span in placed.spans {
+    name = @axis(placed.direction).ornament_name(span) else continue
+    areas[name] = area_of(placed.direction, span.start, span.length, target)
+    tips[name] = span.start + @tip_offset(name, placed.scale)
+  }
+}
+
+// A column is as tall as the target, and a row is as wide.
+fn area_of(direction: Direction, start: Int, length: Int, target: Rect) -> Rect {
+  match direction {
+    :columns => Rect { ..target, x: start, width: length }
+    :rows => Rect { ..target, y: start, height: length }
+  }
+}
+
+fn Frame.ornaments_missing_from(self, areas: Map<Text, Rect>) -> List<Text> {
   claim every name: Text {
-    lists_columns(result, name, @columns, columns, target)
-      and lists_rows(result, name, @rows, rows, target)
-  } by {
-    // No other span could have written an area under this name.
-    one_span_for_a_name(@columns, columns, name)
-    one_span_for_a_name(@rows, rows, name)
-    prove not (@columns.is_among(name, columns) and @rows.is_among(name, rows))
+    result.has(name) == (@ornaments.has(name) and not areas.has(name))
   }
 
-  var areas = Map<Text, Rect>()
-  if @ornaments.is_empty() { return areas }
-  for span in columns {
-    name = @columns.ornament_name(span) else continue
-    areas[name] = Rect { ..target, x: span.start, width: span.length }
-  }
-
-  for span in rows {
-    name = @rows.ornament_name(span) else continue
-    areas[name] = Rect { ..target, y: span.start, height: span.length }
-  }
-
-  areas
+  @ornaments.filter_map((name, _) => if areas.has(name) { none } else { copy name })
 }
 
 // Whether the layout lists just the ornaments that a frame of its size shows, and those it drops.
@@ -98,4 +106,36 @@ spec fn Frame.lists_ornaments(self, layout: Layout) -> Bool {
       and layout.dropped.has(name)
         == (@columns.drops_ornament(name, width) or @rows.drops_ornament(name, height))
   }
+}
+
+// Whether what the layout lists under this name is what its spans say.
+spec fn Frame.lists(self, layout: Layout, name: Text) -> Bool {
+  is_shown = @shows(layout.columns, name) or @shows(layout.rows, name)
+  layout.ornaments.has(name) == is_shown
+    and layout.tips.has(name) == is_shown
+    and not (is_shown and layout.dropped.has(name))
+    and @lists_along(layout.columns, layout.bounds, layout.ornaments, layout.tips, name)
+    and @lists_along(layout.rows, layout.bounds, layout.ornaments, layout.tips, name)
+}
+
+// Whether the area and the tip under this name are those of its span, if this axis has one.
+spec fn Frame.lists_along(
+  self,
+  placed: PlacedAxis,
+  target: Rect,
+  areas: Map<Text, Rect>,
+  tips: Map<Text, Int>,
+  name: Text,
+) -> Bool {
+  every span in placed.spans {
+    if @axis(placed.direction).names(span, name) {
+      areas.get(name) == area_of(placed.direction, span.start, span.length, target)
+        and tips.get(name) is some(tip)
+        and tip == @tip_on(name, span.start, placed.scale)
+    }
+  }
+}
+
+spec fn Frame.shows(self, placed: PlacedAxis, name: Text) -> Bool {
+  @axis(placed.direction).is_among(name, placed.spans)
 }

@@ -126,8 +126,8 @@ pub proof fn corners_are_drawn(frame: Frame, target: Rect, aims: [Aim], column: 
 
   claim any piece in layout.pieces() { piece.column == column and piece.row == row }
 
-  across = span_for(layout.columns, column)
-  down = span_for(layout.rows, row)
+  across = span_for(layout.columns.spans, column)
+  down = span_for(layout.rows.spans, row)
   crossing_is_drawn(layout, across, down, across.start, down.start)
 }
 
@@ -149,8 +149,8 @@ pub proof fn fixed_columns_are_drawn(
     piece.column == column and piece.destination.holds(piece.destination.x, y)
   }
 
-  across = span_for(layout.columns, column)
-  crossing_is_drawn(layout, across, span_over(layout.rows, y), across.start, y)
+  across = span_for(layout.columns.spans, column)
+  crossing_is_drawn(layout, across, span_over(layout.rows.spans, y), across.start, y)
 }
 
 pub proof fn fixed_rows_are_drawn(frame: Frame, target: Rect, aims: [Aim], row: Size, x: Int) {
@@ -164,8 +164,8 @@ pub proof fn fixed_rows_are_drawn(frame: Frame, target: Rect, aims: [Aim], row: 
     piece.row == row and piece.destination.holds(x, piece.destination.y)
   }
 
-  down = span_for(layout.rows, row)
-  crossing_is_drawn(layout, span_over(layout.columns, x), down, x, down.start)
+  down = span_for(layout.rows.spans, row)
+  crossing_is_drawn(layout, span_over(layout.columns.spans, x), down, x, down.start)
 }
 
 // Whether this is a fixed band or an ornament that's neither dropped nor shrunk to under one unit.
@@ -227,15 +227,8 @@ pub proof fn ornaments_are_where_listed(
       and not layout.dropped.has(name)
   }
 
-  column_is_where_listed(
-    frame.columns,
-    layout.columns,
-    layout.ornaments,
-    target,
-    column_of(piece),
-    name,
-  )
-  row_is_where_listed(frame.rows, layout.rows, layout.ornaments, target, row_of(piece), name)
+  strip_is_where_listed(frame, layout, layout.columns, column_of(piece), name)
+  strip_is_where_listed(frame, layout, layout.rows, row_of(piece), name)
 }
 
 // Only the last copy of a `:repeat` is cut.
@@ -255,14 +248,8 @@ pub proof fn earlier_copies_are_whole(
   claim is_whole_if_followed(column_of(first), column_of(second), frame.columns, scales.across)
   claim is_whole_if_followed(row_of(first), row_of(second), frame.rows, scales.down)
 
-  followed_strip_is_whole(
-    column_of(first),
-    column_of(second),
-    layout.columns,
-    frame.columns,
-    scales.across,
-  )
-  followed_strip_is_whole(row_of(first), row_of(second), layout.rows, frame.rows, scales.down)
+  followed_strip_is_whole(frame, layout.columns, column_of(first), column_of(second))
+  followed_strip_is_whole(frame, layout.rows, row_of(first), row_of(second))
 }
 
 spec fn is_whole_if_followed(strip: Strip, other: Strip, axis: Axis, scale: Scale) -> Bool {
@@ -310,8 +297,8 @@ pub proof fn aiming_only_slides(frame: Frame, target: Rect, aims: [Aim], name: T
     moved.width == area.width and moved.height == area.height
   }
 
-  areas_are_scaled(frame, aimed, frame.scales_for(target), name)
-  areas_are_scaled(frame, plain, frame.scales_for(target), name)
+  areas_are_scaled(frame, aimed, name)
+  areas_are_scaled(frame, plain, name)
 }
 
 // Just the ornaments that are shown have tips. Each is the marked distance, once that has shrunk,
@@ -331,14 +318,12 @@ pub proof fn tips_are_where_drawn(frame: Frame, target: Rect, aims: [Aim], name:
     }
   }
 
-  tips_are_in_areas(frame, layout, scales, name)
+  tips_are_in_areas(frame, layout, name)
 }
 
 // Rule 7. If a tip misses its aim, then no flexible band that could have given way has a piece.
 pub proof fn tips_are_nearest(frame: Frame, target: Rect, aims: [Aim], aim: Aim, piece: Piece) {
   spec layout = frame.fit_aimed(target, aims)
-  spec scales = frame.scales_for(target)
-  spec points = frame.checked_points(aims)
 
   require frame.fit_aimed(target, aims) returns _, layout.pieces() returns _
   require aims.has(aim), layout.pieces().has(piece), layout.tips.has(aim.ornament)
@@ -360,32 +345,8 @@ pub proof fn tips_are_nearest(frame: Frame, target: Rect, aims: [Aim], aim: Aim,
     piece.row,
   )
 
-  strip_could_not_help(
-    frame,
-    frame.columns,
-    :columns,
-    layout.columns,
-    layout.tips,
-    target.width,
-    scales.across,
-    aims,
-    points,
-    aim,
-    column_of(piece),
-  )
-  strip_could_not_help(
-    frame,
-    frame.rows,
-    :rows,
-    layout.rows,
-    layout.tips,
-    target.height,
-    scales.down,
-    aims,
-    points,
-    aim,
-    row_of(piece),
-  )
+  strip_could_not_help(frame, layout, layout.columns, aims, aim, column_of(piece))
+  strip_could_not_help(frame, layout, layout.rows, aims, aim, row_of(piece))
 }
 
 // Whether shortening the band at `other` couldn't bring the named ornament's tip any nearer, when

@@ -4,6 +4,8 @@ part of framefit
 
 data Scales { across: Scale, down: Scale }
 
+const unshrunk = Scales { across: full_size, down: full_size }
+
 // The axes differ only in their rounding. One that's at least its minimum has room for its fixed
 // parts at full size, so it can keep a unit of each.
 fn Frame.scales_for(self, target: Rect) -> Scales {

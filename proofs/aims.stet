@@ -43,12 +43,13 @@ spec fn Frame.is_goal_for(
 
 proof fn same_bands_have_goals(
   frame: Frame,
-  axis: Axis,
   goals: Goals,
   direction: Direction,
   points: Map<Text, Point>,
   scale: Scale,
 ) {
+  spec axis = frame.axis(direction)
+
   require every at, band in axis.bands {
     frame.is_goal_for(goals.get(at), band, direction, points, scale)
   }
@@ -59,36 +60,29 @@ proof fn same_bands_have_goals(
 // How far a span's tip is past its aim. It's 0 for one that isn't aimed.
 spec fn Frame.miss(
   self,
+  placed: PlacedAxis,
   band: Band,
   start: Int,
-  direction: Direction,
   points: Map<Text, Point>,
-  scale: Scale,
 ) -> Int {
   :ornament(ornament) = band else return 0
   point = points.get(ornament.name) else return 0
-  @tip_on(ornament.name, start, scale) - coordinate(point, direction)
+  @tip_on(ornament.name, start, placed.scale) - coordinate(point, placed.direction)
 }
 
 // This is `are_nearest`, in terms of the points and the tips.
-spec fn Frame.has_nearest_tips(
-  self,
-  axis: Axis,
-  direction: Direction,
-  spans: [Span],
-  points: Map<Text, Point>,
-  scale: Scale,
-) -> Bool {
-  every span in spans {
-    every giver in spans {
+spec fn Frame.has_nearest_tips(self, placed: PlacedAxis, points: Map<Text, Point>) -> Bool {
+  axis = @axis(placed.direction)
+  every span in placed.spans {
+    every giver in placed.spans {
       if axis.bands.get(span.slice.band) is some(band) and can_give_way(giver) {
         is_held(
           axis,
-          spans,
+          placed.spans,
           points,
           span.slice.band,
           giver.slice.band,
-          @miss(band, span.start, direction, points, scale),
+          @miss(placed, band, span.start, points),
         )
       }
     }
@@ -120,68 +114,46 @@ spec fn is_held(
   }
 }
 
-proof fn goals_are_aims(
-  frame: Frame,
-  axis: Axis,
-  direction: Direction,
-  spans: [Span],
-  goals: Goals,
-  points: Map<Text, Point>,
-  scale: Scale,
-) {
-  require axis.is_placed(spans, scale), are_nearest(spans, goals)
+proof fn goals_are_aims(frame: Frame, placed: PlacedAxis, goals: Goals, points: Map<Text, Point>) {
+  spec axis = frame.axis(placed.direction)
+
+  require axis.is_placed(placed.spans, placed.scale), are_nearest(placed.spans, goals)
   require every at, band in axis.bands {
-    frame.is_goal_for(goals.get(at), band, direction, points, scale)
+    frame.is_goal_for(goals.get(at), band, placed.direction, points, placed.scale)
   }
 
-  claim frame.has_nearest_tips(axis, direction, spans, points, scale)
+  claim frame.has_nearest_tips(placed, points)
 
-  prove every span in spans {
+  prove every span in placed.spans {
     goals.has(span.slice.band) == has_point(axis.bands[span.slice.band], points)
-      and frame.miss(axis.bands[span.slice.band], span.start, direction, points, scale)
+      and frame.miss(placed, axis.bands[span.slice.band], span.start, points)
         == span.start - (goals.get(span.slice.band) else span.start)
   }
 }
 
 proof fn strip_could_not_help(
   frame: Frame,
-  axis: Axis,
-  direction: Direction,
-  spans: [Span],
-  tips: Map<Text, Int>,
-  length: Int,
-  scale: Scale,
+  layout: Layout,
+  placed: PlacedAxis,
   aims: [Aim],
-  points: Map<Text, Point>,
   aim: Aim,
   strip: Strip,
 ) {
-  require axis.is_placed(spans, scale), axis.places_all(spans, length)
-  require frame.has_nearest_tips(axis, direction, spans, points, scale),
-    are_points_of(points, aims),
-    aims.has(aim)
-  require frame.lists_tips(tips, aim.ornament, axis, spans, scale), tips.has(aim.ornament)
-  require not axis.drops_ornament(aim.ornament, length)
-  require any span in spans { strip.is_from(span) }
-  claim could_not_help(
-    axis.bands,
-    length,
-    aims,
-    aim.ornament,
-    tips[aim.ornament] - coordinate(aim.point, direction),
-    strip.band,
-  )
+  spec axis = frame.axis(placed.direction)
+  spec points = frame.checked_points(aims)
+  spec miss = layout.tips[aim.ornament] - coordinate(aim.point, placed.direction)
+
+  require frame.checked_points(aims) returns _, aims.has(aim), layout.tips.has(aim.ornament)
+  require frame.has_placed(placed), frame.has_nearest_tips(placed, points)
+  require frame.lists_along(placed, layout.bounds, layout.ornaments, layout.tips, aim.ornament)
+  require not axis.drops_ornament(aim.ornament, placed.extent.length)
+  require any span in placed.spans { strip.is_from(span) }
+
+  claim could_not_help(axis.bands, placed.extent.length, aims, aim.ornament, miss, strip.band)
 
   prove every at, band in axis.bands {
     if band.is_named(aim.ornament) and not axis.bands[strip.band].is_fixed() {
-      is_held(
-        axis,
-        spans,
-        points,
-        at,
-        strip.band,
-        tips[aim.ornament] - coordinate(aim.point, direction),
-      )
+      is_held(axis, placed.spans, points, at, strip.band, miss)
     }
   }
 

@@ -246,7 +246,7 @@ proof fn borders_agree(axis: Axis, length: Int, scale: Scale) {
   }
 }
 
-pub proof fn full_size_pads_alike(axis: Axis, length: Int, scale: Scale) {
+proof fn full_size_pads_alike(axis: Axis, length: Int, scale: Scale) {
   claim if scale.factor.is_one() {
     axis.padding_before(length, scale) == axis.padding_before(length, full_size)
       and axis.padding_after(length, scale) == axis.padding_after(length, full_size)

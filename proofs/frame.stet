@@ -24,63 +24,19 @@ proof fn one_span_for_a_name(axis: Axis, spans: [Span], name: Text) {
   }
 }
 
-spec fn lists_columns(
-  areas: Map<Text, Rect>,
-  name: Text,
-  axis: Axis,
-  spans: [Span],
-  target: Rect,
-) -> Bool {
-  every span in spans {
-    if axis.names(span, name) {
-      areas.get(name) == Rect { ..target, x: span.start, width: span.length }
-    }
-  }
-}
-
-proof fn column_is_where_listed(
-  axis: Axis,
-  spans: [Span],
-  areas: Map<Text, Rect>,
-  target: Rect,
+proof fn strip_is_where_listed(
+  frame: Frame,
+  layout: Layout,
+  placed: PlacedAxis,
   strip: Strip,
   name: Text,
 ) {
-  require lists_columns(areas, name, axis, spans, target)
-  require every span in spans { span.slice.describes(axis.bands, axis.origin) }
-  require any span in spans { strip.is_from(span) }
-  claim if axis.bands.get(strip.band) is some(marked) and marked.is_named(name) {
-    areas.get(name) == Rect { ..target, x: strip.start, width: strip.length }
-  }
-}
-
-spec fn lists_rows(
-  areas: Map<Text, Rect>,
-  name: Text,
-  axis: Axis,
-  spans: [Span],
-  target: Rect,
-) -> Bool {
-  every span in spans {
-    if axis.names(span, name) {
-      areas.get(name) == Rect { ..target, y: span.start, height: span.length }
-    }
-  }
-}
-
-proof fn row_is_where_listed(
-  axis: Axis,
-  spans: [Span],
-  areas: Map<Text, Rect>,
-  target: Rect,
-  strip: Strip,
-  name: Text,
-) {
-  require lists_rows(areas, name, axis, spans, target)
-  require every span in spans { span.slice.describes(axis.bands, axis.origin) }
-  require any span in spans { strip.is_from(span) }
-  claim if axis.bands.get(strip.band) is some(marked) and marked.is_named(name) {
-    areas.get(name) == Rect { ..target, y: strip.start, height: strip.length }
+  require frame.has_placed(placed), any span in placed.spans { strip.is_from(span) }
+  require frame.lists_along(placed, layout.bounds, layout.ornaments, layout.tips, name)
+  claim if frame.axis(placed.direction).bands.get(strip.band) is some(marked)
+      and marked.is_named(name) {
+    layout.ornaments.get(name)
+      == area_of(placed.direction, strip.start, strip.length, layout.bounds)
   }
 }
 
@@ -100,8 +56,8 @@ spec fn span_over(spans: [Span], position: Int) -> Span {
 
 // Some piece covers the point, and the spans don't overlap, so it has to come from these two.
 proof fn crossing_is_drawn(layout: Layout, column: Span, row: Span, x: Int, y: Int) {
-  require layout.columns.has(column), column.start <= x < column.start + column.length
-  require layout.rows.has(row), row.start <= y < row.start + row.length
+  require layout.columns.spans.has(column), column.start <= x < column.start + column.length
+  require layout.rows.spans.has(row), row.start <= y < row.start + row.length
   require x <= Int.max_value(), y <= Int.max_value()
   claim any piece in layout.pieces() {
     piece.column == column.slice.band
@@ -112,21 +68,11 @@ proof fn crossing_is_drawn(layout: Layout, column: Span, row: Span, x: Int, y: I
   prove pieces_over(layout.pieces(), x, y) == 1
 }
 
-proof fn followed_strip_is_whole(
-  strip: Strip,
-  other: Strip,
-  spans: [Span],
-  axis: Axis,
-  scale: Scale,
-) {
-  require follow_bands(spans)
-  require every span in spans {
-    span.slice.describes(axis.bands, axis.origin) and span.keeps_scale(scale)
-  }
-
-  require any span in spans { strip.is_from(span) }
-  require any span in spans { other.is_from(span) }
-  claim is_whole_if_followed(strip, other, axis, scale)
+proof fn followed_strip_is_whole(frame: Frame, placed: PlacedAxis, strip: Strip, other: Strip) {
+  require frame.has_placed(placed)
+  require any span in placed.spans { strip.is_from(span) }
+  require any span in placed.spans { other.is_from(span) }
+  claim is_whole_if_followed(strip, other, frame.axis(placed.direction), placed.scale)
 }
 
 proof fn no_more_strips_than_units(spans: [Span], start: Int, length: Int) {
@@ -153,17 +99,17 @@ proof fn empty_spans_have_no_strips(spans: [Span]) {
 
 // The loops of `each_piece`, written out so that they can have invariants.
 fn visited_by_loops(layout: Layout) -> List<Piece> {
-  spec across = all_strips(layout.columns)
+  spec across = all_strips(layout.columns.spans)
   claim same as visited
-  claim result == grid(across, all_strips(layout.rows))
+  claim result == grid(across, all_strips(layout.rows.spans))
 
-  proof empty_spans_have_no_strips(layout.columns)
-  proof grid_size(across, all_strips(layout.rows))
+  proof empty_spans_have_no_strips(layout.columns.spans)
+  proof grid_size(across, all_strips(layout.rows.spans))
   var pieces = List<Piece>()
-  columns = layout.columns.filter(span => span.length > 0)
+  columns = layout.columns.spans.filter(span => span.length > 0)
   if columns.is_empty() { return pieces }
-  for row_at, row_span in layout.rows {
-    invariant pieces == grid(across, all_strips(layout.rows[..row_at]))
+  for row_at, row_span in layout.rows.spans {
+    invariant pieces == grid(across, all_strips(layout.rows.spans[..row_at]))
 
     spec above_span = pieces
     for row_index in 0..row_span.strip_count() {
@@ -192,83 +138,56 @@ proof fn shorter_shrinks_shorter(shorter: Length, longer: Length, scale: Scale) 
   claim scale.shrunk(shorter) <= scale.shrunk(longer)
 }
 
-proof fn tips_are_within_spans(frame: Frame, axis: Axis, spans: [Span], scale: Scale) {
-  require are_measured(axis.bands, frame.ornaments), axis.is_placed(spans, scale)
-  claim frame.holds_tips(axis, spans, scale)
+proof fn tips_are_within_spans(frame: Frame, placed: PlacedAxis) {
+  spec axis = frame.axis(placed.direction)
 
-  prove every span in spans {
+  require axis.is_placed(placed.spans, placed.scale)
+
+  claim every span in placed.spans {
     if axis.bands[span.slice.band] is :ornament(ornament) {
       frame.ornaments.get(ornament.name) is some(measures)
-        and scale.shrunk(measures.tip) <= span.length
+        and placed.scale.shrunk(measures.tip) <= span.length
     }
   } by {
     if axis.bands[span.slice.band] is :ornament(ornament)
         and frame.ornaments.get(ornament.name) is some(measures) {
-      shorter_shrinks_shorter(measures.tip, measures.length, scale)
+      shorter_shrinks_shorter(measures.tip, measures.length, placed.scale)
     }
   }
 }
 
-spec fn Frame.lists_tips(
-  self,
-  tips: Map<Text, Int>,
-  name: Text,
-  axis: Axis,
-  spans: [Span],
-  scale: Scale,
-) -> Bool {
-  every span in spans {
-    if axis.names(span, name) {
-      tips.get(name) is some(tip) and tip == @tip_on(name, span.start, scale)
-    }
-  }
-}
+proof fn areas_are_scaled(frame: Frame, layout: Layout, name: Text) {
+  spec across = layout.columns.scale
+  spec down = layout.rows.scale
 
-spec fn keeps_center(spans: [Span], start: Int, length: Int) -> Bool {
-  every span in spans {
-    if span.slice.kind is :centered { is_centered(span.start, span.length, start, length) }
-  }
-}
+  require frame.lists(layout, name), frame.has_placed(layout.columns), frame.has_placed(layout.rows)
 
-// Whether what the layout lists under this name is what its spans say.
-spec fn Frame.lists(self, layout: Layout, name: Text, scales: Scales) -> Bool {
-  is_placed = @columns.is_among(name, layout.columns) or @rows.is_among(name, layout.rows)
-  layout.ornaments.has(name) == is_placed
-    and layout.tips.has(name) == is_placed
-    and lists_columns(layout.ornaments, name, @columns, layout.columns, layout.bounds)
-    and lists_rows(layout.ornaments, name, @rows, layout.rows, layout.bounds)
-    and @lists_tips(layout.tips, name, @columns, layout.columns, scales.across)
-    and @lists_tips(layout.tips, name, @rows, layout.rows, scales.down)
-}
-
-proof fn areas_are_scaled(frame: Frame, layout: Layout, scales: Scales, name: Text) {
-  require frame.lists(layout, name, scales)
-  require frame.columns.is_placed(layout.columns, scales.across),
-    frame.rows.is_placed(layout.rows, scales.down)
   claim if layout.ornaments.get(name) is some(area) {
     frame.ornaments.get(name) is some(measures)
       and if frame.columns.has_ornament(name) {
-        area.width == scales.across.shrunk(measures.length) and area.height == layout.bounds.height
+        area.width == across.shrunk(measures.length) and area.height == layout.bounds.height
       } else {
-        area.height == scales.down.shrunk(measures.length) and area.width == layout.bounds.width
+        area.height == down.shrunk(measures.length) and area.width == layout.bounds.width
       }
   }
 }
 
-proof fn tips_are_in_areas(frame: Frame, layout: Layout, scales: Scales, name: Text) {
-  require frame.lists(layout, name, scales)
-  require frame.columns.is_placed(layout.columns, scales.across),
-    frame.rows.is_placed(layout.rows, scales.down)
+proof fn tips_are_in_areas(frame: Frame, layout: Layout, name: Text) {
+  spec across = layout.columns.scale
+  spec down = layout.rows.scale
+
+  require frame.lists(layout, name), frame.has_placed(layout.columns), frame.has_placed(layout.rows)
+
   claim if layout.tips.get(name) is some(tip) and layout.ornaments.get(name) is some(area) {
     if frame.columns.has_ornament(name) {
-      tip == frame.tip_on(name, area.x, scales.across) and area.x <= tip <= area.x + area.width
+      tip == frame.tip_on(name, area.x, across) and area.x <= tip <= area.x + area.width
     } else {
-      tip == frame.tip_on(name, area.y, scales.down) and area.y <= tip <= area.y + area.height
+      tip == frame.tip_on(name, area.y, down) and area.y <= tip <= area.y + area.height
     }
   }
 
   if frame.ornaments.get(name) is some(measures) {
-    shorter_shrinks_shorter(measures.tip, measures.length, scales.across)
-    shorter_shrinks_shorter(measures.tip, measures.length, scales.down)
+    shorter_shrinks_shorter(measures.tip, measures.length, across)
+    shorter_shrinks_shorter(measures.tip, measures.length, down)
   }
 }
