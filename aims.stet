@@ -93,39 +93,6 @@ fn is_pushed_along(band: Band, points: Map<Text, Point>) -> Bool {
   not ornament.is_centered and not points.has(ornament.name)
 }
 
-fn Frame.goals(self, direction: Direction, points: Map<Text, Point>, scale: Scale) -> Goals {
-  claim never panics
-  claim every at, band in @axis(direction).bands {
-    @is_goal_for(result.get(at), band, direction, points, scale)
-  }
-
-  var goals = Goals()
-  if points.is_empty() { return goals }
-
-  bands = @axis(direction).bands
-  for at, band in bands {
-    // The bands so far have their goals, and no later band has one yet.
-    invariant every done in 0..at {
-      @is_goal_for(goals.get(done), bands[done], direction, points, scale)
-    }
-
-    invariant every key, _ in goals { key < at }
-
-    :ornament(ornament) = band else continue
-    point = points.get(ornament.name) else continue
-    goals[at] = i128(coordinate(point, direction)) - @tip_offset(ornament.name, scale)
-  }
-
-  goals
-}
-
-fn coordinate(point: Point, direction: Direction) -> Int {
-  match direction {
-    :columns => point.x
-    :rows => point.y
-  }
-}
-
 // Whether these aims name different ornaments, all of which can slide.
 spec fn Frame.accepts(self, aims: [Aim]) -> Bool {
   @knows_once(aims)
@@ -146,4 +113,24 @@ spec fn is_aimed(band: Band, aims: [Aim]) -> Bool {
 
 spec fn having_aims(bands: [Band], aims: [Aim]) -> [Bool] {
   bands.map(band => is_aimed(band, aims))
+}
+
+// This is `accepts`, for aims that have become points by name.
+spec fn Frame.accepts_points(self, points: Map<Text, Point>) -> Bool {
+  can_all_slide(@columns.bands, having_points(@columns.bands, points))
+    and can_all_slide(@rows.bands, having_points(@rows.bands, points))
+}
+
+spec fn are_points_of(points: Map<Text, Point>, aims: [Aim]) -> Bool {
+  (every aim in aims { points.get(aim.ornament) == aim.point }) and every name, _ in points {
+    any aim in aims { aim.ornament == name }
+  }
+}
+
+spec fn has_point(band: Band, points: Map<Text, Point>) -> Bool {
+  band is :ornament(ornament) and points.has(ornament.name)
+}
+
+spec fn having_points(bands: [Band], points: Map<Text, Point>) -> [Bool] {
+  bands.map(band => has_point(band, points))
 }

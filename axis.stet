@@ -1,6 +1,6 @@
 // A frame's columns, or its rows. The two are laid out separately, and share only a factor.
 
-part content, proofs/axis
+part dropping, content, proofs/axis
 
 import ./band {
   Band, Slice, can_all_slide, can_be_located, can_slide, can_stay_centered, describe_all,
@@ -154,55 +154,6 @@ fn needed_length(slices: [Slice]) -> i128 {
   2 * i128(longer_side) + slices[center].length
 }
 
-// The required slices, and the optional ones whose thresholds are at most `cutoff`.
-fn keeping(slices: [Slice], cutoff: Int?) -> List<Slice> {
-  claim result == kept(slices, cutoff)
-  claim total_length(result) <= total_length(slices)
-
-  slices.filter(slice => {
-    threshold = slice.threshold else return true
-    cutoff is some(highest) and threshold <= highest
-  })
-}
-
-// The slices that a target of this length shows.
-fn Axis.shown(self, length: Length) -> List<Slice> {
-  claim never panics
-  claim every slice in result {
-    slice.describes(@bands, @origin) and @bands[slice.band].is_shown(@bands, length)
-  }
-
-  claim every at, band in @bands {
-    if band.is_shown(@bands, length) {
-      any slice in result { slice.band == at }
-    }
-  }
-
-  claim result == @shown_among(@slices, length)
-  claim are_in_band_order(result)
-  claim can_fill(result) and exact_need(result) <= max(length, @min_length)
-
-  passed = @thresholds.partition_point(threshold => @can_show_up_to(threshold, length))
-  cutoff = @thresholds[..passed].last()
-  proof cutoff_decides(self, passed, length)
-
-  // A user's release proves this function without proofs/found, and gives up without this step.
-  proof kept_are_shown(self, @slices, cutoff, length)
-  proof kept_in_order(@slices, cutoff)
-  proof kept_slices_need(@slices, @bands, @origin, cutoff)
-  proof kept_slices_fill(self, cutoff)
-  keeping(@slices, cutoff)
-}
-
-// Whether a target of this length can show all the ornaments whose thresholds are at most `cutoff`.
-fn Axis.can_show_up_to(self, cutoff: Int, length: Length) -> Bool {
-  claim never panics
-  claim result == shows_up_to(@bands, cutoff, length)
-
-  proof kept_slices_need(@slices, @bands, @origin, cutoff)
-  cutoff <= length and needed_length(keeping(@slices, cutoff)) <= length
-}
-
 pub fn Axis.place(self, start: Int, length: Length, scale: Scale, goals: Goals) -> List<Span> {
   proved require start + length <= max_int
   proved require scale.fits(@min_length, length)
@@ -281,6 +232,20 @@ fn place_slices(
 // The name of the ornament that a span shows, if it shows one.
 pub fn Axis.ornament_name(self, span: Span) -> Str? {
   if @bands[span.slice.band] is :ornament(ornament) { ornament.name } else { none }
+}
+
+// What `needed_length` returns, in the exact arithmetic that claims use.
+spec fn exact_need(slices: [Slice]) -> Int {
+  center = slices.find_where(slice => slice.kind is :centered) else return fixed_sum(slices)
+  2 * max(fixed_sum(slices[..center]), fixed_sum(slices[center + 1..])) + slices[center].length
+}
+
+// Whether there's something to take up the slack, on each side of the center if there is one.
+spec fn can_fill(slices: [Slice]) -> Bool {
+  if total_length(slices) > max_int { return false }
+  center =
+    slices.find_where(slice => slice.kind is :centered) else return has_flexible_slice(slices)
+  has_flexible_slice(slices[..center]) and has_flexible_slice(slices[center + 1..])
 }
 
 pub spec fn Axis.has_ornament(self, name: Str) -> Bool {

@@ -7,7 +7,17 @@
 
 pub module
 
-part layout, tips, aims, page, fitting, shrinking, ornaments, proved, proofs/frame, proofs/aims
+part layout
+part tips
+part aims
+part page
+part fitting
+part shrinking
+part goals
+part ornaments
+part proved
+part proofs/frame
+part proofs/aims
 
 import ./axis { Axis }
 import ./band {

@@ -152,6 +152,18 @@ pub spec fn shrunk_sum(slices: [Slice], scale: Scale) -> Int {
   slices.sum(slice => if slice.kind.is_flexible { 0 } else { scale.shrunk(slice.length) })
 }
 
+// What `reserved_length` returns, in the exact arithmetic that claims use.
+spec fn exact_reserved(slice: Slice, repeats: Repeats, scale: Scale) -> Int {
+  claim result >= 0
+
+  if not slice.kind.is_flexible { return scale.apply(slice.length) }
+  if slice.kind is :whole_repeats and repeats is :exact(count) {
+    count * motif(slice, scale)
+  } else {
+    0
+  }
+}
+
 spec fn motif_sum(slices: [Slice], scale: Scale) -> Int {
   slices.sum(slice => if slice.kind is :whole_repeats { motif(slice, scale) } else { 0 })
 }

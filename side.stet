@@ -124,3 +124,9 @@ pub spec fn are_nearest(spans: [Span], goals: Goals) -> Bool {
 }
 
 pub spec fn can_give_way(span: Span) -> Bool { span.slice.kind.is_flexible and span.length > 0 }
+
+spec fn none_fall_short(spans: [Span], goals: Goals) -> Bool {
+  every span in spans {
+    not (goals.get(span.slice.band) is some(goal) and span.start < goal)
+  }
+}

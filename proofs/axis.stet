@@ -2,20 +2,6 @@
 
 part of axis
 
-spec fn is_kept(slice: Slice, cutoff: Int?) -> Bool {
-  threshold = slice.threshold else return true
-  cutoff is some(highest) and threshold <= highest
-}
-
-spec fn kept(slices: [Slice], cutoff: Int?) -> [Slice] {
-  slices.filter(slice => is_kept(slice, cutoff))
-}
-
-spec fn exact_need(slices: [Slice]) -> Int {
-  center = slices.find_where(slice => slice.kind is :centered) else return fixed_sum(slices)
-  2 * max(fixed_sum(slices[..center]), fixed_sum(slices[center + 1..])) + slices[center].length
-}
-
 proof fn kept_slices_total(slices: [Slice], bands: [Band], cutoff: Int?) {
   require slices.size == bands.size
   require every at, slice in slices {
@@ -58,16 +44,6 @@ proof fn kept_slices_need(slices: [Slice], bands: [Band], origin: Int, cutoff: I
     kept_slices_total(slices[center + 1..], bands[center + 1..], cutoff)
   } else {
     kept_slices_total(slices, bands, cutoff)
-  }
-}
-
-spec fn shows_up_to(bands: [Band], cutoff: Int, length: Int) -> Bool {
-  cutoff <= length and room_needed(bands, cutoff) <= length
-}
-
-spec fn are_in_band_order(slices: [Slice]) -> Bool {
-  every at, slice in slices {
-    every earlier in 0..at { slices[earlier].band < slice.band }
   }
 }
 
@@ -115,14 +91,6 @@ proof fn cutoff_decides(axis: Axis, passed: Int, length: Int) {
   }
 }
 
-// Whether there's something to take up the slack, on each side of the center if there is one.
-spec fn can_fill(slices: [Slice]) -> Bool {
-  if total_length(slices) > max_int { return false }
-  center =
-    slices.find_where(slice => slice.kind is :centered) else return has_flexible_slice(slices)
-  has_flexible_slice(slices[..center]) and has_flexible_slice(slices[center + 1..])
-}
-
 proof fn kept_slices_grow(axis: Axis, from: Int, to: Int, cutoff: Int?) {
   require 0 <= from <= to <= axis.slices.size, has_flexible_band(axis.bands[from..to])
   claim has_flexible_slice(kept(axis.slices[from..to], cutoff))
@@ -165,10 +133,6 @@ proof fn each_run_fits(slices: [Slice], length: Length, scale: Scale) {
   } else {
     shrunk_sum_is_scaled(slices, scale)
   }
-}
-
-spec fn Axis.shown_among(self, slices: [Slice], length: Int) -> [Slice] {
-  slices.filter(slice => @bands.get(slice.band) is some(band) and band.is_shown(@bands, length))
 }
 
 proof fn kept_are_shown(axis: Axis, slices: [Slice], cutoff: Int?, length: Int) {

@@ -1,4 +1,4 @@
-// Lemmas about frames and layouts.
+// Lemmas about frames and layouts, and the helpers that only their proofs and the laws use.
 
 part of framefit
 

@@ -21,17 +21,6 @@ proof fn motif_sums(slices: [Slice], scale: Scale) {
   if slices.size > 0 { motif_sums(slices[..slices.size - 1], scale) }
 }
 
-spec fn exact_reserved(slice: Slice, repeats: Repeats, scale: Scale) -> Int {
-  claim result >= 0
-
-  if not slice.kind.is_flexible { return scale.apply(slice.length) }
-  if slice.kind is :whole_repeats and repeats is :exact(count) {
-    count * motif(slice, scale)
-  } else {
-    0
-  }
-}
-
 proof fn run_sums(slices: [Slice], repeats: Repeats, scale: Scale) {
   spec reserved = slices.sum(slice => exact_reserved(slice, repeats, scale))
   spec weights = slices.sum(slice => weight(slice, repeats))

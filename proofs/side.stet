@@ -3,12 +3,6 @@
 
 part of side
 
-spec fn none_fall_short(spans: [Span], goals: Goals) -> Bool {
-  every span in spans {
-    not (goals.get(span.slice.band) is some(goal) and span.start < goal)
-  }
-}
-
 proof fn split_at_aimed(slices: [Slice], first: Int, at: Int, scale: Scale, goals: Goals) {
   require 0 <= first <= at < slices.size, goals_leave_flexible_runs(slices, goals)
   require goals.has(slices[at].band), first == 0 or goals.has(slices[first - 1].band)
