@@ -6,6 +6,7 @@ part of framefit
 fn Frame.lay_out(self, target: Rect, points: Map<Text, Point>) -> Layout fails FitError {
   proved require @accepts_points(points)
   claim never panics
+  claim succeeds == is_valid_area(target)
   claim if succeeds { result.bounds == target and @lists_ornaments(result) }
   claim if succeeds { @is_laid_out(result, points, @scales_for(target)) }
 
@@ -15,20 +16,31 @@ fn Frame.lay_out(self, target: Rect, points: Map<Text, Point>) -> Layout fails F
   rows = @place(:rows, vertical(target), scales.down, points)
   content = rect_of(@content_along(columns), @content_along(rows))
 
-  var areas = Map<Text, Rect>(), tips = Map<Text, Int>()
-  @list_ornaments(columns, target, edit areas, edit tips)
-  @list_ornaments(rows, target, edit areas, edit tips)
-  dropped = @ornaments_missing_from(areas)
-  Layout { bounds: target, content, ornaments: areas, tips, dropped, columns, rows }
+  var listing = Listing { bounds: target }
+  @list_ornaments(columns, edit listing)
+  @list_ornaments(rows, edit listing)
+  dropped = @ornaments_missing_from(listing.areas)
+  Layout {
+    bounds: target,
+    content,
+    ornaments: listing.areas,
+    tips: listing.tips,
+    dropped,
+    columns,
+    rows,
+  }
 }
 
 fn Frame.axis(self, direction: Direction) -> read Axis {
+  claim identical(result, @axis_for(direction))
+
   match direction {
     :columns => @columns
     :rows => @rows
   }
 }
 
+// Gives each band that one axis shows its span.
 fn Frame.place(
   self,
   direction: Direction,
@@ -37,13 +49,13 @@ fn Frame.place(
   points: Map<Text, Point>,
 ) -> PlacedAxis {
   proved require extent.start + extent.length <= max_int
-  proved require scale.fits(@axis(direction).min_length, extent.length)
+  proved require scale.fits(@axis_for(direction).min_length, extent.length)
   proved require @accepts_points(points)
   claim never panics
   claim result.direction == direction and result.extent == extent and result.scale == scale
-  claim @has_placed(result) and @has_nearest_tips(result, points)
+  claim @has_placed(result) and @holds_tips(result) and @has_nearest_tips(result, points)
   claim every name: Text {
-    @shows(result, name) == @axis(direction).shows_ornament(name, extent.length)
+    @shows(result, name) == @axis_for(direction).shows_ornament(name, extent.length)
   }
 
   goals = @goals(direction, points, scale)
@@ -51,6 +63,7 @@ fn Frame.place(
   spans = @axis(direction).place(extent.start, extent.length, scale, goals)
   placed = PlacedAxis { direction, extent, scale, spans }
   proof goals_are_aims(self, placed, goals, points)
+  proof tips_are_within_spans(self, placed)
   placed
 }
 
@@ -72,6 +85,12 @@ fn Frame.bounds_around(self, content: Rect) -> Rect fails FitError {
   rect_of(across, down)
 }
 
+// This is `axis`, for claims. A user's `must not panic` won't rely on a `proved require` that calls
+// ordinary code.
+spec fn Frame.axis_for(self, direction: Direction) -> Axis {
+  if direction is :columns { @columns } else { @rows }
+}
+
 // All that the calls and the laws in proved.stet need to know about how a layout was made.
 spec fn Frame.is_laid_out(self, layout: Layout, points: Map<Text, Point>, scales: Scales) -> Bool {
   (columns, rows) = (layout.columns, layout.rows)
@@ -89,7 +108,7 @@ spec fn Frame.is_laid_out(self, layout: Layout, points: Map<Text, Point>, scales
 // Whether just the bands that are shown have spans, at the right scale, with any center in the
 // middle.
 spec fn Frame.has_placed(self, placed: PlacedAxis) -> Bool {
-  axis = @axis(placed.direction)
+  axis = @axis_for(placed.direction)
   axis.is_placed(placed.spans, placed.scale)
     and axis.places_all(placed.spans, placed.extent.length)
     and every span in placed.spans {

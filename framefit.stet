@@ -7,17 +7,8 @@
 
 pub module
 
-part layout
-part tips
-part aims
-part page
-part fitting
-part shrinking
-part goals
-part ornaments
-part proved
-part proofs/frame
-part proofs/aims
+part layout, tips, aims, page, fitting, shrinking, goals, ornaments
+part proved, proofs/frame, proofs/aims
 
 import ./axis { Axis }
 import ./band {

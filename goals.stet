@@ -4,7 +4,7 @@ part of framefit
 
 fn Frame.goals(self, direction: Direction, points: Map<Text, Point>, scale: Scale) -> Goals {
   claim never panics
-  claim every at, band in @axis(direction).bands {
+  claim every at, band in @axis_for(direction).bands {
     @is_goal_for(result.get(at), band, direction, points, scale)
   }
 
@@ -52,7 +52,7 @@ spec fn Frame.is_goal_for(
 
 // This is `are_nearest`, in terms of the points and the tips.
 spec fn Frame.has_nearest_tips(self, placed: PlacedAxis, points: Map<Text, Point>) -> Bool {
-  axis = @axis(placed.direction)
+  axis = @axis_for(placed.direction)
   every span in placed.spans {
     every giver in placed.spans {
       if axis.bands.get(span.slice.band) is some(band) and can_give_way(giver) {

@@ -22,6 +22,7 @@ pub type Layout {
 
 // A layout's columns, or its rows.
 type PlacedAxis { direction: Direction, extent: Extent, scale: Scale, spans: List<Span> }
+  claim @extent.start + @extent.length <= max_int
   claim covers_exactly(@spans, @extent.start, @extent.length)
   claim are_in_line(@spans, @extent.start, @extent.length) and follow_bands(@spans)
 

@@ -47,45 +47,52 @@ spec fn are_measured(bands: [Band], ornaments: Map<Text, Measures>) -> Bool {
   }
 }
 
-// Adds the area and the tip of each ornament that one axis shows.
-fn Frame.list_ornaments(
-  self,
-  placed: PlacedAxis,
-  target: Rect,
-  edit areas: Map<Text, Rect>,
-  edit tips: Map<Text, Int>,
-) {
-  spec axis = @axis(placed.direction)
+// The areas and the tips of the ornaments that are shown in a layout with these bounds.
+data Listing { bounds: Rect, areas: Map<Text, Rect> = Map(), tips: Map<Text, Int> = Map() }
 
-  proved require axis.is_placed(placed.spans, placed.scale)
+// Adds the ornaments that one axis shows.
+fn Frame.list_ornaments(self, placed: PlacedAxis, edit listing: Listing) {
+  spec axis = @axis_for(placed.direction)
+
+  proved require @holds_tips(placed)
   claim never panics
+  claim listing.bounds == (old listing).bounds
   claim every name: Text {
     if @shows(placed, name) {
-      areas.has(name) and tips.has(name)
+      listing.areas.has(name) and listing.tips.has(name)
     } else {
-      areas.get(name) == (old areas).get(name) and tips.get(name) == (old tips).get(name)
+      listing.agrees_with(old listing, name)
     }
   }
 
-  claim every name: Text { @lists_along(placed, target, areas, tips, name) } by {
+  claim every name: Text { @lists_along(placed, listing, name) } by {
     // No other span could have written anything under this name.
     one_span_for_a_name(axis, placed.spans, name)
   }
 
-  proof tips_are_within_spans(self, placed)
   if @ornaments.is_empty() { return }
-  for span in placed.spans {
+  for at, span in placed.spans {
+    invariant every name: Text {
+      if axis.is_among(name, placed.spans[..at]) {
+        any done in placed.spans {
+          axis.names(done, name) and @lists_span(placed, done, listing, name)
+        }
+      } else {
+        listing.agrees_with(old listing, name)
+      }
+    }
+
     name = @axis(placed.direction).ornament_name(span) else continue
-    areas[name] = area_of(placed.direction, span.start, span.length, target)
-    tips[name] = span.start + @tip_offset(name, placed.scale)
+    listing.areas[name] = area_of(placed.direction, span.start, span.length, listing.bounds)
+    listing.tips[name] = span.start + @tip_offset(name, placed.scale)
   }
 }
 
-// A column is as tall as the target, and a row is as wide.
-fn area_of(direction: Direction, start: Int, length: Int, target: Rect) -> Rect {
+// A column is as tall as the frame, and a row is as wide.
+fn area_of(direction: Direction, start: Int, length: Int, bounds: Rect) -> Rect {
   match direction {
-    :columns => Rect { ..target, x: start, width: length }
-    :rows => Rect { ..target, y: start, height: length }
+    :columns => Rect { ..bounds, x: start, width: length }
+    :rows => Rect { ..bounds, y: start, height: length }
   }
 }
 
@@ -114,28 +121,37 @@ spec fn Frame.lists(self, layout: Layout, name: Text) -> Bool {
   layout.ornaments.has(name) == is_shown
     and layout.tips.has(name) == is_shown
     and not (is_shown and layout.dropped.has(name))
-    and @lists_along(layout.columns, layout.bounds, layout.ornaments, layout.tips, name)
-    and @lists_along(layout.rows, layout.bounds, layout.ornaments, layout.tips, name)
+    and @lists_along(layout.columns, listing_of(layout), name)
+    and @lists_along(layout.rows, listing_of(layout), name)
 }
 
 // Whether the area and the tip under this name are those of its span, if this axis has one.
-spec fn Frame.lists_along(
-  self,
-  placed: PlacedAxis,
-  target: Rect,
-  areas: Map<Text, Rect>,
-  tips: Map<Text, Int>,
-  name: Text,
-) -> Bool {
+spec fn Frame.lists_along(self, placed: PlacedAxis, listing: Listing, name: Text) -> Bool {
   every span in placed.spans {
-    if @axis(placed.direction).names(span, name) {
-      areas.get(name) == area_of(placed.direction, span.start, span.length, target)
-        and tips.get(name) is some(tip)
-        and tip == @tip_on(name, span.start, placed.scale)
-    }
+    if @axis_for(placed.direction).names(span, name) { @lists_span(placed, span, listing, name) }
   }
 }
 
+spec fn Frame.lists_span(
+  self,
+  placed: PlacedAxis,
+  span: Span,
+  listing: Listing,
+  name: Text,
+) -> Bool {
+  listing.areas.get(name) == area_of(placed.direction, span.start, span.length, listing.bounds)
+    and listing.tips.get(name) is some(tip)
+    and tip == @tip_on(name, span.start, placed.scale)
+}
+
 spec fn Frame.shows(self, placed: PlacedAxis, name: Text) -> Bool {
-  @axis(placed.direction).is_among(name, placed.spans)
+  @axis_for(placed.direction).is_among(name, placed.spans)
+}
+
+spec fn Listing.agrees_with(self, other: Listing, name: Text) -> Bool {
+  @areas.get(name) == other.areas.get(name) and @tips.get(name) == other.tips.get(name)
+}
+
+spec fn listing_of(layout: Layout) -> Listing {
+  Listing { bounds: layout.bounds, areas: layout.ornaments, tips: layout.tips }
 }

@@ -126,8 +126,8 @@ pub proof fn corners_are_drawn(frame: Frame, target: Rect, aims: [Aim], column: 
 
   claim any piece in layout.pieces() { piece.column == column and piece.row == row }
 
-  across = span_for(layout.columns.spans, column)
-  down = span_for(layout.rows.spans, row)
+  across = visible_span(frame, layout.columns, column)
+  down = visible_span(frame, layout.rows, row)
   crossing_is_drawn(layout, across, down, across.start, down.start)
 }
 
@@ -149,7 +149,7 @@ pub proof fn fixed_columns_are_drawn(
     piece.column == column and piece.destination.holds(piece.destination.x, y)
   }
 
-  across = span_for(layout.columns.spans, column)
+  across = visible_span(frame, layout.columns, column)
   crossing_is_drawn(layout, across, span_over(layout.rows.spans, y), across.start, y)
 }
 
@@ -164,7 +164,7 @@ pub proof fn fixed_rows_are_drawn(frame: Frame, target: Rect, aims: [Aim], row: 
     piece.row == row and piece.destination.holds(x, piece.destination.y)
   }
 
-  down = span_for(layout.rows.spans, row)
+  down = visible_span(frame, layout.rows, row)
   crossing_is_drawn(layout, span_over(layout.columns.spans, x), down, x, down.start)
 }
 

@@ -77,7 +77,11 @@ type Repeats =
 
 fn choose_repeats(slices: [Slice], slack: Length, scale: Scale) -> Repeats {
   proved require total_length(slices) <= max_int
-  proved require has_flexible_slice(slices)
+
+  // This is `has_flexible_slice`. With that name here, a user's `must not panic` can't prove that
+  // the two sums below don't overflow.
+  proved require any slice in slices { slice.kind.is_flexible }
+
   claim never panics
   claim match result {
     :exact(count) => count * motif_sum(slices, scale) <= slack and has_filler(slices)

@@ -32,6 +32,20 @@ pub fn Frame.with_tip(take self, name: Str, distance: Int) -> Frame fails TipErr
 // How far into its ornament a tip is drawn.
 fn Frame.tip_offset(self, name: Str, scale: Scale) -> Length { scale.apply(@ornaments[name].tip) }
 
+// Whether each span is of one of the axis's bands, and each ornament's is long enough for its tip.
+// `has_placed` implies this, but that calls `Band.length`, and a user's `must not panic` won't rely
+// on a `proved require` that calls ordinary code.
+spec fn Frame.holds_tips(self, placed: PlacedAxis) -> Bool {
+  bands = @axis_for(placed.direction).bands
+  every span in placed.spans {
+    span.slice.band < bands.size
+      and if bands[span.slice.band] is :ornament(ornament) {
+        @ornaments.get(ornament.name) is some(measures)
+          and placed.scale.shrunk(measures.tip) <= span.length
+      }
+  }
+}
+
 // Returns none unless there's an ornament with this name.
 spec fn Frame.tip_distance(self, name: Str) -> Int? { (try @ornaments.get(name)).tip }
 

@@ -14,7 +14,7 @@ proof fn same_bands_have_goals(
   points: Map<Text, Point>,
   scale: Scale,
 ) {
-  spec axis = frame.axis(direction)
+  spec axis = frame.axis_for(direction)
 
   require every at, band in axis.bands {
     frame.is_goal_for(goals.get(at), band, direction, points, scale)
@@ -24,7 +24,7 @@ proof fn same_bands_have_goals(
 }
 
 proof fn goals_are_aims(frame: Frame, placed: PlacedAxis, goals: Goals, points: Map<Text, Point>) {
-  spec axis = frame.axis(placed.direction)
+  spec axis = frame.axis_for(placed.direction)
 
   require axis.is_placed(placed.spans, placed.scale), are_nearest(placed.spans, goals)
   require every at, band in axis.bands {
@@ -48,13 +48,13 @@ proof fn strip_could_not_help(
   aim: Aim,
   strip: Strip,
 ) {
-  spec axis = frame.axis(placed.direction)
+  spec axis = frame.axis_for(placed.direction)
   spec points = frame.checked_points(aims)
   spec miss = layout.tips[aim.ornament] - coordinate(aim.point, placed.direction)
 
   require frame.checked_points(aims) returns _, aims.has(aim), layout.tips.has(aim.ornament)
   require frame.has_placed(placed), frame.has_nearest_tips(placed, points)
-  require frame.lists_along(placed, layout.bounds, layout.ornaments, layout.tips, aim.ornament)
+  require frame.lists_along(placed, listing_of(layout), aim.ornament)
   require not axis.drops_ornament(aim.ornament, placed.extent.length)
   require any span in placed.spans { strip.is_from(span) }
 

@@ -32,19 +32,20 @@ proof fn strip_is_where_listed(
   name: Text,
 ) {
   require frame.has_placed(placed), any span in placed.spans { strip.is_from(span) }
-  require frame.lists_along(placed, layout.bounds, layout.ornaments, layout.tips, name)
-  claim if frame.axis(placed.direction).bands.get(strip.band) is some(marked)
+  require frame.lists_along(placed, listing_of(layout), name)
+  claim if frame.axis_for(placed.direction).bands.get(strip.band) is some(marked)
       and marked.is_named(name) {
     layout.ornaments.get(name)
       == area_of(placed.direction, strip.start, strip.length, layout.bounds)
   }
 }
 
-spec fn span_for(spans: [Span], band: Int) -> Span {
-  require any span in spans { span.slice.band == band }
-  claim spans.has(result) and result.slice.band == band
+spec fn visible_span(frame: Frame, placed: PlacedAxis, band: Int) -> Span {
+  require frame.has_placed(placed)
+  require is_visible(frame.axis_for(placed.direction), band, placed.extent.length, placed.scale)
+  claim placed.spans.has(result) and result.slice.band == band and result.length >= 1
 
-  spans.first_where(span => span.slice.band == band) else never
+  placed.spans.first_where(span => span.slice.band == band) else never
 }
 
 spec fn span_over(spans: [Span], position: Int) -> Span {
@@ -72,7 +73,7 @@ proof fn followed_strip_is_whole(frame: Frame, placed: PlacedAxis, strip: Strip,
   require frame.has_placed(placed)
   require any span in placed.spans { strip.is_from(span) }
   require any span in placed.spans { other.is_from(span) }
-  claim is_whole_if_followed(strip, other, frame.axis(placed.direction), placed.scale)
+  claim is_whole_if_followed(strip, other, frame.axis_for(placed.direction), placed.scale)
 }
 
 proof fn no_more_strips_than_units(spans: [Span], start: Int, length: Int) {
@@ -139,11 +140,13 @@ proof fn shorter_shrinks_shorter(shorter: Length, longer: Length, scale: Scale) 
 }
 
 proof fn tips_are_within_spans(frame: Frame, placed: PlacedAxis) {
-  spec axis = frame.axis(placed.direction)
+  spec axis = frame.axis_for(placed.direction)
 
   require axis.is_placed(placed.spans, placed.scale)
 
-  claim every span in placed.spans {
+  claim frame.holds_tips(placed)
+
+  prove every span in placed.spans {
     if axis.bands[span.slice.band] is :ornament(ornament) {
       frame.ornaments.get(ornament.name) is some(measures)
         and placed.scale.shrunk(measures.tip) <= span.length
