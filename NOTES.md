@@ -41,5 +41,3 @@
   centered, an aimed ornament has the whole axis to slide along.
 - Padding that's given doesn't change when an ornament is dropped, and never makes the corners shrink.
   If it doesn't fit, the empty content area divides the frame as the two paddings would.
-- Without padding, a larger frame can have less room for content, if an optional ornament appears
-  outside its flexible bands.

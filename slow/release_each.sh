@@ -6,7 +6,7 @@ set -eu
 
 for number in $(seq "$(grep -c '^```stet$' README.md)"); do
   echo "== README.md's program $number"
-  scripts/readme_program.sh "$number" | scripts/release.sh
+  scripts/release_readme_program.sh "$number"
 done
 
 for call in $(cut -d ' ' -f 1 scripts/calls.txt | uniq); do

@@ -1,3 +1,3 @@
 #!/bin/sh
-# A new program that copies README.md's first example can be released.
-scripts/readme_program.sh 1 | scripts/release.sh
+# A new program that copies README.md's first example can be released, and prints what's shown.
+scripts/release_readme_program.sh 1
